@@ -1,0 +1,70 @@
+// The rock and the settled sand in each cell. Both are counted in whole liters, and neither is ever
+// taken away. The coast runs wherever they fill a cell halfway.
+import vectors { vec2 }
+import ./grid { Cell, Point, cell_count }
+
+pub const full = 1_000_000
+pub const sea_level = full / 2
+
+pub type Level = Int where 0 <= it <= full
+
+// A stroke of rock with round ends. Headlands and jetties are both made of these.
+pub data Stroke { from: Point, to: Point, radius: F64 }
+
+// Inland, the rock goes on rising past `full`, which makes the hills.
+pub type Ground { pub readonly rock: List<u32>, pub readonly sand: List<Level> }
+  where rock.size == cell_count and sand.size == cell_count
+
+pub fn Ground.new() -> Ground {
+  Ground { rock: List.filled(cell_count, 0), sand: List.filled(cell_count, 0) }
+}
+
+pub fn Ground.level(self, cell: Cell) -> Level { min(Int(@rock[cell]) + @sand[cell], full) }
+
+pub fn Ground.is_land(self, cell: Cell) -> Bool { @level(cell) >= sea_level }
+
+pub fn Ground.is_rock(self, cell: Cell) -> Bool { @rock[cell] >= sea_level }
+
+// How full the ground is at a point: 0.0 offshore, 0.5 on the coast and 1.0 inland.
+pub fn Ground.fullness(self, point: Point) -> F64 {
+  grid.blend(point, cell => F64(@level(cell))) / F64(full)
+}
+
+// The direction in which the ground falls toward the water. It's zero far from any coast.
+pub fn Ground.seaward(self, point: Point) -> Point {
+  (across, down) = (vec2(1.5, 0.0), vec2(0.0, 1.5))
+  vec2(
+    @fullness(point - across) - @fullness(point + across),
+    @fullness(point - down) - @fullness(point + down),
+  ).normalize_or_zero()
+}
+
+// Lays as much of the sand as the cell has room for, and returns how much that was.
+pub fn Ground.lay_sand(edit self, cell: Cell, liters: Size) -> Size {
+  claim result == min(liters, full - old @level(cell))
+  claim @sand.sum() == old @sand.sum() + result
+
+  laid = min(liters, full - @level(cell))
+  @sand[cell] += laid
+  laid
+}
+
+// Rock rises by a full cell in this distance, so that a coast can lie anywhere between two cells.
+const rock_slope = 4.0
+
+pub fn Ground.raise_rock(edit self, stroke: Stroke) {
+  claim @sand == old @sand
+  claim every cell in 0..cell_count { @rock[cell] >= (old @rock)[cell] }
+
+  for cell in 0..cell_count {
+    inland = stroke.radius - stroke.distance_to(grid.center(cell))
+    liters = ((0.5 + inland / rock_slope) * F64(full)).to_int_clamped(0, 8 * full)
+    @rock[cell] = max(@rock[cell], u32(liters))
+  }
+}
+
+fn Stroke.distance_to(self, point: Point) -> F64 {
+  line = @to - @from
+  share = ((point - @from).dot(line) / max(line.length_squared(), 1e-9)).clamp(0.0, 1.0)
+  (point - @from - line * share).length()
+}
