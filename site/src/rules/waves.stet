@@ -1,0 +1,143 @@
+// How a swell spreads over the sea. Its crests take the shortest way around the land, and the
+// longer their detour, the weaker they arrive. So they bend around a tip and fade behind it, and
+// they never reach water that's closed off.
+import vectors { vec2 }
+import ./grid { Cell, Point, cell_count, height, width }
+import ./ground { Ground }
+
+// A wave loses about two thirds of its strength on a detour of this many cells.
+const fading_detour = 8.0
+
+// Waves weaker than this, out of 1.0 in the open, can't build a beach.
+const least_strength = 0.12
+
+// Waves run this many cells up a beach.
+const run_up = 2
+
+const never_arrives = 1e6
+
+// `push` points the way that the wave travels, and its length is the wave's strength. `detour` is
+// how many cells the crest lags behind where it would be on an empty sea.
+pub data Wave { push: Point, detour: F64 }
+
+// `swell` is the direction of travel on the open sea.
+pub type Waves { pub readonly swell: Point, pub readonly cells: List<Wave?> }
+  where cells.size == cell_count
+
+// `bearing` is where the swell comes from, in degrees clockwise from north.
+pub fn Waves.new(ground: Ground, bearing: F64) -> Waves {
+  swell = vec2(-bearing.to_radians().sin(), bearing.to_radians().cos())
+  is_land = List.filled_by(cell_count, cell => ground.is_land(cell))
+  arrivals = find_arrivals(is_land, swell)
+  var cells = List.filled_by(cell_count, cell => wave_in(cell, arrivals, swell))
+  for _ in 0..run_up { run_up_beach(edit cells, is_land) }
+  Waves { swell, cells }
+}
+
+pub fn Waves.reach(self, cell: Cell) -> Bool { @cells[cell] is not none }
+
+pub fn Waves.strength(self, cell: Cell) -> F64 { @cells[cell]?.push.length() else 0.0 }
+
+pub fn Waves.is_sheltered(self, cell: Cell) -> Bool {
+  claim if not @reach(cell) { result }
+
+  not @reach(cell) or @strength(cell) < least_strength
+}
+
+pub fn Waves.push_at(self, point: Point) -> Point {
+  vec2(
+    grid.blend(point, cell => @cells[cell]?.push.x else 0.0),
+    grid.blend(point, cell => @cells[cell]?.push.y else 0.0),
+  )
+}
+
+// Whether the swell enters the map through this cell.
+fn is_entrance(x: Int, y: Int, swell: Point) -> Bool {
+  (x == 0 and swell.x > 0.0)
+    or (x == width - 1 and swell.x < 0.0)
+    or (y == 0 and swell.y > 0.0)
+    or (y == height - 1 and swell.y < 0.0)
+}
+
+// Whether each sweep runs against the swell, across the map and down it.
+const sweeps = [(false, false), (true, false), (true, true), (false, true), (false, false)]
+
+// How far one crest has traveled when it gets to each cell. This is the "fast sweeping" method: a
+// sweep follows the paths that run its own way, so a few of them follow a wave around any bend that
+// leaves it some strength.
+fn find_arrivals(is_land: [Bool], swell: Point) -> List<F64> {
+  var arrivals = List.filled(cell_count, never_arrives)
+  for (against_x, against_y) in sweeps {
+    (goes_west, goes_north) = (against_x != (swell.x < 0.0), against_y != (swell.y < 0.0))
+    for row in 0..height {
+      y = if goes_north { height - 1 - row } else { row }
+      for column in 0..width {
+        x = if goes_west { width - 1 - column } else { column }
+        cell = y * width + x
+        if is_land[cell] { continue }
+        arrivals[cell] = if is_entrance(x, y, swell) {
+          grid.center(cell).dot(swell)
+        } else {
+          min(arrivals[cell], arrival_from_neighbors(arrivals, x, y))
+        }
+      }
+    }
+  }
+
+  arrivals
+}
+
+// When a straight crest that has passed the cell's earliest neighbors gets to the cell itself.
+fn arrival_from_neighbors(arrivals: [F64], x: Int, y: Int) -> F64 {
+  across = min(arrivals[grid.cell_at(x - 1, y)], arrivals[grid.cell_at(x + 1, y)])
+  down = min(arrivals[grid.cell_at(x, y - 1)], arrivals[grid.cell_at(x, y + 1)])
+  gap = (across - down).abs()
+  if gap >= 1.0 {
+    min(across, down) + 1.0
+  } else {
+    (across + down + (2.0 - gap * gap).sqrt()) / 2.0
+  }
+}
+
+fn wave_in(cell: Cell, arrivals: [F64], swell: Point) -> Wave? {
+  here = arrivals[cell]
+  if here >= never_arrives { return none }
+  if is_entrance(cell % width, cell / width, swell) { return Wave { push: swell, detour: 0.0 } }
+
+  [west, east, north, south] = grid.neighbors(cell)
+  heading =
+    vec2(slope(arrivals[west], here, arrivals[east]), slope(arrivals[north], here, arrivals[south]))
+  detour = max(here - grid.center(cell).dot(swell), 0.0)
+  Wave { push: heading.normalize_or_zero() * (-detour / fading_detour).exp(), detour }
+}
+
+// The slope of three arrivals in a row, taken on the side that the wave comes from.
+fn slope(before: F64, here: F64, after: F64) -> F64 {
+  if before < after { max(here - before, 0.0) } else { -max(here - after, 0.0) }
+}
+
+// Carries each wave one cell further onto the land. It never goes on into water, so nothing washes
+// over a thin bar into the lagoon behind it.
+fn run_up_beach(edit cells: [Wave?], is_land: [Bool]) {
+  var washed = List<(Cell, Wave)>()
+  for cell in 0..cell_count {
+    if is_land[cell] and cells[cell] is none and mean_wave_beside(cell, cells) is some(wave) {
+      washed.push((cell, wave))
+    }
+  }
+
+  for (cell, wave) in washed { cells[cell] = wave }
+}
+
+fn mean_wave_beside(cell: Cell, cells: [Wave?]) -> Wave? {
+  var push = Point.zero(), detour = 0.0, count = 0.0
+  for neighbor in grid.neighbors(cell) {
+    wave = cells[neighbor] else continue
+    push += wave.push
+    detour += wave.detour
+    count += 1.0
+  }
+
+  if count == 0.0 { return none }
+  Wave { push: push / count, detour: detour / count }
+}

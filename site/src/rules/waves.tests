@@ -1,0 +1,47 @@
+import ./ground { Stroke, straight_coast }
+
+// A wall that runs north from the straight coast, to (96, 50).
+pub fn coast_with_wall() -> Ground {
+  var ground = straight_coast()
+  ground.raise_rock(Stroke { from: vec2(96.0, 82.0), to: vec2(96.0, 50.0), radius: 1.2 })
+  ground
+}
+
+// A second wall closes off the water around (105, 74).
+pub fn coast_with_lagoon() -> Ground {
+  var ground = coast_with_wall()
+  ground.raise_rock(Stroke { from: vec2(96.0, 50.0), to: vec2(130.0, 82.0), radius: 1.2 })
+  ground
+}
+
+test "on an empty sea, every wave runs with the swell at its full strength" {
+  waves = Waves(Ground(), each(0.0, 37.0, 90.0, 180.0, 225.0, 290.0))
+  expect waves.cells.all(cell => cell is some(wave) and (wave.push - waves.swell).length() < 0.001)
+}
+
+test "a swell from the west travels east" {
+  expect (Waves(Ground(), 270.0).swell - vec2(1.0, 0.0)).length() < 1e-9
+}
+
+test "waves bend around the end of a wall, and fade behind it" {
+  waves = Waves(coast_with_wall(), 290.0)
+  behind = waves.push_at(vec2(98.5, 56.0))
+  expect behind.y > behind.x.abs() * 2.0 and 0.2 < behind.length() < 0.7
+  expect waves.strength(grid.cell_at(93, 78)) > 0.99
+  expect waves.reach(grid.cell_at(98, 78)) and waves.is_sheltered(grid.cell_at(98, 78))
+}
+
+test "waves run two cells up a beach" {
+  waves = Waves(straight_coast(), 0.0)
+  expect waves.reach(grid.cell_at(50, 81)) and not waves.reach(grid.cell_at(50, 82))
+}
+
+test "no swell gets into a lagoon, however thin its bar" {
+  ground = coast_with_lagoon()
+  waves = Waves(ground, F64(each(0..12) * 30))
+  for y in 52..80 {
+    for x in 97..46 + y {
+      expect ground.is_land(grid.cell_at(x, y)) or not waves.reach(grid.cell_at(x, y))
+    }
+  }
+}
