@@ -1,0 +1,30 @@
+import ./ground { Stroke, straight_coast }
+
+// How far one tick moves sand that lies at this point.
+fn travel(point: Point, ground: Ground, bearing: F64) -> Point {
+  spot = Spot.near(point)
+  Surf.at(spot, ground, Waves(ground, bearing), 1.0).carry(spot).point() - spot.point()
+}
+
+test "sand drifts away from the side that the swell comes from" {
+  (ground, beach) = (straight_coast(), vec2(60.0, 80.0))
+  expect travel(beach, ground, 315.0).x > 0.5
+  expect travel(beach, ground, 45.0).x < -0.5
+}
+
+test "sand lies still under a swell that comes straight in, or from behind the land" {
+  expect travel(vec2(60.0, 80.0), straight_coast(), each(0.0, 180.0)).length() < 0.005
+}
+
+test "sand goes around both sides of an island, toward its lee" {
+  var ground = Ground()
+  ground.raise_rock(Stroke { from: vec2(90.0, 60.0), to: vec2(90.0, 60.0), radius: 10.0 })
+  (northern, southern) = (vec2(96.0, 52.0), vec2(96.0, 68.0))
+  expect travel(northern, ground, 270.0).dot(vec2(0.8, 0.6)) > 0.2
+  expect travel(southern, ground, 270.0).dot(vec2(0.8, -0.6)) > 0.2
+}
+
+test "sand returns to the water's edge from either side" {
+  expect travel(vec2(60.0, 81.0), straight_coast(), 0.0) == vec2(0.0, -0.5)
+  expect travel(vec2(60.0, 79.0), straight_coast(), 0.0) == vec2(0.0, 0.5)
+}
