@@ -32,6 +32,21 @@ pub fn neighbors(cell: Cell) -> [Cell; 4] {
   [cell_at(x - 1, y), cell_at(x + 1, y), cell_at(x, y - 1), cell_at(x, y + 1)]
 }
 
+// The cells whose centers are less than `radius` from a point.
+pub fn cells_around(point: Point, radius: u8) -> List<Cell> {
+  middle = cell_under(point)
+  (column, row) = (middle % width, middle / width)
+  var cells = List<Cell>()
+  for y in max(row - radius, 0)..min(row + radius + 1, height) {
+    for x in max(column - radius, 0)..min(column + radius + 1, width) {
+      (across, down) = (F64(x) + 0.5 - point.x, F64(y) + 0.5 - point.y)
+      if across * across + down * down < F64(radius) * F64(radius) { cells.push(y * width + x) }
+    }
+  }
+
+  cells
+}
+
 // Blends the values of the four cells whose centers are nearest to a point.
 pub inline fn blend(point: Point, value: fn(Cell) -> F64) -> F64 {
   (x, y) = ((point.x - 0.5).floor(), (point.y - 0.5).floor())
@@ -46,5 +61,6 @@ fn mix(from: F64, to: F64, share: F64) -> F64 { from + (to - from) * share }
 
 expect cell_under(center(cell_at(7, 9))) == 9 * 192 + 7
 expect cell_under(vec2(-3.0, 500.0)) == 119 * 192
+expect cells_around(vec2(0.5, 0.5), 2) == [0, 1, 192, 193]
 expect neighbors(0) == [0, 1, 0, 192]
 expect blend(vec2(3.25, 8.0), cell => center(cell).x + center(cell).y * 10.0) == 83.25

@@ -11,6 +11,10 @@ pub type Level = Int where 0 <= it <= full
 // A stroke of rock with round ends. Headlands and jetties are both made of these.
 pub data Stroke { from: Point, to: Point, radius: F64 }
 
+// A jetty is the thinnest rock that can be drawn. It's wider than a parcel can spread its sand, or
+// some would settle on the far side.
+pub const jetty_radius = 1.6
+
 // Inland, the rock goes on rising past `full`, which makes the hills.
 pub type Ground { pub readonly rock: List<u32>, pub readonly sand: List<Level> }
   where rock.size == cell_count and sand.size == cell_count

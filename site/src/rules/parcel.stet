@@ -1,0 +1,89 @@
+// Sand travels in parcels. Each one follows the water's edge, and drops whatever the waves there
+// are too weak to carry.
+import ./drift { Spot, Surf }
+import ./grid { Point, cell_count }
+import ./ground { Ground, Level }
+import ./seabed
+import ./waves { Waves }
+
+pub const fresh_load = 900_000
+
+// A parcel can carry a fresh load while it moves this many cells in a tick.
+const carrying_speed = 0.6
+
+// The share of what it can't carry that a parcel drops in a tick.
+const shedding_rate = 0.03
+
+// Even a fast parcel leaves this many liters a tick, so every beach that it passes widens a little.
+const trickle = 600.0
+
+// Dropped sand is spread over this many cells in each direction.
+const heap_radius = 3
+
+pub data Parcel { spot: Spot, load: Level }
+
+// Moves the parcel on by one tick, and lets some of its sand settle.
+pub fn Parcel.wash(edit self, edit ground: Ground, waves: Waves, vigor: F64) {
+  claim drift.goes_with_waves(old @spot, @spot, Surf.at(old @spot, old ground, waves, vigor))
+  claim @load + ground.sand.sum() == old @load + old ground.sand.sum()
+  claim grows_where_exposed(old ground, ground, waves)
+
+  surf = Surf.at(@spot, ground, waves, vigor)
+  point = @spot.point()
+  @spot = surf.carry(@spot)
+  @load = heap(edit ground, waves, point, liters_to_drop(@load, point, surf, ground), @load)
+}
+
+// No rock has changed, no sand has gone, and no sheltered cell has gained any.
+pub spec fn grows_where_exposed(before: Ground, after: Ground, waves: Waves) -> Bool {
+  after.rock == before.rock and every cell in 0..cell_count {
+    after.sand[cell] >= before.sand[cell]
+      and (after.sand[cell] == before.sand[cell] or not waves.is_sheltered(cell))
+  }
+}
+
+fn liters_to_drop(load: Level, point: Point, surf: Surf, ground: Ground) -> F64 {
+  // Waves spread out in a hollow of the coast, and gather on a point. That keeps beaches smooth.
+  reach = surf.along.vector() * 3.0
+  hollow =
+    (ground.fullness(point + reach) + ground.fullness(point - reach)) / 2.0 - ground.fullness(point)
+
+  speed = F64(surf.speed()).abs() / 256.0
+  capacity = F64(fresh_load) * speed / carrying_speed * (1.0 - hollow)
+  max(F64(load) - capacity, 0.0) * shedding_rate + trickle * max(1.0 + hollow * 10.0, 0.0)
+}
+
+// Takes about `liters` from a load, and heaps them around a point. Returns what's left of the load.
+fn heap(edit ground: Ground, waves: Waves, point: Point, liters: F64, load: Level) -> Level {
+  claim result + ground.sand.sum() == load + old ground.sand.sum()
+  claim grows_where_exposed(old ground, ground, waves)
+
+  var left = load
+  for cell in grid.cells_around(point, heap_radius) {
+    if waves.is_sheltered(cell) { continue }
+    share = heap_share(grid.center(cell) - point)
+    left -= ground.lay_sand(cell, (liters * share + 0.5).to_int_clamped(0, left))
+  }
+
+  left
+}
+
+// The shares of all the cells around a point add up to about 1.0.
+fn heap_share(offset: Point) -> F64 {
+  area = F64(heap_radius * heap_radius)
+  height = max(1.0 - offset.length_squared() / area, 0.0)
+  height * height * 0.955 / area
+}
+
+// How much of the load goes to deep water in a tick. The surf grinds a little of it to silt, the
+// tide takes what's stranded in still water, and past the shelf it slides away.
+pub fn Parcel.loss(self, waves: Waves) -> Level {
+  claim result <= @load
+  claim if @load > 0 { result > 0 }
+
+  point = @spot.point()
+  if not grid.contains(point) { return @load }
+  washed_out = if waves.is_sheltered(grid.cell_under(point)) { 2000 } else { 100 }
+  slid = (seabed.depth(point).powi(3) * F64(fresh_load)).to_int_clamped(0, fresh_load)
+  min(washed_out + slid, @load)
+}

@@ -1,0 +1,66 @@
+// All of the world's sand. Other modules can only change a Shore through these methods, so its
+// rules hold whatever they do.
+import ./drift { Spot, Surf }
+import ./grid { Point, cell_count }
+import ./ground { Ground, Stroke }
+import ./parcel { Parcel, fresh_load, grows_where_exposed }
+import ./waves { Waves }
+
+pub type Shore {
+  pub readonly ground: Ground,
+  pub readonly parcels: List<Parcel> = [],
+  pub readonly supplied: Int = 0,
+  pub readonly lost: Int = 0,
+}
+  // Every liter that was supplied is in a ridge, in transit or lost to deep water.
+  claim @supplied == @ground.sand.sum() + @parcels.sum(parcel => parcel.load) + @lost
+  claim @lost >= 0
+  // Land never goes back to the sea, and lost sand never returns.
+  claim every method { has_kept(old @ground, @ground) and @lost >= old @lost }
+
+spec fn has_kept(before: Ground, after: Ground) -> Bool {
+  every cell in 0..cell_count {
+    after.sand[cell] >= before.sand[cell] and after.rock[cell] >= before.rock[cell]
+  }
+}
+
+// Where the sand is, in liters.
+pub data Budget { supplied: Int, in_ridges: Int, in_transit: Int, lost: Int }
+
+pub fn Shore.new() -> Shore { Shore { ground: Ground() } }
+
+// Each part is counted from the sand itself, and none by subtracting the others.
+pub fn Shore.budget(self) -> Budget {
+  claim result.supplied == result.in_ridges + result.in_transit + result.lost
+
+  Budget {
+    supplied: @supplied,
+    in_ridges: @ground.sand.sum(),
+    in_transit: @parcels.sum(parcel => parcel.load),
+    lost: @lost,
+  }
+}
+
+pub fn Shore.raise_rock(edit self, stroke: Stroke) { @ground.raise_rock(stroke) }
+
+pub fn Shore.supply(edit self, point: Point) {
+  claim @supplied == old @supplied + fresh_load and identical(@ground, old @ground)
+
+  @parcels.push(Parcel { spot: Spot.near(point), load: fresh_load })
+  @supplied += fresh_load
+}
+
+// Lets the waves work for one tick. `vigor` is 1.0 in an ordinary season.
+pub fn Shore.wash(edit self, waves: Waves, vigor: F64) {
+  claim grows_where_exposed(old @ground, @ground, waves)
+  claim @supplied == old @supplied
+
+  for edit parcel in @parcels {
+    loss = parcel.loss(waves)
+    parcel.load -= loss
+    @lost += loss
+    parcel.wash(edit @ground, waves, vigor)
+  }
+
+  @parcels.retain(parcel => parcel.load > 0)
+}

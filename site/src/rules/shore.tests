@@ -1,0 +1,59 @@
+import vectors { vec2 }
+import ./ground { jetty_radius }
+
+// Land to the south of a straight coast, which runs along this y.
+fn straight_shore(y: F64) -> Shore {
+  var shore = Shore()
+  shore.raise_rock(Stroke { from: vec2(-50.0, y + 99.0), to: vec2(250.0, y + 99.0), radius: 99.0 })
+  shore
+}
+
+// A wall runs north from the coast at (96, 80).
+pub fn walled_shore() -> Shore {
+  var shore = straight_shore(80.0)
+  shore.raise_rock(Stroke { from: vec2(96.0, 82.0), to: vec2(96.0, 50.0), radius: jetty_radius })
+  shore
+}
+
+// Supplies a parcel at each tick, under a swell from the northwest.
+pub fn feed(edit shore: Shore, source: Point, ticks: Int) {
+  for _ in 0..ticks by 25 {
+    waves = Waves(shore.ground, 315.0)
+    for _ in 0..25 {
+      shore.supply(source)
+      shore.wash(waves, 1.0)
+    }
+  }
+}
+
+test "sand piles up against a wall, and none gets to its lee or goes against the swell" {
+  var shore = walled_shore()
+  feed(edit shore, vec2(70.0, 80.0), 150)
+  expect shore.ground.is_land(grid.cell_at(93, 77))
+  for cell, liters in shore.ground.sand { expect liters == 0 or 66 < cell % grid.width < 97 }
+
+  budget = shore.budget()
+  expect budget.supplied == 135_000_000
+  expect budget.in_ridges > 40_000_000 and budget.in_transit > 0 and budget.lost < 5_000_000
+}
+
+test "sand that's left in a lagoon never settles, and the tide takes it in the end" {
+  var shore = walled_shore()
+  shore.raise_rock(Stroke { from: vec2(96.0, 50.0), to: vec2(130.0, 82.0), radius: jetty_radius })
+  shore.supply(vec2(110.0, 80.0))
+  waves = Waves(shore.ground, 315.0)
+  for _ in 0..450 { shore.wash(waves, 1.0) }
+  expect shore.budget() == Budget { supplied: 900_000, in_ridges: 0, in_transit: 0, lost: 900_000 }
+}
+
+test "no beach can be built in deep water" {
+  var shore = straight_shore(5.0)
+  feed(edit shore, vec2(70.0, 5.0), 25)
+  expect shore.lost == shore.supplied
+}
+
+test "sand that drifts off the map is lost" {
+  var shore = straight_shore(80.0)
+  feed(edit shore, vec2(190.0, 80.0), 25)
+  expect shore.parcels.size < 5 and shore.lost > 18_000_000
+}
