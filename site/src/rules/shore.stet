@@ -1,13 +1,15 @@
 // All of the world's sand. Other modules can only change a Shore through these methods, so its
 // rules hold whatever they do.
-import ./drift { Spot, Surf }
+import ./drift { Spot }
 import ./grid { Point, cell_count }
 import ./ground { Ground, Stroke }
 import ./parcel { Parcel, fresh_load, grows_where_exposed }
+import ./ridges { Ridges }
 import ./waves { Waves }
 
 pub type Shore {
   pub readonly ground: Ground,
+  pub readonly ridges: Ridges,
   pub readonly parcels: List<Parcel> = [],
   pub readonly supplied: Int = 0,
   pub readonly lost: Int = 0,
@@ -17,6 +19,8 @@ pub type Shore {
   claim @lost >= 0
   // Land never goes back to the sea, and lost sand never returns.
   claim every method { has_kept(old @ground, @ground) and @lost >= old @lost }
+  // So the coast is never behind the newest ridge.
+  claim every cell in 0..cell_count { @ridges.levels[cell] <= @ground.level(cell) }
 
 spec fn has_kept(before: Ground, after: Ground) -> Bool {
   every cell in 0..cell_count {
@@ -27,7 +31,12 @@ spec fn has_kept(before: Ground, after: Ground) -> Bool {
 // Where the sand is, in liters.
 pub data Budget { supplied: Int, in_ridges: Int, in_transit: Int, lost: Int }
 
-pub fn Shore.new() -> Shore { Shore { ground: Ground() } }
+// A shore of bare rock.
+pub fn Shore.new(strokes: [Stroke]) -> Shore {
+  var ground = Ground()
+  for stroke in strokes { ground.raise_rock(stroke) }
+  Shore { ground, ridges: Ridges(ground) }
+}
 
 // Each part is counted from the sand itself, and none by subtracting the others.
 pub fn Shore.budget(self) -> Budget {
@@ -42,6 +51,8 @@ pub fn Shore.budget(self) -> Budget {
 }
 
 pub fn Shore.raise_rock(edit self, stroke: Stroke) { @ground.raise_rock(stroke) }
+
+pub fn Shore.end_season(edit self, season: Int) { @ridges.add(@ground, season) }
 
 pub fn Shore.supply(edit self, point: Point) {
   claim @supplied == old @supplied + fresh_load and identical(@ground, old @ground)

@@ -3,9 +3,7 @@ import ./ground { jetty_radius }
 
 // Land to the south of a straight coast, which runs along this y.
 fn straight_shore(y: F64) -> Shore {
-  var shore = Shore()
-  shore.raise_rock(Stroke { from: vec2(-50.0, y + 99.0), to: vec2(250.0, y + 99.0), radius: 99.0 })
-  shore
+  Shore([Stroke { from: vec2(-50.0, y + 99.0), to: vec2(250.0, y + 99.0), radius: 99.0 }])
 }
 
 // A wall runs north from the coast at (96, 80).
