@@ -1,0 +1,65 @@
+// A river brings sand to the coast. When a beach grows across its mouth, it cuts a new way out.
+import vectors { vec2 }
+import ./grid { Cell, Point, cell_count }
+import ./ground { Ground }
+import ./waves { Waves }
+
+// The most cells by which a river's course grows between two bends.
+const reach_length = 1.2
+
+// The course runs from the spring to the mouth.
+pub type River { pub readonly course: List<Point> } where course.size > 0
+
+// The river that follows a drawn line, from its end on land until it meets the open sea. There's
+// none if both ends are in the water.
+pub fn River.along(line: [Point], ground: Ground, waves: Waves) -> River? {
+  starts_on_land = ground.is_land(grid.cell_under(try line.first()))
+  var course = line.list()
+  if not starts_on_land { course.reverse() }
+  if not ground.is_land(grid.cell_under(course[0])) { return none }
+  if course.find_where(point => is_open_sea(grid.cell_under(point), ground, waves)) is some(mouth) {
+    course.truncate(mouth + 1)
+  }
+
+  var river = River { course }
+  river.find_sea(ground, waves)
+  river
+}
+
+pub fn River.mouth(self) -> Point { @course[@course.size - 1] }
+
+// A river only gives up its sand where there are waves to take it.
+pub fn River.is_supplying(self, waves: Waves) -> Bool {
+  not waves.is_sheltered(grid.cell_under(@mouth()))
+}
+
+// Winds on toward the nearest open sea, unless the mouth is there already.
+pub fn River.find_sea(edit self, ground: Ground, waves: Waves) {
+  if is_open_sea(grid.cell_under(@mouth()), ground, waves) { return }
+  goal = nearest_open_sea(@mouth(), ground, waves) else return
+
+  // No bend is sharp enough to lead away from the goal.
+  while (goal - @mouth()).length() > reach_length {
+    bend = (F64(@course.size) * 0.55).sin() * 0.8
+    heading = (goal - @mouth()).normalize_or_zero().rotate(vec2(bend.cos(), bend.sin()))
+    @course.push(@mouth() + heading * reach_length)
+  }
+
+  @course.push(goal)
+}
+
+fn is_open_sea(cell: Cell, ground: Ground, waves: Waves) -> Bool {
+  waves.reach(cell) and not ground.is_land(cell)
+}
+
+fn nearest_open_sea(point: Point, ground: Ground, waves: Waves) -> Point? {
+  var nearest: Point? = none, least_distance = F64.infinity()
+  for cell in 0..cell_count {
+    distance = (grid.center(cell) - point).length()
+    if distance < least_distance and is_open_sea(cell, ground, waves) {
+      (nearest, least_distance) = (grid.center(cell), distance)
+    }
+  }
+
+  nearest
+}
