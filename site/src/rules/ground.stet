@@ -1,5 +1,6 @@
 // The rock and the settled sand in each cell. Both are counted in whole liters, and neither is ever
 // taken away. The coast runs wherever they fill a cell halfway.
+import shading { noise }
 import vectors { vec2 }
 import ./grid { Cell, Point, cell_count }
 
@@ -8,8 +9,9 @@ pub const sea_level = full / 2
 
 pub type Level = Int where 0 <= it <= full
 
-// A stroke of rock with round ends. Headlands and jetties are both made of these.
-pub data Stroke { from: Point, to: Point, radius: F64 }
+// A stroke of rock with round ends. Headlands and jetties are both made of these. Coves and crags
+// take its edge in and out by up to `roughness` cells.
+pub data Stroke { from: Point, to: Point, radius: F64, roughness: F64 = 0.0 }
 
 // A jetty is the thinnest rock that can be drawn. It's wider than a parcel can spread its sand, or
 // some would settle on the far side.
@@ -61,14 +63,19 @@ pub fn Ground.raise_rock(edit self, stroke: Stroke) {
   claim every cell in 0..cell_count { @rock[cell] >= (old @rock)[cell] }
 
   for cell in 0..cell_count {
-    inland = stroke.radius - stroke.distance_to(grid.center(cell))
+    inland = stroke.depth_of(grid.center(cell))
     liters = ((0.5 + inland / rock_slope) * F64(full)).to_int_clamped(0, 8 * full)
     @rock[cell] = max(@rock[cell], u32(liters))
   }
 }
 
-fn Stroke.distance_to(self, point: Point) -> F64 {
+// How many cells inside the stroke's edge a point is.
+fn Stroke.depth_of(self, point: Point) -> F64 {
   line = @to - @from
   share = ((point - @from).dot(line) / max(line.length_squared(), 1e-9)).clamp(0.0, 1.0)
-  (point - @from - line * share).length()
+  depth = @radius - (point - @from - line * share).length()
+  if depth + @roughness < -rock_slope { return depth }
+
+  crags = noise(point.to_f32() * 0.11) * 1.3 + noise(point.to_f32() * 0.3) * 0.7 - 1
+  depth + F64(crags) * @roughness
 }

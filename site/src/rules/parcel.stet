@@ -9,13 +9,13 @@ import ./waves { Waves }
 pub const fresh_load = 900_000
 
 // A parcel can carry a fresh load while it moves this many cells in a tick.
-const carrying_speed = 0.6
+const carrying_speed = 0.52
 
 // The share of what it can't carry that a parcel drops in a tick.
 const shedding_rate = 0.03
 
 // Even a fast parcel leaves this many liters a tick, so every beach that it passes widens a little.
-const trickle = 600.0
+const trickle = 350.0
 
 // Dropped sand is spread over this many cells in each direction.
 const heap_radius = 3

@@ -2,6 +2,7 @@
 import vectors { vec2 }
 import ./grid { Cell, Point, cell_count }
 import ./ground { Ground }
+import ./seabed
 import ./waves { Waves }
 
 // The most cells by which a river's course grows between two bends.
@@ -36,7 +37,9 @@ pub fn River.is_supplying(self, waves: Waves) -> Bool {
 // Winds on toward the nearest open sea, unless the mouth is there already.
 pub fn River.find_sea(edit self, ground: Ground, waves: Waves) {
   if is_open_sea(grid.cell_under(@mouth()), ground, waves) { return }
-  goal = nearest_open_sea(@mouth(), ground, waves) else return
+
+  // The drift pushes a river's mouth along the coast.
+  goal = nearest_open_sea(@mouth() + waves.swell * 0.7, ground, waves) else return
 
   // No bend is sharp enough to lead away from the goal.
   while (goal - @mouth()).length() > reach_length {
@@ -52,10 +55,11 @@ fn is_open_sea(cell: Cell, ground: Ground, waves: Waves) -> Bool {
   waves.reach(cell) and not ground.is_land(cell)
 }
 
+// Deep water counts as further off, so a delta turns aside at the edge of the shelf.
 fn nearest_open_sea(point: Point, ground: Ground, waves: Waves) -> Point? {
   var nearest: Point? = none, least_distance = F64.infinity()
   for cell in 0..cell_count {
-    distance = (grid.center(cell) - point).length()
+    distance = (grid.center(cell) - point).length() + seabed.depth(grid.center(cell)) * 60.0
     if distance < least_distance and is_open_sea(cell, ground, waves) {
       (nearest, least_distance) = (grid.center(cell), distance)
     }

@@ -4,6 +4,6 @@ import ./grid { Point }
 
 // From 0.0 on the shelf to 1.0 in deep water.
 pub fn depth(point: Point) -> F64 {
-  edge = 21.0 + point.x * 0.04 + (point.x * 0.05 + 3.0).sin() * 3.0
+  edge = 18.0 + point.x * 0.02 + (point.x * 0.05 + 3.0).sin() * 3.0
   ((edge - point.y) / 12.0).clamp(0.0, 1.0)
 }

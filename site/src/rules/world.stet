@@ -1,0 +1,68 @@
+// A coast through the seasons: its sand, its waves and its rivers. Nothing here needs a GPU.
+import random
+import ./coasts { Coast }
+import ./grid { cell_count }
+import ./river { River }
+import ./shore { Shore }
+import ./waves { Waves }
+import ./weather
+
+pub const ticks_per_season = 90
+
+// A coast moves slowly, so its waves are only worked out this often.
+const ticks_per_survey = 30
+
+// `swell` is the bearing that the waves come from, before the weather has its say. `surveys` counts
+// the times that the waves have been worked out.
+pub type World {
+  pub readonly shore: Shore,
+  pub readonly waves: Waves,
+  pub readonly swell: F64,
+  pub readonly rivers: List<River>,
+  pub readonly ticks: Int = 0,
+  pub readonly surveys: Int = 0,
+  rng: random.Rng,
+}
+
+pub fn World.new(coast: Coast) -> World {
+  shore = Shore(coast.rocks())
+  waves = Waves(shore.ground, weather.bearing(coast.swell, 0))
+  river = River.along(coast.river(), shore.ground, waves) else panic("a coast's river is at sea")
+  World { shore, waves, swell: coast.swell, rivers: [river], rng: random.new(1) }
+}
+
+pub fn World.season(self) -> Int { @ticks / ticks_per_season }
+
+pub fn World.tick(edit self) {
+  @supply_from_rivers()
+  @supply_from_cliffs()
+  @shore.wash(@waves, weather.quarter(@season()).vigor)
+
+  @ticks += 1
+  if @ticks % ticks_per_season == 0 { @shore.end_season(@season() - 1) }
+  if @ticks % ticks_per_survey == 0 { @survey() }
+}
+
+fn World.survey(edit self) {
+  @waves = Waves(@shore.ground, weather.bearing(@swell, @season()))
+  for edit river in @rivers { river.find_sea(@shore.ground, @waves) }
+  @surveys += 1
+}
+
+fn World.supply_from_rivers(edit self) {
+  if @ticks % 2 == 1 { return }
+  for river in @rivers {
+    if river.is_supplying(@waves) { @shore.supply(river.mouth()) }
+  }
+}
+
+// Strong waves now and then break a little sand from bare rock, so even an island grows a tail.
+fn World.supply_from_cliffs(edit self) {
+  for _ in 0..6 {
+    cell = @rng.below(cell_count)
+    if @shore.ground.is_land(cell) or @waves.strength(cell) < 0.8 { continue }
+    if grid.neighbors(cell).any(neighbor => @shore.ground.is_rock(neighbor)) {
+      @shore.supply(grid.center(cell))
+    }
+  }
+}
