@@ -1,0 +1,58 @@
+// Draws a world. A Scene only holds what the GPU needs, so a new one can always be made from the
+// world if the browser takes its GPU away.
+import browser
+import graphics { Frame }
+import shading { Camera2d, Rgb, Vec2, black, smoothstep, srgb }
+import ../rules/world { World }
+import ./headland
+import ./light
+import ./sea
+import ./swell { Swell }
+import ./terrain { Terrain }
+
+const sand = srgb(0xecd9a8)
+
+pub type Scene { terrain: Terrain, swell: Swell, surveys_seen: Int, time: F32 = 0 }
+
+pub fn Scene.new(world: World) -> Scene {
+  Scene { terrain: Terrain(), swell: Swell(world.waves), surveys_seen: world.surveys }
+}
+
+// Catches up with the world, `seconds` after the last frame.
+pub fn Scene.update(edit self, world: World, seconds: F32) {
+  @time += seconds
+  @terrain.update(world.shore.ground)
+  if replace(edit @surveys_seen, world.surveys) != world.surveys { @swell.change_to(world.waves) }
+  @swell.pass_time(seconds)
+}
+
+pub fn Scene.draw(self, canvas: HTMLCanvasElement, camera: Camera2d) {
+  frame = Frame.new(canvas)
+  pixel_size = camera.size.y / F32(frame.height)
+  frame.render_to_screen(black, (edit pass) => {
+    pass.camera = camera
+    pass.fill(pixel => @map_color(pixel.position_2d(), pixel_size))
+    pass.fill_with_alpha(
+      :multiply,
+      pixel => light.under_clouds(pixel.position_2d(), @time).opaque(),
+    )
+  })
+}
+
+fn Scene.map_color(self, point: Vec2, pixel_size: F32) -> Rgb {
+  site = @terrain.at(point)
+  surface = @swell.at(point, site.inland, @time)
+  (land, rock) = (cover(site.fullness, pixel_size), cover(site.rock, pixel_size))
+
+  var color = black
+  if land < 1 { color = sea.color(point, site, surface, @time) }
+  if land > 0 and rock < 1 { color = color.mix(sand, land) }
+  if rock > 0 {
+    color = color.mix(headland.color(point, site, @terrain), rock)
+  }
+
+  color
+}
+
+// How much of a pixel is above the water, where the ground has this level.
+fn cover(level: F32, pixel_size: F32) -> F32 { smoothstep(-0.2, 0.2, (level - 0.5) / pixel_size) }

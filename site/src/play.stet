@@ -1,0 +1,25 @@
+// The world that's on the page, and the passing of its time.
+import ./rules/coasts { Coast }
+import ./rules/world { World, ticks_per_season }
+
+const ticks_per_second = 30.0
+
+// The page opens on a spit that's already growing.
+const head_start_seasons = 20
+
+pub var world = aged(:bay, head_start_seasons)
+var ticks_due = 0.0
+
+fn aged(coast: Coast, seasons: Int) -> World {
+  var older = World(coast)
+  for _ in 0..seasons * ticks_per_season { older.tick() }
+  older
+}
+
+pub fn pass_time(seconds: F64) {
+  @ticks_due += seconds * ticks_per_second
+  while @ticks_due >= 1.0 {
+    @world.tick()
+    @ticks_due -= 1.0
+  }
+}
