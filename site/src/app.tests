@@ -27,6 +27,23 @@ fn Color.is_still_water(self) -> Bool { (@g - @b).abs() < 12 and @g > @r + 50 }
 fn Color.is_sand(self) -> Bool { @r > 180 and @r > @g > @b + 15 }
 fn Color.is_green(self) -> Bool { @g > @r and @g > @b + 25 }
 fn Color.is_white(self) -> Bool { min(@r, min(@g, @b)) > 205 }
+fn Color.is_pine(self) -> Bool { @r < 45 and @r < @g < 90 and @b < @g }
+
+// The colors along a level line, pixel by pixel.
+fn colors(tab: BrowserTab, from_x: Int, to_x: Int, y: F64) -> List<Color> {
+  List.filled_by((to_x - from_x) * 5, k => color(tab, F64(from_x) + F64(k) / scale, y))
+}
+
+// How many times a line passes from bare sand onto grass.
+fn grassy_crests(line: [Color]) -> Int {
+  var crests = 0, is_on_sand = false
+  for pixel in line {
+    if pixel.is_green() and replace(edit is_on_sand, false) { crests += 1 }
+    if pixel.is_sand() { is_on_sand = true }
+  }
+
+  crests
+}
 
 test "the first picture has the sea, deep water, a sheltered bay, a headland and a spit" {
   set_time_limit(120s)
@@ -35,14 +52,30 @@ test "the first picture has the sea, deep water, a sheltered bay, a headland and
   expect color(tab, 110.0, 3.0).g < color(tab, 130.0, 50.0).g - 15
   expect color(tab, 30.0, 70.0).is_still_water()
   expect color(tab, 20.0, 45.0).is_green()
-  expect color(tab, 77.5, 71.0).is_sand()
+  expect color(tab, 79.0, 74.0).is_sand()
 }
 
 test "waves break on the open shore, and not on the sheltered one" {
   set_time_limit(120s)
   tab = open_map()
-  expect List.filled_by(10, k => color(tab, 160.0 + F64(k) * 0.3, 57.0)).any(c => c.is_white())
-  expect not List.filled_by(10, k => color(tab, 38.5 + F64(k) * 0.3, 83.5)).any(c => c.is_white())
+
+  // Each line is longer than a wave, so it has a crest on it.
+  expect colors(tab, 158, 164, 57.0).any(Color.is_white)
+  expect not colors(tab, 36, 42, 83.5).any(Color.is_white)
+}
+
+test "the spit has pines at its root, rows of grass further on and a bare tip, even on a new GPU" {
+  set_time_limit(120s)
+  tab = open_map()
+  for _ in 0..2 {
+    (root, middle) = (colors(tab, 46, 53, 46.0), colors(tab, 66, 75, 62.0))
+    expect root.any(Color.is_pine) and not middle.any(Color.is_pine)
+    expect grassy_crests(middle) >= 2
+    expect colors(tab, 78, 80, 74.0).all(Color.is_sand)
+
+    tab.lose_gpu(missing_for: 1s)
+    wait(2600ms)
+  }
 }
 
 test "the page says so if there's no GPU" {

@@ -5,7 +5,7 @@ import ./rules/world { World, ticks_per_season }
 const ticks_per_second = 30.0
 
 // The page opens on a spit that's already growing.
-const head_start_seasons = 20
+const head_start_seasons = 24
 
 pub var world = aged(:bay, head_start_seasons)
 var ticks_due = 0.0

@@ -2,26 +2,42 @@
 // world if the browser takes its GPU away.
 import browser
 import graphics { Frame }
-import shading { Camera2d, Rgb, Vec2, black, smoothstep, srgb }
-import ../rules/world { World }
+import shading { Camera2d, Rgb, Vec2, black, smoothstep }
+import ../rules/world { World, ticks_per_season }
+import ./chart { Chart }
+import ./dunes
 import ./headland
 import ./light
+import ./pines
 import ./sea
 import ./swell { Swell }
 import ./terrain { Terrain }
 
-const sand = srgb(0xecd9a8)
-
-pub type Scene { terrain: Terrain, swell: Swell, surveys_seen: Int, time: F32 = 0 }
+// `time` is in seconds, and `now` is the world's own time, in seasons.
+pub type Scene {
+  terrain: Terrain,
+  chart: Chart,
+  swell: Swell,
+  surveys_seen: Int,
+  time: F32 = 0,
+  now: F32 = 0,
+}
 
 pub fn Scene.new(world: World) -> Scene {
-  Scene { terrain: Terrain(), swell: Swell(world.waves), surveys_seen: world.surveys }
+  Scene {
+    terrain: Terrain(),
+    chart: Chart(),
+    swell: Swell(world.waves),
+    surveys_seen: world.surveys,
+  }
 }
 
 // Catches up with the world, `seconds` after the last frame.
 pub fn Scene.update(edit self, world: World, seconds: F32) {
   @time += seconds
+  @now = F32(world.ticks) / F32(ticks_per_season)
   @terrain.update(world.shore.ground)
+  @chart.update(world.shore.ridges, world.season())
   if replace(edit @surveys_seen, world.surveys) != world.surveys { @swell.change_to(world.waves) }
   @swell.pass_time(seconds)
 }
@@ -32,6 +48,7 @@ pub fn Scene.draw(self, canvas: HTMLCanvasElement, camera: Camera2d) {
   frame.render_to_screen(black, (edit pass) => {
     pass.camera = camera
     pass.fill(pixel => @map_color(pixel.position_2d(), pixel_size))
+    pines.draw(edit pass, @terrain, @chart, @now, pixel_size)
     pass.fill_with_alpha(
       :multiply,
       pixel => light.under_clouds(pixel.position_2d(), @time).opaque(),
@@ -46,7 +63,10 @@ fn Scene.map_color(self, point: Vec2, pixel_size: F32) -> Rgb {
 
   var color = black
   if land < 1 { color = sea.color(point, site, surface, @time) }
-  if land > 0 and rock < 1 { color = color.mix(sand, land) }
+  if land > 0 and rock < 1 {
+    color = color.mix(dunes.color(point, site, @chart, @now), land)
+  }
+
   if rock > 0 {
     color = color.mix(headland.color(point, site, @terrain), rock)
   }

@@ -1,12 +1,13 @@
 // The ground, as a texture with a pixel for each cell.
 import gpu
 import graphics { Grid, Texture }
-import shading { Vec2, rgba, vec2 }
+import shading { Camera2d, Vec2, rgba, vec2 }
 import ../rules/grid { cell_count, height, width }
 import ../rules/ground { Ground, full }
 import ../rules/seabed
 
 pub const map_size = vec2(F32(width), F32(height))
+pub const whole_map = Camera2d { top_left: Vec2.zero(), size: map_size }
 
 pub type Terrain { pub readonly texture: Texture, depths: gpu.Buffer<F32> }
 
