@@ -40,7 +40,7 @@ task animate {
     window = vec2(F32(canvas.width), F32(canvas.height))
     size = window * min(map_size.x / window.x, map_size.y / window.y)
     scene.update(play.world, F32(seconds))
-    scene.draw(canvas, Camera2d { top_left: (map_size - size) / 2, size })
+    scene.draw(play.world, canvas, Camera2d { top_left: (map_size - size) / 2, size })
   }
 }
 

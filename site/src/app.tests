@@ -27,6 +27,7 @@ fn Color.is_still_water(self) -> Bool { (@g - @b).abs() < 12 and @g > @r + 50 }
 fn Color.is_sand(self) -> Bool { @r > 180 and @r > @g > @b + 15 }
 fn Color.is_green(self) -> Bool { @g > @r and @g > @b + 25 }
 fn Color.is_white(self) -> Bool { min(@r, min(@g, @b)) > 205 }
+fn Color.is_gold(self) -> Bool { @r > 215 and @r > @b + 100 }
 fn Color.is_pine(self) -> Bool { @r < 45 and @r < @g < 90 and @b < @g }
 
 // The colors along a level line, pixel by pixel.
@@ -51,8 +52,15 @@ test "the first picture has the sea, deep water, a sheltered bay, a headland and
   expect color(tab, 130.0, 50.0).is_sea()
   expect color(tab, 110.0, 3.0).g < color(tab, 130.0, 50.0).g - 15
   expect color(tab, 30.0, 70.0).is_still_water()
-  expect color(tab, 20.0, 45.0).is_green()
+  expect color(tab, 28.0, 47.0).is_green()
   expect color(tab, 79.0, 74.0).is_sand()
+}
+
+test "a river crosses the headland, and its sand drifts along the outer beach" {
+  set_time_limit(120s)
+  tab = open_map()
+  expect colors(tab, 8, 24, 45.0).count(Color.is_sea) is 3..=30
+  expect [44.0, 46.0, 48.0, 50.0, 52.0].any(y => colors(tab, 54, 71, y).any(Color.is_gold))
 }
 
 test "waves break on the open shore, and not on the sheltered one" {

@@ -3,6 +3,7 @@
 import graphics { RenderPass }
 import shading { Quad, Rgba, Vec2, Vec4, fract, random, smoothstep, srgb, vec2 }
 import ../rules/grid
+import ./channels { Channels }
 import ./chart { Chart }
 import ./terrain { Terrain }
 
@@ -24,7 +25,14 @@ data Sprig { at: Vec2, height: F32, tint: F32 }
 const corners = [vec2(0, -1.4), vec2(-0.65, 0.4), vec2(1.1, 0.4)]
 
 // The seeds are numbered from north to south, so nearer trees cover those behind them.
-pub fn draw(edit pass: RenderPass, terrain: Terrain, chart: Chart, now: F32, pixel_size: F32) {
+pub fn draw(
+  edit pass: RenderPass,
+  terrain: Terrain,
+  chart: Chart,
+  channels: Channels,
+  now: F32,
+  pixel_size: F32,
+) {
   camera = pass.camera
   pass.draw(
     :triangles,
@@ -35,7 +43,7 @@ pub fn draw(edit pass: RenderPass, terrain: Terrain, chart: Chart, now: F32, pix
       (seed, at) = (u32.wrap(vertex) / 3, corners[u32.wrap(vertex) % 3])
       foot = place(seed)
       height = height_of(seed, foot, terrain, chart, now)
-      if height < 0.05 { return none }
+      if height < 0.05 or channels.nearness(foot) > 0.1 { return none }
       (
         camera.project(foot + (at + vec2(0, 0.3)) * height),
         Sprig { at, height, tint: luck(seed, 4) },

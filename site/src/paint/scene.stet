@@ -4,8 +4,10 @@ import browser
 import graphics { Frame }
 import shading { Camera2d, Rgb, Vec2, black, smoothstep }
 import ../rules/world { World, ticks_per_season }
+import ./channels { Channels }
 import ./chart { Chart }
 import ./dunes
+import ./grains
 import ./headland
 import ./light
 import ./pines
@@ -17,6 +19,7 @@ import ./terrain { Terrain }
 pub type Scene {
   terrain: Terrain,
   chart: Chart,
+  channels: Channels,
   swell: Swell,
   surveys_seen: Int,
   time: F32 = 0,
@@ -27,6 +30,7 @@ pub fn Scene.new(world: World) -> Scene {
   Scene {
     terrain: Terrain(),
     chart: Chart(),
+    channels: Channels(world.rivers),
     swell: Swell(world.waves),
     surveys_seen: world.surveys,
   }
@@ -38,17 +42,22 @@ pub fn Scene.update(edit self, world: World, seconds: F32) {
   @now = F32(world.ticks) / F32(ticks_per_season)
   @terrain.update(world.shore.ground)
   @chart.update(world.shore.ridges, world.season())
-  if replace(edit @surveys_seen, world.surveys) != world.surveys { @swell.change_to(world.waves) }
+  if replace(edit @surveys_seen, world.surveys) != world.surveys {
+    @swell.change_to(world.waves)
+    @channels = Channels(world.rivers)
+  }
+
   @swell.pass_time(seconds)
 }
 
-pub fn Scene.draw(self, canvas: HTMLCanvasElement, camera: Camera2d) {
+pub fn Scene.draw(self, world: World, canvas: HTMLCanvasElement, camera: Camera2d) {
   frame = Frame.new(canvas)
   pixel_size = camera.size.y / F32(frame.height)
   frame.render_to_screen(black, (edit pass) => {
     pass.camera = camera
     pass.fill(pixel => @map_color(pixel.position_2d(), pixel_size))
-    pines.draw(edit pass, @terrain, @chart, @now, pixel_size)
+    grains.draw(edit pass, world.shore)
+    pines.draw(edit pass, @terrain, @chart, @channels, @now, pixel_size)
     pass.fill_with_alpha(
       :multiply,
       pixel => light.under_clouds(pixel.position_2d(), @time).opaque(),
@@ -71,7 +80,7 @@ fn Scene.map_color(self, point: Vec2, pixel_size: F32) -> Rgb {
     color = color.mix(headland.color(point, site, @terrain), rock)
   }
 
-  color
+  color.mix(@channels.paint_over(color, point, @time), smoothstep(0.35, 0.55, site.fullness))
 }
 
 // How much of a pixel is above the water, where the ground has this level.

@@ -9,7 +9,7 @@ const shelf = srgb(0x1c7395)
 const shallows = srgb(0x43b9bb)
 const sandbank = srgb(0xb4e0cb)
 const lagoon = srgb(0x2b8586)
-const eelgrass = srgb(0x267570)
+const eelgrass = srgb(0x287c7b)
 const mudflat = srgb(0x86b598)
 const foam = srgb(0xf7fcfa)
 
@@ -19,7 +19,7 @@ pub fn color(point: Vec2, site: Site, surface: Surface, time: F32) -> Rgb {
     still_water(site, patches).mix(open_water(site, patches), smoothstep(0, 0.6, surface.strength))
   ripples = noise(point * vec2(1.1, 2.6) + time * 0.5) * noise(point * vec2(1.7, 2.1) - time * 0.4)
   lit = water * (1 + surface.rise * 0.55)
-    + foam * (ripples.powi(3) * 0.06 + surface.wash.powi(4) * 0.07)
+    + foam * (ripples.powi(3) * 0.035 + surface.wash.powi(4) * 0.07)
   lit.mix(foam, foam_cover(point, site, surface, time))
 }
 

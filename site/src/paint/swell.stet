@@ -53,7 +53,8 @@ fn Train.at(self, point: Vec2, lag: F32, time: F32) -> Surface {
   crests = time * crests_per_second - (point.dot(@heading) + detour + lag) / wavelength
 
   // Each crest is higher in some stretches than in others.
-  size = strength * (0.35 + noise(vec2(point.cross(@heading) * 0.09, crests * 0.8)))
+  size =
+    strength * (2 - strength) * (0.35 + noise(vec2(point.cross(@heading) * 0.09, crests * 0.8)))
   since_crest = fract(crests)
   wash = smoothstep(0, 0.1, since_crest) * (1 - since_crest).powi(2)
   Surface { strength, rise: (wash - 0.28) * size, wash: wash * size }

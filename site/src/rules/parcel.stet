@@ -20,7 +20,8 @@ const trickle = 350.0
 // Dropped sand is spread over this many cells in each direction.
 const heap_radius = 3
 
-pub data Parcel { spot: Spot, load: Level }
+// `tag` lets a picture tell neighboring parcels apart.
+pub data Parcel { spot: Spot, load: Level, tag: u16 }
 
 // Moves the parcel on by one tick, and lets some of its sand settle.
 pub fn Parcel.wash(edit self, edit ground: Ground, waves: Waves, vigor: F64) {

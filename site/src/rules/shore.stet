@@ -57,7 +57,8 @@ pub fn Shore.end_season(edit self, season: Int) { @ridges.add(@ground, season) }
 pub fn Shore.supply(edit self, point: Point) {
   claim @supplied == old @supplied + fresh_load and identical(@ground, old @ground)
 
-  @parcels.push(Parcel { spot: Spot.near(point), load: fresh_load })
+  tag = u16.wrap(@supplied / fresh_load)
+  @parcels.push(Parcel { spot: Spot.near(point), load: fresh_load, tag })
   @supplied += fresh_load
 }
 
