@@ -26,6 +26,10 @@ pub fn contains(point: Point) -> Bool {
   0.0 <= point.x < F64(width) and 0.0 <= point.y < F64(height)
 }
 
+pub fn is_on_edge(cell: Cell) -> Bool {
+  not (0 < cell % width < width - 1 and 0 < cell / width < height - 1)
+}
+
 // The cells to the west, east, north and south. At an edge, the cell stands in for the missing one.
 pub fn neighbors(cell: Cell) -> [Cell; 4] {
   (x, y) = (cell % width, cell / width)

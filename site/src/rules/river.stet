@@ -1,8 +1,9 @@
 // A river brings sand to the coast. When a beach grows across its mouth, it cuts a new way out.
 import vectors { vec2 }
-import ./grid { Cell, Point, cell_count }
+import ./grid { Point, cell_count }
 import ./ground { Ground }
 import ./seabed
+import ./waters { Waters }
 import ./waves { Waves }
 
 // The most cells by which a river's course grows between two bends.
@@ -13,17 +14,17 @@ pub type River { pub readonly course: List<Point> } where course.size > 0
 
 // The river that follows a drawn line, from its end on land until it meets the open sea. There's
 // none if both ends are in the water.
-pub fn River.along(line: [Point], ground: Ground, waves: Waves) -> River? {
+pub fn River.along(line: [Point], ground: Ground, waters: Waters) -> River? {
   starts_on_land = ground.is_land(grid.cell_under(try line.first()))
   var course = line.list()
   if not starts_on_land { course.reverse() }
   if not ground.is_land(grid.cell_under(course[0])) { return none }
-  if course.find_where(point => is_open_sea(grid.cell_under(point), ground, waves)) is some(mouth) {
+  if course.find_where(point => waters.is_open[grid.cell_under(point)]) is some(mouth) {
     course.truncate(mouth + 1)
   }
 
   var river = River { course }
-  river.find_sea(ground, waves)
+  river.find_sea(waters, Point.zero())
   river
 }
 
@@ -35,11 +36,11 @@ pub fn River.is_supplying(self, waves: Waves) -> Bool {
 }
 
 // Winds on toward the nearest open sea, unless the mouth is there already.
-pub fn River.find_sea(edit self, ground: Ground, waves: Waves) {
-  if is_open_sea(grid.cell_under(@mouth()), ground, waves) { return }
+pub fn River.find_sea(edit self, waters: Waters, swell: Point) {
+  if waters.is_open[grid.cell_under(@mouth())] { return }
 
   // The drift pushes a river's mouth along the coast.
-  goal = nearest_open_sea(@mouth() + waves.swell * 0.7, ground, waves) else return
+  goal = nearest_open_sea(@mouth() + swell * 0.7, waters) else return
 
   // No bend is sharp enough to lead away from the goal.
   while (goal - @mouth()).length() > reach_length {
@@ -51,18 +52,13 @@ pub fn River.find_sea(edit self, ground: Ground, waves: Waves) {
   @course.push(goal)
 }
 
-fn is_open_sea(cell: Cell, ground: Ground, waves: Waves) -> Bool {
-  waves.reach(cell) and not ground.is_land(cell)
-}
-
 // Deep water counts as further off, so a delta turns aside at the edge of the shelf.
-fn nearest_open_sea(point: Point, ground: Ground, waves: Waves) -> Point? {
+fn nearest_open_sea(point: Point, waters: Waters) -> Point? {
   var nearest: Point? = none, least_distance = F64.infinity()
   for cell in 0..cell_count {
+    if not waters.is_open[cell] { continue }
     distance = (grid.center(cell) - point).length() + seabed.depth(grid.center(cell)) * 60.0
-    if distance < least_distance and is_open_sea(cell, ground, waves) {
-      (nearest, least_distance) = (grid.center(cell), distance)
-    }
+    if distance < least_distance { (nearest, least_distance) = (grid.center(cell), distance) }
   }
 
   nearest

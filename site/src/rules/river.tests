@@ -1,7 +1,7 @@
 import ./ground { Stroke, straight_coast }
 
 fn draw(line: [Point]) -> River? {
-  River.along(line, straight_coast(), Waves(straight_coast(), 0.0))
+  River.along(line, straight_coast(), Waters(straight_coast()))
 }
 
 test "a river ends where it meets the sea, whichever way it was drawn" {
@@ -25,12 +25,12 @@ test "a river cuts through land that closes its mouth" {
   ground.raise_rock(Stroke { from: vec2(30.0, 80.0), to: vec2(70.0, 80.0), radius: 6.0 })
   waves = Waves(ground, 0.0)
   expect not river.is_supplying(waves)
-  river.find_sea(ground, waves)
+  river.find_sea(Waters(ground), waves.swell)
   expect river.mouth() == vec2(50.5, 73.5) and river.is_supplying(waves)
 }
 
 test "a river stays as it is when there's no sea left to find" {
   var ground = Ground()
   ground.raise_rock(Stroke { from: vec2(0.0, 0.0), to: vec2(0.0, 0.0), radius: 999.0 })
-  expect River.along([vec2(9.0, 9.0)], ground, Waves(ground, 0.0))?.mouth() == vec2(9.0, 9.0)
+  expect River.along([vec2(9.0, 9.0)], ground, Waters(ground))?.mouth() == vec2(9.0, 9.0)
 }

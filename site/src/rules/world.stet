@@ -4,6 +4,7 @@ import ./coasts { Coast }
 import ./grid { cell_count }
 import ./river { River }
 import ./shore { Shore }
+import ./waters { Waters }
 import ./waves { Waves }
 import ./weather
 
@@ -17,6 +18,7 @@ const ticks_per_survey = 30
 pub type World {
   pub readonly shore: Shore,
   pub readonly waves: Waves,
+  pub readonly waters: Waters,
   pub readonly swell: F64,
   pub readonly rivers: List<River>,
   pub readonly ticks: Int = 0,
@@ -27,8 +29,9 @@ pub type World {
 pub fn World.new(coast: Coast) -> World {
   shore = Shore(coast.rocks())
   waves = Waves(shore.ground, weather.bearing(coast.swell, 0))
-  river = River.along(coast.river(), shore.ground, waves) else panic("a coast's river is at sea")
-  World { shore, waves, swell: coast.swell, rivers: [river], rng: random.new(1) }
+  waters = Waters(shore.ground)
+  river = River.along(coast.river(), shore.ground, waters) else panic("a coast's river is at sea")
+  World { shore, waves, waters, swell: coast.swell, rivers: [river], rng: random.new(1) }
 }
 
 pub fn World.season(self) -> Int { @ticks / ticks_per_season }
@@ -45,7 +48,8 @@ pub fn World.tick(edit self) {
 
 fn World.survey(edit self) {
   @waves = Waves(@shore.ground, weather.bearing(@swell, @season()))
-  for edit river in @rivers { river.find_sea(@shore.ground, @waves) }
+  @waters = Waters(@shore.ground)
+  for edit river in @rivers { river.find_sea(@waters, @waves.swell) }
   @surveys += 1
 }
 
