@@ -1,7 +1,8 @@
 // A coast through the seasons: its sand, its waves and its rivers. Nothing here needs a GPU.
 import random
 import ./coasts { Coast }
-import ./grid { cell_count }
+import ./grid { Point, cell_count }
+import ./ground { Stroke, jetty_radius }
 import ./river { River }
 import ./shore { Shore }
 import ./waters { Waters }
@@ -13,6 +14,13 @@ pub const ticks_per_season = 90
 // A coast moves slowly, so its waves are only worked out this often.
 const ticks_per_survey = 30
 
+pub const headland_radius = 5.5
+
+// Each river keeps a few hundred parcels moving, so there's a limit to them.
+pub const most_rivers = 4
+
+pub type RiverRefusal = all_at_sea | too_many
+
 // `swell` is the bearing that the waves come from, before the weather has its say. `surveys` counts
 // the times that the waves have been worked out.
 pub type World {
@@ -21,6 +29,7 @@ pub type World {
   pub readonly waters: Waters,
   pub readonly swell: F64,
   pub readonly rivers: List<River>,
+  pub readonly jetties: List<Stroke> = [],
   pub readonly ticks: Int = 0,
   pub readonly surveys: Int = 0,
   rng: random.Rng,
@@ -35,6 +44,33 @@ pub fn World.new(coast: Coast) -> World {
 }
 
 pub fn World.season(self) -> Int { @ticks / ticks_per_season }
+
+// ## What a person can do
+
+pub fn World.turn_swell(edit self, bearing: F64) {
+  @swell = bearing
+  @survey()
+}
+
+pub fn World.add_headland(edit self, from: Point, to: Point) {
+  @shore.raise_rock(Stroke { from, to, radius: headland_radius, roughness: 3.0 })
+  @survey()
+}
+
+pub fn World.add_jetty(edit self, from: Point, to: Point) {
+  jetty = Stroke { from, to, radius: jetty_radius }
+  @shore.raise_rock(jetty)
+  @jetties.push(jetty)
+  @survey()
+}
+
+pub fn World.add_river(edit self, line: [Point]) {
+  if @rivers.size >= most_rivers { fail RiverRefusal.too_many }
+  @rivers.push(River.along(line, @shore.ground, @waters) else fail RiverRefusal.all_at_sea)
+  @survey()
+}
+
+// ## What happens by itself
 
 pub fn World.tick(edit self) {
   @supply_from_rivers()

@@ -43,3 +43,67 @@ fn closed_water(world: World) -> List<grid.Cell> {
 
   cells
 }
+
+fn sand_between(world: World, west: Int, east: Int) -> Int {
+  var liters = 0
+  for cell, sand in world.shore.ground.sand {
+    if west <= cell % grid.width < east { liters += sand }
+  }
+
+  liters
+}
+
+test "a jetty builds a beach on the side that the sand comes from, and starves the other" {
+  var plain = World(:strand), walled = World(:strand)
+  walled.add_jetty(vec2(70.0, 88.0), vec2(70.0, 66.0))
+  pass_seasons(edit plain, 4)
+  pass_seasons(edit walled, 4)
+  expect sand_between(walled, 55, 70) > sand_between(plain, 55, 70) * 5
+  expect sand_between(walled, 70, 192) < sand_between(plain, 70, 192) / 3
+}
+
+test "turning the swell sends the river's sand the other way" {
+  var world = World(:strand)
+  world.turn_swell(55.0)
+  pass_seasons(edit world, 1)
+  expect sand_between(world, 0, 30) > sand_between(world, 40, 70) * 5
+}
+
+test "a river is refused at sea, and so is a fifth" {
+  var world = World(:bay)
+  expect world.add_river([vec2(120.0, 40.0)]) fails RiverRefusal.all_at_sea
+  for _ in 0..3 { world.add_river([vec2(140.0, 115.0)]) }
+  expect world.add_river([vec2(140.0, 115.0)]) fails RiverRefusal.too_many
+}
+
+// A drag can leave the map, so these places can too.
+data Touch { x: u8, y: u8 }
+type Move = turn(u8) | headland(Touch, Touch) | jetty(Touch, Touch) | river(Touch, Touch)
+type Moves = List<Move> where it.size <= 6
+
+fn Touch.point(self) -> Point { vec2(F64(@x *% 83) - 30.0, F64(@y *% 83) * 0.6 - 15.0) }
+
+fn make_move(edit world: World, move: Move) {
+  match move {
+    :turn(steps) => world.turn_swell(F64(steps) * 15.0)
+    :headland(from, to) => world.add_headland(from.point(), to.point())
+    :jetty(from, to) => world.add_jetty(from.point(), to.point())
+    :river(from, to) => world.add_river([from.point(), to.point()]) catch RiverRefusal(_) {}
+  }
+}
+
+test "whatever is drawn, closed water gets no waves and no sand" (coast: Coast, moves: Moves) {
+  set_time_limit(120s)
+  var world = World(coast)
+
+  // This pen makes sure that there's some closed water from the start.
+  pen = [vec2(28.0, 88.0), vec2(60.0, 60.0), vec2(90.0, 98.0), vec2(28.0, 88.0)]
+  for k in 0..3 { world.add_jetty(pen[k], pen[k + 1]) }
+  for move in moves {
+    make_move(edit world, move)
+    (closed, before) = (closed_water(world), copy world.shore.ground.sand)
+    expect not closed.any(cell => world.waves.reach(cell))
+    for _ in 0..ticks_per_survey { world.tick() }
+    expect closed.all(cell => world.shore.ground.sand[cell] == before[cell])
+  }
+}
