@@ -3,8 +3,12 @@ import browser
 import gpu
 import graphics
 import shading { Camera2d, vec2 }
+import widgets/tooltips { Tooltips }
 import ./paint/scene { Scene }
 import ./paint/terrain { map_size }
+import ./panels/almanac { Almanac }
+import ./panels/ledger { Ledger }
+import ./panels/pace { Pace }
 import ./play
 
 var screen: HTMLCanvasElement? = none
@@ -25,6 +29,7 @@ task find_gpu {
 
 task animate {
   run while @has_gpu == true and @screen is some(canvas)
+  restart on play.worlds_begun
 
   var scene = Scene(play.world)
   var last_frame = await Window.next_frame()
@@ -45,12 +50,18 @@ task animate {
 }
 
 view Page() {
-  <main>
+  <main class="dark">
     <canvas
       role="img"
       aria-label="A map of a coast, where waves build a sand spit ridge by ridge."
       on.mount={@screen = element}
     ></canvas>
-    if @has_gpu == false { <p>"This page needs WebGPU."</p> }
+    <div class="overlay">
+      <Almanac/>
+      <Ledger/>
+      <Pace/>
+    </div>
+    <Tooltips/>
+    if @has_gpu == false { <p class="no-gpu">"This page needs WebGPU."</p> }
   </main>
 }

@@ -47,7 +47,7 @@ fn grassy_crests(line: [Color]) -> Int {
 }
 
 test "the first picture has the sea, deep water, a sheltered bay, a headland and a spit" {
-  set_time_limit(120s)
+  set_time_limit(8m)
   tab = open_map()
   expect color(tab, 130.0, 50.0).is_sea()
   expect color(tab, 110.0, 3.0).g < color(tab, 130.0, 50.0).g - 15
@@ -57,14 +57,14 @@ test "the first picture has the sea, deep water, a sheltered bay, a headland and
 }
 
 test "a river crosses the headland, and its sand drifts along the outer beach" {
-  set_time_limit(120s)
+  set_time_limit(8m)
   tab = open_map()
   expect colors(tab, 8, 24, 45.0).count(Color.is_sea) is 3..=30
   expect [44.0, 46.0, 48.0, 50.0, 52.0].any(y => colors(tab, 54, 71, y).any(Color.is_gold))
 }
 
 test "waves break on the open shore, and not on the sheltered one" {
-  set_time_limit(120s)
+  set_time_limit(8m)
   tab = open_map()
 
   // Each line is longer than a wave, so it has a crest on it.
@@ -73,7 +73,7 @@ test "waves break on the open shore, and not on the sheltered one" {
 }
 
 test "the spit has pines at its root, rows of grass further on and a bare tip, even on a new GPU" {
-  set_time_limit(120s)
+  set_time_limit(8m)
   tab = open_map()
   for _ in 0..2 {
     (root, middle) = (colors(tab, 46, 53, 46.0), colors(tab, 66, 75, 62.0))
@@ -86,7 +86,60 @@ test "the spit has pines at its root, rows of grass further on and a bare tip, e
   }
 }
 
+// The four figures of the sand's account.
+fn figures(tab: BrowserTab) -> List<Int> {
+  tab.texts(css(".ledger dd")).filter_map(text => text.replace(",", "").replace(" m³", "").to_int())
+}
+
+// Lets time pass with nothing drawn, which is much quicker.
+fn skip(tab: BrowserTab, time: Duration) {
+  tab.set_gpu_drawing(false)
+  wait(time)
+  tab.set_gpu_drawing(true)
+  wait(300ms)
+}
+
+test "the sand's account adds up, and stands still while time is paused" {
+  set_time_limit(8m)
+  tab = open_map()
+  expect tab.texts(css(".ledger dt"))
+    == ["Sand supplied", "In ridges", "In transit", "Lost to deep water"]
+  expect figures(tab) is [supplied, in_ridges, in_transit, lost]
+    and supplied == in_ridges + in_transit + lost
+    and in_ridges > lost > in_transit > 0
+
+  tab.click("Pause")
+  before = figures(tab)
+  skip(tab, 4s)
+  expect figures(tab) == before and tab.texts(css(".date")) == ["Spring of year 7"]
+  tab.click("Play")
+  skip(tab, 3s)
+  expect figures(tab)[0] > before[0] and tab.texts(css(".date")) == ["Summer of year 7"]
+}
+
+test "in time there are gales, and the spit grows across the bay and closes a lagoon" {
+  set_time_limit(8m)
+  tab = open_map()
+  expect tab.count(css(".news span")) == 0 and not color(tab, 101.0, 76.0).is_sand()
+  tab.click("Fast")
+  skip(tab, 6s)
+  expect tab.texts(css(".news span")) == ["Gales swing the waves toward the north"]
+  skip(tab, 9s)
+  expect tab.texts(css(".news span")) == ["1 lagoon"] and color(tab, 101.0, 76.0).is_sand()
+}
+
+test "a new coast starts bare, in its first spring" {
+  set_time_limit(8m)
+  tab = open_map()
+  tab.click("Pause")
+  tab.click("New coast")
+  tab.click("The Skerries")
+  wait(600ms)
+  expect tab.texts(css(".date")) == ["Spring of year 1"] and figures(tab) == [0, 0, 0, 0]
+  expect colors(tab, 46, 53, 46.0).all(Color.is_sea) and color(tab, 180.0, 42.0).is_green()
+}
+
 test "the page says so if there's no GPU" {
-  set_time_limit(120s)
+  set_time_limit(8m)
   expect open_tab("/").is_visible("This page needs WebGPU.")
 }

@@ -7,6 +7,17 @@ const ticks_per_second = 30.0
 // The page opens on a spit that's already growing.
 const head_start_seasons = 24
 
+pub table Speed | label: Str | factor: F64 {
+  paused        | "Pause"    | 0.0
+  normal        | "Play"     | 1.0
+  fast          | "Fast"     | 5.0
+}
+
+pub var speed = Speed.normal
+
+// This counts the worlds, so that the page can tell when there's a new one to draw.
+pub var worlds_begun = 1
+
 pub var world = aged(:bay, head_start_seasons)
 var ticks_due = 0.0
 
@@ -16,8 +27,15 @@ fn aged(coast: Coast, seasons: Int) -> World {
   older
 }
 
+pub fn set_speed(chosen: Speed) { @speed = chosen }
+
+pub fn start(coast: Coast) {
+  @world = World(coast)
+  @worlds_begun += 1
+}
+
 pub fn pass_time(seconds: F64) {
-  @ticks_due += seconds * ticks_per_second
+  @ticks_due += seconds * ticks_per_second * @speed.factor
   while @ticks_due >= 1.0 {
     @world.tick()
     @ticks_due -= 1.0

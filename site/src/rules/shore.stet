@@ -1,5 +1,6 @@
 // All of the world's sand. Other modules can only change a Shore through these methods, so its
 // rules hold whatever they do.
+import ./budget { Budget }
 import ./drift { Spot }
 import ./grid { Point, cell_count }
 import ./ground { Ground, Stroke }
@@ -28,9 +29,6 @@ spec fn has_kept(before: Ground, after: Ground) -> Bool {
   }
 }
 
-// Where the sand is, in liters.
-pub data Budget { supplied: Int, in_ridges: Int, in_transit: Int, lost: Int }
-
 // A shore of bare rock.
 pub fn Shore.new(strokes: [Stroke]) -> Shore {
   var ground = Ground()
@@ -38,9 +36,10 @@ pub fn Shore.new(strokes: [Stroke]) -> Shore {
   Shore { ground, ridges: Ridges(ground) }
 }
 
-// Each part is counted from the sand itself, and none by subtracting the others.
+// Where the sand is, in liters. Each part is counted from the sand itself, and none by subtracting
+// the others.
 pub fn Shore.budget(self) -> Budget {
-  claim result.supplied == result.in_ridges + result.in_transit + result.lost
+  claim result.adds_up()
 
   Budget {
     supplied: @supplied,
