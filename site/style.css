@@ -22,7 +22,7 @@ canvas { position: fixed; inset: 0; width: 100%; height: 100%; touch-action: non
   grid-template:
     "almanac almanac ledger" auto
     ".       .       .     " 1fr
-    ".       tools   pace  " auto / 1fr auto 1fr;
+    "dial    tools   pace  " auto / 1fr auto 1fr;
   gap: 8px;
   color: white;
   pointer-events: none;
@@ -58,3 +58,13 @@ canvas { position: fixed; inset: 0; width: 100%; height: 100%; touch-action: non
 .shares span { background: var(--key); }
 
 .no-gpu { position: fixed; inset: 45% 0 auto; color: white; font-size: 20px; text-align: center; }
+
+.dial { grid-area: dial; place-self: end start; width: 140px; text-align: center; }
+.dial [role="slider"] { border-radius: 50%; cursor: grab; touch-action: none; }
+.dial p { margin: 4px -8px 0; font-size: 13px; }
+.dial svg { display: block; width: 100%; fill: none; stroke-linecap: round; stroke-linejoin: round; }
+.dial text { fill: white; font-size: 10px; text-anchor: middle; }
+.rim { fill: #1c739566; stroke: #fff6; }
+.tick { stroke: #fff8; }
+.needle { stroke: #9fe0e899; stroke-width: 1.5; }
+.arrow { stroke: var(--sand); stroke-width: 3.5; }

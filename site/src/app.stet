@@ -2,11 +2,11 @@
 import browser
 import gpu
 import graphics
-import shading { Camera2d, vec2 }
 import widgets/tooltips { Tooltips }
+import ./hand
 import ./paint/scene { Scene }
-import ./paint/terrain { map_size }
 import ./panels/almanac { Almanac }
+import ./panels/dial { Dial }
 import ./panels/ledger { Ledger }
 import ./panels/pace { Pace }
 import ./play
@@ -42,10 +42,9 @@ task animate {
     play.pass_time(seconds)
 
     graphics.resize_to_display(canvas)
-    window = vec2(F32(canvas.width), F32(canvas.height))
-    size = window * min(map_size.x / window.x, map_size.y / window.y)
+    hand.fit_window()
     scene.update(play.world, F32(seconds))
-    scene.draw(play.world, canvas, Camera2d { top_left: (map_size - size) / 2, size })
+    scene.draw(play.world, canvas, hand.shown.camera())
   }
 }
 
@@ -55,10 +54,17 @@ view Page() {
       role="img"
       aria-label="A map of a coast, where waves build a sand spit ridge by ridge."
       on.mount={@screen = element}
+      on.pointerdown={hand.press(event)}
+      on.pointermove={hand.move(event)}
+      on.pointerup={hand.lift(event)}
+      on.pointercancel={hand.cancel(event)}
+      on.wheel={hand.turn_wheel(event)}
+      on.contextmenu={event.prevent_default()}
     ></canvas>
     <div class="overlay">
       <Almanac/>
       <Ledger/>
+      <Dial/>
       <Pace/>
     </div>
     <Tooltips/>

@@ -139,6 +139,50 @@ test "a new coast starts bare, in its first spring" {
   expect colors(tab, 46, 53, 46.0).all(Color.is_sea) and color(tab, 180.0, 42.0).is_green()
 }
 
+fn point_at(tab: BrowserTab, x: F64, y: F64) { tab.point_at(css("canvas"), x * scale, y * scale) }
+
+fn drag(tab: BrowserTab, line: [(F64, F64)]) {
+  tab.set_gpu_drawing(false)
+  for k, (x, y) in line {
+    point_at(tab, x, y)
+    if k == 0 { tab.pointer_down() }
+  }
+
+  tab.set_gpu_drawing(true)
+  tab.pointer_up()
+  wait(300ms)
+}
+
+test "a drag turns the swell, so that a cape's other side is sheltered, and so does the dial" {
+  set_time_limit(8m)
+  tab = open_map()
+  tab.click("Pause")
+  expect tab.is_visible("Swell from W") and color(tab, 160.0, 92.0).is_sea()
+  drag(tab, [(140.0, 40.0), (110.0, 40.0)])
+  skip(tab, 1s)
+  expect tab.is_visible("Swell from E") and color(tab, 160.0, 92.0).is_still_water()
+
+  dial = "Bearing of the swell"
+  tab.point_at(dial, 90.0, 90.0)
+  tab.pointer_down()
+  tab.pointer_up()
+  tab.press_in(dial, "right")
+  expect tab.is_visible("Swell from NW") and tab.attribute(dial, "aria-valuenow") == "320"
+}
+
+test "two fingers zoom in on the spit, and leave the swell alone" {
+  set_time_limit(8m)
+  tab = open_map()
+  expect not colors(tab, 22, 43, 18.0).any(Color.is_pine)
+
+  // This makes everything three times as large, around (58, 60).
+  tab.finger_down(css("canvas"), 290.0, 300.0)
+  tab.finger_down(css("canvas"), 290.0, 340.0, finger: 2)
+  tab.finger_move(css("canvas"), 290.0, 420.0, finger: 2)
+  wait(300ms)
+  expect colors(tab, 22, 43, 18.0).any(Color.is_pine) and tab.is_visible("Swell from W")
+}
+
 test "the page says so if there's no GPU" {
   set_time_limit(8m)
   expect open_tab("/").is_visible("This page needs WebGPU.")

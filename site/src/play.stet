@@ -1,5 +1,6 @@
 // The world that's on the page, and the passing of its time.
 import ./rules/coasts { Coast }
+import ./rules/grid { Point }
 import ./rules/world { World, ticks_per_season }
 
 const ticks_per_second = 30.0
@@ -33,6 +34,13 @@ pub fn start(coast: Coast) {
   @world = World(coast)
   @worlds_begun += 1
 }
+
+pub fn turn_swell(bearing: F64) {
+  @world.turn_swell(bearing - (bearing / 360.0).floor() * 360.0)
+}
+
+// Turns the swell so that it travels this way.
+pub fn send_swell(heading: Point) { turn_swell((-heading.x).atan2(heading.y).to_degrees()) }
 
 pub fn pass_time(seconds: F64) {
   @ticks_due += seconds * ticks_per_second * @speed.factor

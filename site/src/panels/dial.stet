@@ -1,0 +1,75 @@
+// A compass whose arrow is the swell. The faint needle shows how this season's weather has turned
+// it.
+import vectors { vec2 }
+import ../play
+import ../rules/weather
+
+pub view Dial() {
+  var is_held = false
+  live bearing = play.world.swell.round().to_int_clamped(0, 360) % 360
+
+  fn aim(event: PointerEvent) {
+    if @is_held {
+      play.send_swell(vec2(event.x - event.width / 2.0, event.y - event.height / 2.0))
+    }
+  }
+
+  <div class="panel dial">
+    <div
+      role="slider"
+      tabindex="0"
+      aria-label="Bearing of the swell"
+      aria-valuemin="0"
+      aria-valuemax="359"
+      aria-valuenow={@bearing}
+      on.pointerdown={
+        @is_held = true
+        aim(event)
+      }
+      on.pointermove={aim(event)}
+      on.pointerup={@is_held = false}
+      on.pointercancel={@is_held = false}
+      on.keydown={if turn_for(event.key) is some(turn) { play.turn_swell(F64(@bearing + turn)) }}
+    >
+      <Compass
+        swell={play.world.swell}
+        waves={weather.bearing(play.world.swell, play.world.season())}
+      />
+    </div>
+    <p>"Swell from {compass_point(@bearing)}"</p>
+  </div>
+}
+
+view Compass(swell: F64, waves: F64) {
+  <svg viewBox="-50 -50 100 100" aria-hidden="true">
+    <circle class="rim" r="47"/>
+    for tick in 1..16 {
+      <line
+        class="tick"
+        y1="-47"
+        y2={if tick % 4 == 0 { -39 } else { -43 }}
+        transform="rotate({F64(tick) * 22.5})"
+      />
+    }
+    <text y="-35">"N"</text>
+    <path class="needle" d="M0 -34V36M-4 30L0 36L4 30" transform="rotate({waves})"/>
+    <path
+      class="arrow"
+      d="M0 -8V34M-9 24L0 34L9 24M-15 -19Q0 -11 15 -19M-11 -28Q0 -22 11 -28"
+      transform="rotate({swell})"
+    />
+  </svg>
+}
+
+table turn_for(key: Str) -> Int? {
+  "ArrowRight" or "ArrowUp"  => 5
+  "ArrowLeft" or "ArrowDown" => -5
+  else                       => none
+}
+
+fn compass_point(bearing: Int) -> Str {
+  points = "N NNE NE ENE E ESE SE SSE S SSW SW WSW W WNW NW NNW".words().list()
+  points[(bearing * 16 + 180) / 360 % 16]
+}
+
+expect [0, 12, 281, 315, 355].map(compass_point) == ["N", "NNE", "W", "NW", "N"]
