@@ -12,7 +12,7 @@
 
 html, body { margin: 0; height: 100%; overflow: hidden; background: #1c7395; }
 
-canvas { position: fixed; inset: 0; width: 100%; height: 100%; touch-action: none; }
+canvas { position: fixed; inset: 0; width: 100%; height: 100%; cursor: crosshair; touch-action: none; }
 
 /* The panels float over the map, and the gaps between them let the pointer through. */
 .overlay {
@@ -68,3 +68,12 @@ canvas { position: fixed; inset: 0; width: 100%; height: 100%; touch-action: non
 .tick { stroke: #fff8; }
 .needle { stroke: #9fe0e899; stroke-width: 1.5; }
 .arrow { stroke: var(--sand); stroke-width: 3.5; }
+
+.tools { grid-area: tools; align-self: end; display: grid; justify-items: center; gap: 6px; }
+.hint { margin: 0; padding: 3px 12px; border-radius: 14px; background: #0d2b3ea6; text-align: center; }
+.toasts { --toasts-inset: auto 14px 80px auto; }
+
+.sketch { position: fixed; inset: 0; width: 100%; height: 100%; opacity: 0.75; stroke-linecap: round; pointer-events: none; }
+.sketch.swell { stroke: white; stroke-width: 0.4; stroke-dasharray: 0.1 1; }
+.sketch.jetty { stroke: #d5d5d5; stroke-width: 3.2; }
+.sketch.river { stroke: #8fe0ee; stroke-width: 1.4; }

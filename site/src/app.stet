@@ -2,6 +2,7 @@
 import browser
 import gpu
 import graphics
+import widgets/toasts { ToastList }
 import widgets/tooltips { Tooltips }
 import ./hand
 import ./paint/scene { Scene }
@@ -9,6 +10,7 @@ import ./panels/almanac { Almanac }
 import ./panels/dial { Dial }
 import ./panels/ledger { Ledger }
 import ./panels/pace { Pace }
+import ./panels/toolbar { Sketch, Toolbar }
 import ./play
 
 var screen: HTMLCanvasElement? = none
@@ -61,12 +63,15 @@ view Page() {
       on.wheel={hand.turn_wheel(event)}
       on.contextmenu={event.prevent_default()}
     ></canvas>
+    <Sketch/>
     <div class="overlay">
       <Almanac/>
       <Ledger/>
       <Dial/>
+      <Toolbar/>
       <Pace/>
     </div>
+    <ToastList/>
     <Tooltips/>
     if @has_gpu == false { <p class="no-gpu">"This page needs WebGPU."</p> }
   </main>

@@ -26,6 +26,8 @@ fn Color.is_sea(self) -> Bool { @b > @g + 10 and @g > @r + 25 }
 fn Color.is_still_water(self) -> Bool { (@g - @b).abs() < 12 and @g > @r + 50 }
 fn Color.is_sand(self) -> Bool { @r > 180 and @r > @g > @b + 15 }
 fn Color.is_green(self) -> Bool { @g > @r and @g > @b + 25 }
+fn Color.is_land(self) -> Bool { @r > @b + 10 }
+fn Color.is_gray(self) -> Bool { (@r - @b).abs() < 25 and (@r - @g).abs() < 15 }
 fn Color.is_white(self) -> Bool { min(@r, min(@g, @b)) > 205 }
 fn Color.is_gold(self) -> Bool { @r > 215 and @r > @b + 100 }
 fn Color.is_pine(self) -> Bool { @r < 45 and @r < @g < 90 and @b < @g }
@@ -181,6 +183,28 @@ test "two fingers zoom in on the spit, and leave the swell alone" {
   tab.finger_move(css("canvas"), 290.0, 420.0, finger: 2)
   wait(300ms)
   expect colors(tab, 22, 43, 18.0).any(Color.is_pine) and tab.is_visible("Swell from W")
+}
+
+test "a headland, a jetty and a river each appear where they're drawn" {
+  set_time_limit(8m)
+  tab = open_map()
+  tab.click("Headland")
+  drag(tab, [(110.0, 40.0), (120.0, 40.0), (120.0, 55.0)])
+  expect color(tab, 120.0, 50.0).is_land() and color(tab, 112.0, 40.0).is_land()
+  expect not color(tab, 108.0, 55.0).is_land()
+
+  tab.click("Jetty")
+  expect tab.is_visible("Drag out from a beach to catch the drifting sand.")
+  drag(tab, [(30.0, 85.0), (45.0, 70.0), (30.0, 70.0)])
+  expect color(tab, 30.0, 80.5).is_gray() and color(tab, 31.0, 75.0).is_gray()
+  expect color(tab, 40.0, 70.0).is_still_water()
+
+  tab.click("River")
+  expect color(tab, 183.0, 95.0).is_land()
+  drag(tab, [(190.0, 95.0), (165.0, 95.0)])
+  expect color(tab, 183.0, 95.0).is_sea()
+  drag(tab, [(140.0, 60.0), (150.0, 60.0)])
+  expect tab.is_visible("A river has to start on land.")
 }
 
 test "the page says so if there's no GPU" {

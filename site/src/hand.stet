@@ -7,12 +7,22 @@ import ./viewport { Viewport }
 // A drag shorter than this many cells has no clear direction.
 const least_drag = 2.0
 
+pub table Tool | label: Str | hint: Str {
+  swell        | "Swell"    | "Drag across the sea, the way that the waves should run."
+  headland     | "Headland" | "Draw a headland or an island, and see what grows in its lee."
+  jetty        | "Jetty"    | "Drag out from a beach to catch the drifting sand."
+  river        | "River"    | "Draw a river from the land to the sea, to bring more sand."
+}
+
+pub var tool = Tool.swell
 pub var shown = Viewport()
 
 // The line that's being drawn, which is empty between drags.
 pub var line: List<Point> = []
 
 var pointers = gestures.Pointers()
+
+pub fn choose(chosen: Tool) { (@tool, @line) = (chosen, []) }
 
 pub fn fit_window() {
   (width, height) = Window.size()
@@ -28,7 +38,9 @@ pub fn turn_wheel(event: PointerEvent) {
 pub fn press(event: PointerEvent) {
   @pointers.press(event)
   @line = []
-  if @pointers.count() == 1 and event.button == 0 { draw_to(@shown.point_under(event.x, event.y)) }
+  if @pointers.count() == 1 and event.button == 0 {
+    @line.push(@shown.point_under(event.x, event.y))
+  }
 }
 
 pub fn move(event: PointerEvent) {
@@ -36,12 +48,13 @@ pub fn move(event: PointerEvent) {
   point = @shown.point_under(event.x, event.y)
   match @line.last() {
     none => @shown.follow(motion)
-    some(last) => if (point - last).length() >= 1.0 { draw_to(point) }
+    some(last) => if (point - last).length() >= 1.0 { extend_line(last, point) }
   }
 }
 
 pub fn lift(event: PointerEvent) {
   @pointers.lift(event)
+  finish_line()
   @line = []
 }
 
@@ -50,8 +63,23 @@ pub fn cancel(event: PointerEvent) {
   @line = []
 }
 
-fn draw_to(point: Point) {
-  @line.push(point)
-  drag = point - @line[0]
-  if drag.length() >= least_drag { play.send_swell(drag) }
+fn extend_line(last: Point, point: Point) {
+  first = @line[0]
+  if @tool is :swell | :jetty { @line = [first, point] } else { @line.push(point) }
+  match @tool {
+    :swell => if (point - first).length() >= least_drag { play.send_swell(point - first) }
+    :headland => play.add_headland(last, point)
+    else => {}
+  }
+}
+
+fn finish_line() {
+  last = @line.last() else return
+  first = @line[0]
+  match @tool {
+    :headland => play.add_headland(last, last)  // So a tap makes an island.
+    :jetty => if (last - first).length() >= least_drag { play.add_jetty(first, last) }
+    :river => play.add_river(@line)
+    else => {}
+  }
 }

@@ -1,7 +1,8 @@
 // The world that's on the page, and the passing of its time.
+import widgets/toasts
 import ./rules/coasts { Coast }
 import ./rules/grid { Point }
-import ./rules/world { World, ticks_per_season }
+import ./rules/world { RiverRefusal, World, most_rivers, ticks_per_season }
 
 const ticks_per_second = 30.0
 
@@ -41,6 +42,19 @@ pub fn turn_swell(bearing: F64) {
 
 // Turns the swell so that it travels this way.
 pub fn send_swell(heading: Point) { turn_swell((-heading.x).atan2(heading.y).to_degrees()) }
+
+pub fn add_headland(from: Point, to: Point) { @world.add_headland(from, to) }
+
+pub fn add_jetty(from: Point, to: Point) { @world.add_jetty(from, to) }
+
+pub fn add_river(line: [Point]) {
+  @world.add_river(line) catch RiverRefusal(refusal) {
+    match refusal {
+      :all_at_sea => toasts.show("A river has to start on land.")
+      :too_many => toasts.show("This coast has room for only {most_rivers} rivers.")
+    }
+  }
+}
 
 pub fn pass_time(seconds: F64) {
   @ticks_due += seconds * ticks_per_second * @speed.factor

@@ -9,6 +9,7 @@ import ./chart { Chart }
 import ./dunes
 import ./grains
 import ./headland
+import ./jetties
 import ./light
 import ./pines
 import ./sea
@@ -57,6 +58,7 @@ pub fn Scene.draw(self, world: World, canvas: HTMLCanvasElement, camera: Camera2
     pass.camera = camera
     pass.fill(pixel => @map_color(pixel.position_2d(), pixel_size))
     grains.draw(edit pass, world.shore)
+    jetties.draw(edit pass, world.jetties)
     pines.draw(edit pass, @terrain, @chart, @channels, @now, pixel_size)
     pass.fill_with_alpha(
       :multiply,
