@@ -74,6 +74,7 @@ canvas { position: fixed; inset: 0; width: 100%; height: 100%; cursor: crosshair
 .toasts { --toasts-inset: auto 14px 80px auto; }
 
 .sketch { position: fixed; inset: 0; width: 100%; height: 100%; opacity: 0.75; stroke-linecap: round; pointer-events: none; }
+.sketch.walk { opacity: 1; }
 .sketch.swell { stroke: white; stroke-width: 0.4; stroke-dasharray: 0.1 1; }
 .sketch.jetty { stroke: #d5d5d5; stroke-width: 3.2; }
 .sketch.river { stroke: #8fe0ee; stroke-width: 1.4; }

@@ -45,7 +45,7 @@ task animate {
 
     graphics.resize_to_display(canvas)
     hand.fit_window()
-    scene.update(play.world, F32(seconds))
+    scene.update(play.world, F32(seconds), hand.season_underfoot)
     scene.draw(play.world, canvas, hand.shown.camera())
   }
 }

@@ -207,6 +207,23 @@ test "a headland, a jetty and a river each appear where they're drawn" {
   expect tab.is_visible("A river has to start on land.")
 }
 
+test "the walker sees the coast as it was when her ridge was the beach" {
+  set_time_limit(8m)
+  tab = open_map()
+  tab.click("Walk")
+  point_at(tab, 56.0, 56.0)
+  wait(300ms)
+  expect tab.is_visible("This ridge was the beach in the summer of year 2.")
+  expect tab.attribute(css(".walker"), "transform") == "translate(56 56) scale(0.2)"
+  expect color(tab, 72.0, 62.0).is_sea() and color(tab, 56.0, 55.5).is_sand()
+  expect not colors(tab, 46, 53, 46.0).any(Color.is_pine)
+
+  point_at(tab, 130.0, 50.0)
+  wait(300ms)
+  expect tab.is_visible("Point at a ridge, to see the coast that it once was.")
+  expect color(tab, 72.0, 62.0).is_land()
+}
+
 test "the page says so if there's no GPU" {
   set_time_limit(8m)
   expect open_tab("/").is_visible("This page needs WebGPU.")

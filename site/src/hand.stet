@@ -12,6 +12,7 @@ pub table Tool | label: Str | hint: Str {
   headland     | "Headland" | "Draw a headland or an island, and see what grows in its lee."
   jetty        | "Jetty"    | "Drag out from a beach to catch the drifting sand."
   river        | "River"    | "Draw a river from the land to the sea, to bring more sand."
+  walk         | "Walk"     | "Point at a ridge, to see the coast that it once was."
 }
 
 pub var tool = Tool.swell
@@ -20,9 +21,17 @@ pub var shown = Viewport()
 // The line that's being drawn, which is empty between drags.
 pub var line: List<Point> = []
 
+// Where the pointer was last seen on the map.
+var place: Point? = none
+
+pub live walker = if @tool == :walk { @place } else { none }
+
+// The season whose ridge the walker is standing on.
+pub live season_underfoot = if @walker is some(point) { play.world.season_at(point) } else { none }
+
 var pointers = gestures.Pointers()
 
-pub fn choose(chosen: Tool) { (@tool, @line) = (chosen, []) }
+pub fn choose(chosen: Tool) { (@tool, @line, @place) = (chosen, [], none) }
 
 pub fn fit_window() {
   (width, height) = Window.size()
@@ -36,6 +45,7 @@ pub fn turn_wheel(event: PointerEvent) {
 
 // A second finger or another button draws nothing, and moves the map.
 pub fn press(event: PointerEvent) {
+  @place = @shown.point_under(event.x, event.y)
   @pointers.press(event)
   @line = []
   if @pointers.count() == 1 and event.button == 0 {
@@ -44,8 +54,9 @@ pub fn press(event: PointerEvent) {
 }
 
 pub fn move(event: PointerEvent) {
-  motion = @pointers.move(event) else return
   point = @shown.point_under(event.x, event.y)
+  @place = point
+  motion = @pointers.move(event) else return
   match @line.last() {
     none => @shown.follow(motion)
     some(last) => if (point - last).length() >= 1.0 { extend_line(last, point) }

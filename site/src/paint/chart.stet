@@ -67,6 +67,16 @@ pub fn Chart.slope_at(self, point: Vec2) -> Vec2 {
   ) / 0.3
 }
 
+// How much of the ground within `radius` of a point had become a ridge by this time.
+pub fn Chart.share_risen(self, point: Vec2, radius: F32, then: F32) -> F32 {
+  var share: F32 = 0
+  for offset in [vec2(1, 0.4), vec2(-0.4, 1), vec2(-1, -0.4), vec2(0.4, -1)] {
+    share += smoothstep(0, 0.05, @dune_at(point + offset * radius, then).age) / 4
+  }
+
+  share
+}
+
 fn Chart.crest_at(self, point: Vec2) -> F32 { @relief.sample(point / map_size).r }
 
 fn Patch.new(piece: Piece) -> Patch {

@@ -1,6 +1,6 @@
 // The color of land that's made of sand. A bare beach rises into a ridge, grass takes its crest,
 // and the hollows turn slowly to meadow.
-import shading { Rgb, Vec2, noise, smoothstep, srgb }
+import shading { Rgb, Vec2, noise, smoothstep, srgb, white }
 import ./chart { Chart }
 import ./light { mottle }
 import ./terrain { Site }
@@ -12,6 +12,7 @@ const marram = srgb(0xa9bb5f)
 const turf = srgb(0x5f8c45)
 const forest_floor = srgb(0x3c6339)
 const meadow = srgb(0xc3c67c)
+const former_sea = srgb(0x3fa3bd)
 const rushes = srgb(0x8fb57a)
 
 // `now` is in seasons.
@@ -35,4 +36,11 @@ pub fn color(point: Vec2, site: Site, chart: Chart, now: F32) -> Rgb {
 
   grain = 0.97 + noise(point * 9) * 0.06
   sand.mix(plants, grass) * light.on_slope(chart.slope_at(point) * risen * 0.27) * grain
+}
+
+// Floods the ridges that were still to come at that time, and outlines the coast as it was.
+pub fn look_back(land: Rgb, point: Vec2, chart: Chart, then: F32, pixel_size: F32) -> Rgb {
+  risen = chart.share_risen(point, pixel_size * 1.5, then)
+  flooded = former_sea * (0.9 + chart.dune_at(point, then).crest * 0.25)
+  flooded.mix(land, risen).mix(white, risen * (1 - risen) * 4)
 }

@@ -16,7 +16,7 @@ import ./sea
 import ./swell { Swell }
 import ./terrain { Terrain }
 
-// `time` is in seconds, and `now` is the world's own time, in seasons.
+// `time` is in seconds, and `now` is the time that's shown, in seasons.
 pub type Scene {
   terrain: Terrain,
   chart: Chart,
@@ -25,6 +25,7 @@ pub type Scene {
   surveys_seen: Int,
   time: F32 = 0,
   now: F32 = 0,
+  is_looking_back: Bool = false,
 }
 
 pub fn Scene.new(world: World) -> Scene {
@@ -37,10 +38,12 @@ pub fn Scene.new(world: World) -> Scene {
   }
 }
 
-// Catches up with the world, `seconds` after the last frame.
-pub fn Scene.update(edit self, world: World, seconds: F32) {
+// Catches up with the world, `seconds` after the last frame. With a `past_season`, the ridges are
+// shown as they were at its end.
+pub fn Scene.update(edit self, world: World, seconds: F32, past_season: Int?) {
   @time += seconds
-  @now = F32(world.ticks) / F32(ticks_per_season)
+  @now = past_season.map(season => F32(season + 1)) else (F32(world.ticks) / F32(ticks_per_season))
+  @is_looking_back = past_season is not none
   @terrain.update(world.shore.ground)
   @chart.update(world.shore.ridges, world.season())
   if replace(edit @surveys_seen, world.surveys) != world.surveys {
@@ -75,7 +78,12 @@ fn Scene.map_color(self, point: Vec2, pixel_size: F32) -> Rgb {
   var color = black
   if land < 1 { color = sea.color(point, site, surface, @time) }
   if land > 0 and rock < 1 {
-    color = color.mix(dunes.color(point, site, @chart, @now), land)
+    var sand = dunes.color(point, site, @chart, @now)
+    if @is_looking_back {
+      sand = dunes.look_back(sand, point, @chart, @now, pixel_size)
+    }
+
+    color = color.mix(sand, land)
   }
 
   if rock > 0 {

@@ -45,6 +45,12 @@ pub fn World.new(coast: Coast) -> World {
 
 pub fn World.season(self) -> Int { @ticks / ticks_per_season }
 
+// The season of the ridge at a point, unless rock has been drawn over it since.
+pub fn World.season_at(self, point: Point) -> Int? {
+  if @shore.ground.is_rock(grid.cell_under(point)) { return none }
+  @shore.ridges.season_at(point)
+}
+
 // ## What a person can do
 
 pub fn World.turn_swell(edit self, bearing: F64) {
