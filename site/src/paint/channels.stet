@@ -2,7 +2,7 @@
 import gpu
 import graphics { Sampler, Texture }
 import shading { Quad, Rgb, Vec2, gray, noise, saturate, smoothstep, srgb, transparent }
-import ../rules/grid
+import ../rules/grid { Point }
 import ../rules/river { River }
 import ./shapes
 import ./terrain { map_size }
@@ -50,10 +50,18 @@ pub fn Channels.paint_over(self, land: Rgb, point: Vec2, time: F32) -> Rgb {
 // A river widens as it goes.
 fn reaches_of(river: River) -> List<Reach> {
   List.filled_by(river.course.size - 1, k => Reach {
-    from: river.course[k].to_f32(),
-    to: river.course[k + 1].to_f32(),
-    radius: min(0.8 + F32(k) * 0.03, 1.7),
+    from: rounded_bend(river.course, k),
+    to: rounded_bend(river.course, k + 1),
+    radius: min(0.8 + F32(k) * 0.03, 1.5),
   })
+}
+
+// A mouth advances cell by cell, so each bend is drawn up to a cell nearer to those around it.
+fn rounded_bend(course: [Point], k: Size) -> Vec2 {
+  span = min(3, min(k, course.size - 1 - k))
+  var pull = Point.zero()
+  for point in course[k - span..=k + span] { pull += (point - course[k]) / F64(span * 2 + 1) }
+  (course[k] + pull / max(pull.length(), 1.0)).to_f32()
 }
 
 fn Reach.nearness(self, point: Vec2) -> F32 {

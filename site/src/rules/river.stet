@@ -39,8 +39,9 @@ pub fn River.is_supplying(self, waves: Waves) -> Bool {
 pub fn River.find_sea(edit self, waters: Waters, swell: Point) {
   if waters.is_open[grid.cell_under(@mouth())] { return }
 
-  // The drift pushes a river's mouth along the coast.
-  goal = nearest_open_sea(@mouth() + swell * 0.7, waters) else return
+  // The drift pushes a river's mouth along the coast, by fits and starts.
+  push = swell * (0.45 + (F64(@course.size) * 0.4).sin() * 0.4)
+  goal = nearest_open_sea(@mouth() + push, waters) else return
 
   // No bend is sharp enough to lead away from the goal.
   while (goal - @mouth()).length() > reach_length {
