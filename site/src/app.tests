@@ -74,6 +74,16 @@ test "waves break on the open shore, and not on the sheltered one" {
   expect not colors(tab, 36, 42, 83.5).any(Color.is_white)
 }
 
+test "a gull flies over the sea, and swans keep to sheltered water" {
+  set_time_limit(8m)
+  tab = open_map()
+  expect colors(tab, 103, 106, 62.8).any(Color.is_white)
+  expect colors(tab, 25, 27, 78.2).any(Color.is_white)
+
+  // There would be a swan here too, if the sea were calm.
+  expect not colors(tab, 145, 147, 72.9).any(Color.is_white)
+}
+
 test "the spit has pines at its root, rows of grass further on and a bare tip, even on a new GPU" {
   set_time_limit(8m)
   tab = open_map()

@@ -16,8 +16,8 @@ pub fn mottle(point: Vec2) -> F32 {
     + noise(point.rotate(vec2(4.1, -1.6))) * 0.15
 }
 
-// The shadows of passing clouds.
-pub fn under_clouds(point: Vec2, time: F32) -> Rgb {
-  cover = smoothstep(0.52, 0.75, mottle(point * 0.022 - vec2(0.014, 0.005) * time))
-  rgb(1, 1, 1).mix(rgb(0.76, 0.8, 0.87), cover)
+// The shadows of passing clouds, which cover more of the sky as `gloom` goes to 1.0.
+pub fn under_clouds(point: Vec2, time: F32, gloom: F32) -> Rgb {
+  cover = smoothstep(0.52, 0.75, mottle(point * 0.022 - vec2(0.014, 0.005) * time) + gloom * 0.25)
+  rgb(1, 1, 1).mix(rgb(0.7, 0.74, 0.82), cover)
 }

@@ -2,8 +2,10 @@
 // world if the browser takes its GPU away.
 import browser
 import graphics { Frame }
-import shading { Camera2d, Rgb, Vec2, black, smoothstep }
+import shading { Camera2d, Rgb, Vec2, black, saturate, smoothstep }
 import ../rules/world { World, ticks_per_season }
+import ../rules/weather
+import ./birds
 import ./channels { Channels }
 import ./chart { Chart }
 import ./dunes
@@ -16,7 +18,8 @@ import ./sea
 import ./swell { Swell }
 import ./terrain { Terrain }
 
-// `time` is in seconds, and `now` is the time that's shown, in seasons.
+// `time` is in seconds, and `now` is the time that's shown, in seasons. `gloom` rises to 1.0 in a
+// gale.
 pub type Scene {
   terrain: Terrain,
   chart: Chart,
@@ -25,6 +28,7 @@ pub type Scene {
   surveys_seen: Int,
   time: F32 = 0,
   now: F32 = 0,
+  gloom: F32 = 0,
   is_looking_back: Bool = false,
 }
 
@@ -42,6 +46,8 @@ pub fn Scene.new(world: World) -> Scene {
 // shown as they were at its end.
 pub fn Scene.update(edit self, world: World, seconds: F32, past_season: Int?) {
   @time += seconds
+  @gloom =
+    saturate(@gloom + (if weather.has_gales(world.season()) { seconds } else { -seconds }) * 0.6)
   @now = past_season.map(season => F32(season + 1)) else (F32(world.ticks) / F32(ticks_per_season))
   @is_looking_back = past_season is not none
   @terrain.update(world.shore.ground)
@@ -61,11 +67,13 @@ pub fn Scene.draw(self, world: World, canvas: HTMLCanvasElement, camera: Camera2
     pass.camera = camera
     pass.fill(pixel => @map_color(pixel.position_2d(), pixel_size))
     grains.draw(edit pass, world.shore)
+    birds.draw_swans(edit pass, @terrain, @swell, @time)
     jetties.draw(edit pass, world.jetties)
     pines.draw(edit pass, @terrain, @chart, @channels, @now, pixel_size)
+    birds.draw_gulls(edit pass, @time)
     pass.fill_with_alpha(
       :multiply,
-      pixel => light.under_clouds(pixel.position_2d(), @time).opaque(),
+      pixel => light.under_clouds(pixel.position_2d(), @time, @gloom).opaque(),
     )
   })
 }
