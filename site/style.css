@@ -10,6 +10,8 @@
   --font-heading: "Iowan Old Style", Palatino, Georgia, serif;
 }
 
+main.dark, .toasts { --popover: var(--ink); --card: var(--ink); --accent: #24506a; --muted: #24506a; }
+
 html, body { margin: 0; height: 100%; overflow: hidden; background: #1c7395; }
 
 canvas { position: fixed; inset: 0; width: 100%; height: 100%; cursor: crosshair; touch-action: none; }
@@ -36,7 +38,15 @@ canvas { position: fixed; inset: 0; width: 100%; height: 100%; cursor: crosshair
 .buttons > button[aria-pressed="true"] { color: var(--ink); background: var(--sand); }
 .pace { grid-area: pace; place-self: end; }
 
-.almanac { grid-area: almanac; padding: 2px 8px; text-shadow: 0 1px 6px var(--ink); }
+.almanac {
+  grid-area: almanac;
+  place-self: start;
+  padding: 2px 8px;
+  border-radius: 40px;
+  background: #0d2b3e70;
+  box-shadow: 0 0 60px 55px #0d2b3e70;
+}
+
 .almanac h1 { margin: 0; font-size: 30px; font-weight: 400; color: var(--sand); }
 .almanac p { margin: 2px 0 6px; }
 .date { font-size: 16px; }
@@ -78,3 +88,26 @@ canvas { position: fixed; inset: 0; width: 100%; height: 100%; cursor: crosshair
 .sketch.swell { stroke: white; stroke-width: 0.4; stroke-dasharray: 0.1 1; }
 .sketch.jetty { stroke: #d5d5d5; stroke-width: 3.2; }
 .sketch.river { stroke: #8fe0ee; stroke-width: 1.4; }
+
+@media (max-width: 860px) {
+  .overlay {
+    inset: 8px;
+    grid-template:
+      "almanac ledger" auto
+      ".       .     " 1fr
+      "dial    pace  " auto
+      "tools   tools " auto / 1fr auto;
+  }
+}
+
+@media (max-width: 860px), (max-height: 500px) {
+  .almanac h1 { font-size: 18px; line-height: 1.1; }
+  .almanac p, .hint { font-size: 12px; }
+  .ledger { width: 222px; padding: 6px 10px; font-size: 11px; }
+  .dial { width: 104px; }
+  .dial p { font-size: 11px; }
+}
+
+@media (max-width: 480px) {
+  .tools .buttons > button { flex-direction: column; gap: 2px; height: auto; padding: 6px 10px; font-size: 12px; }
+}

@@ -234,6 +234,17 @@ test "the walker sees the coast as it was when her ridge was the beach" {
   expect color(tab, 72.0, 62.0).is_land()
 }
 
+test "the controls fit on a phone" {
+  set_time_limit(8m)
+  tab = open_blank_tab()
+  tab.resize(360, 740)
+  tab.visit("/")
+  for panel in [css(".almanac"), css(".ledger"), css(".dial"), css(".tools"), css(".pace")] {
+    box = tab.bounding_box(panel)
+    expect box.x >= 0.0 and box.x + box.width <= 360.0 and box.y + box.height <= 740.0
+  }
+}
+
 test "the page says so if there's no GPU" {
   set_time_limit(8m)
   expect open_tab("/").is_visible("This page needs WebGPU.")
