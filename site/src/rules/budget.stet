@@ -6,7 +6,8 @@ pub spec fn Budget.adds_up(self) -> Bool { @supplied == @in_ridges + @in_transit
 
 // Converts a budget of liters. Rounding the running totals, and not each part, keeps the sum exact.
 pub fn Budget.in_cubic_meters(self) -> Budget {
-  claim if @adds_up() { result.adds_up() }
+  proved require @adds_up()
+  claim result.adds_up()
   claim is_near(result.supplied, @supplied) and is_near(result.in_ridges, @in_ridges)
   claim is_near(result.in_transit, @in_transit) and is_near(result.lost, @lost)
 

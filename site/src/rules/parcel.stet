@@ -20,8 +20,12 @@ const trickle = 350.0
 // Dropped sand is spread over this many cells in each direction.
 const heap_radius = 3
 
-// `tag` lets a picture tell neighboring parcels apart.
-pub data Parcel { spot: Spot, load: Level, tag: u16 }
+// Only `wash` can move a parcel. `tag` lets a picture tell neighboring parcels apart.
+pub type Parcel { pub readonly spot: Spot, pub load: Level, pub readonly tag: u16 }
+
+pub fn Parcel.new(point: Point, tag: u16) -> Parcel {
+  Parcel { spot: Spot.near(point), load: fresh_load, tag }
+}
 
 // Moves the parcel on by one tick, and lets some of its sand settle.
 pub fn Parcel.wash(edit self, edit ground: Ground, waves: Waves, vigor: F64) {

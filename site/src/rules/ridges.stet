@@ -18,6 +18,10 @@ pub type Ridges { pub readonly pieces: List<Piece> = [], pub readonly levels: Li
   }
   claim every piece in @pieces { is_under(piece.after, corners(@levels, piece.square)) }
 
+pub spec fn Ridges.continues(self, earlier: Ridges) -> Bool {
+  @pieces.size >= earlier.pieces.size and @pieces[..earlier.pieces.size] == earlier.pieces
+}
+
 spec fn follows(earlier: Piece, later: Piece) -> Bool {
   earlier.square != later.square or is_under(earlier.after, later.before)
 }
@@ -41,10 +45,15 @@ pub fn Ridges.new(ground: Ground) -> Ridges { Ridges { levels: levels_of(ground)
 pub fn Ridges.add(edit self, ground: Ground, season: Int) {
   proved require every cell in 0..cell_count { @levels[cell] <= ground.level(cell) }
   claim every cell in 0..cell_count { @levels[cell] == ground.level(cell) }
-  claim @pieces.size >= old @pieces.size and @pieces[..old @pieces.size] == old @pieces
+  claim @continues(old self)
 
   levels = levels_of(ground)
   for square in 0..cell_count {
+    // The squares that are still to come have only their old pieces.
+    invariant every piece in @pieces {
+      piece.square < square or is_under(piece.after, corners(@levels, piece.square))
+    }
+
     (before, after) = (corners(@levels, square), corners(levels, square))
     if before.lowest() < sea_level <= after.highest() and before != after {
       @pieces.push(Piece { square, season, before, after })

@@ -1,7 +1,6 @@
 // All of the world's sand. Other modules can only change a Shore through these methods, so its
 // rules hold whatever they do.
 import ./budget { Budget }
-import ./drift { Spot }
 import ./grid { Point, cell_count }
 import ./ground { Ground, Stroke }
 import ./parcel { Parcel, fresh_load, grows_where_exposed }
@@ -22,6 +21,8 @@ pub type Shore {
   claim every method { has_kept(old @ground, @ground) and @lost >= old @lost }
   // So the coast is never behind the newest ridge.
   claim every cell in 0..cell_count { @ridges.levels[cell] <= @ground.level(cell) }
+  // A ridge stays as it was recorded.
+  claim every method { @ridges.continues(old @ridges) }
 
 spec fn has_kept(before: Ground, after: Ground) -> Bool {
   every cell in 0..cell_count {
@@ -56,8 +57,7 @@ pub fn Shore.end_season(edit self, season: Int) { @ridges.add(@ground, season) }
 pub fn Shore.supply(edit self, point: Point) {
   claim @supplied == old @supplied + fresh_load and identical(@ground, old @ground)
 
-  tag = u16.wrap(@supplied / fresh_load)
-  @parcels.push(Parcel { spot: Spot.near(point), load: fresh_load, tag })
+  @parcels.push(Parcel(point, u16.wrap(@supplied / fresh_load)))
   @supplied += fresh_load
 }
 
