@@ -74,6 +74,23 @@ test "waves break on the open shore, and not on the sheltered one" {
   expect not colors(tab, 36, 42, 83.5).any(Color.is_white)
 }
 
+// How unlike two lines are, once the first has been moved east by some pixels.
+fn mismatch(before: [Color], after: [Color], shift: Int) -> Int {
+  var total = 0
+  for k in 5..before.size - 5 { total += (before[k].g - after[k + shift].g).abs() }
+  total
+}
+
+test "the crests of a swell from the west roll east" {
+  set_time_limit(8m)
+  tab = open_map()
+  before = colors(tab, 90, 110, 25.0)
+  wait(250ms)
+  after = colors(tab, 90, 110, 25.0)
+  expect mismatch(before, after, 3) * 2
+    < min(mismatch(before, after, 0), mismatch(before, after, -3))
+}
+
 test "a gull flies over the sea, and swans keep to sheltered water" {
   set_time_limit(8m)
   tab = open_map()
