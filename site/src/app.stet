@@ -30,7 +30,7 @@ task find_gpu {
 }
 
 task animate {
-  run while @has_gpu == true and @screen is some(canvas)
+  run while play.is_ready and @has_gpu == true and @screen is some(canvas)
   restart on play.worlds_begun
 
   var scene = Scene(play.world)

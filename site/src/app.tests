@@ -5,6 +5,9 @@ with test_tabs
 // The window shows the whole map, at this many pixels to a cell. Places here are all in cells.
 const scale = 5.0
 
+// The page's first six years are over in this time, by its own clock.
+const head_start = 30ms
+
 data Color { r: Int, g: Int, b: Int }
 
 fn open_map() -> BrowserTab {
@@ -13,6 +16,7 @@ fn open_map() -> BrowserTab {
   tab.resize(960, 600)
   tab.set_frame_rate(4)
   tab.visit("/")
+  wait(head_start)
   wait(600ms)
   tab
 }
@@ -251,11 +255,29 @@ test "the walker sees the coast as it was when her ridge was the beach" {
   expect color(tab, 72.0, 62.0).is_land()
 }
 
+test "the page loads first, and only then works out its head start" {
+  set_time_limit(8m)
+  tab = open_tab("/")
+  expect figures(tab) == [0, 0, 0, 0]
+  wait(1s)
+  expect tab.texts(css(".date"))[0].lower_ascii() == "spring of year 7"
+}
+
+test "a new coast ends the head start" {
+  set_time_limit(8m)
+  tab = open_tab("/")
+  tab.click("New coast")
+  tab.click("Long Strand")
+  wait(1s)
+  expect figures(tab) == [0, 0, 0, 0]
+}
+
 test "the controls fit on a phone" {
   set_time_limit(8m)
   tab = open_blank_tab()
   tab.resize(360, 740)
   tab.visit("/")
+  wait(head_start)
   for panel in [css(".almanac"), css(".ledger"), css(".dial"), css(".tools"), css(".pace")] {
     box = tab.bounding_box(panel)
     expect box.x >= 0.0 and box.x + box.width <= 360.0 and box.y + box.height <= 740.0

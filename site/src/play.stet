@@ -20,13 +20,20 @@ pub var speed = Speed.normal
 // This counts the worlds, so that the page can tell when there's a new one to draw.
 pub var worlds_begun = 1
 
-pub var world = aged(:bay, head_start_seasons)
+pub var world = World(:bay)
 var ticks_due = 0.0
 
-fn aged(coast: Coast, seasons: Int) -> World {
-  var older = World(coast)
-  for _ in 0..seasons * ticks_per_season { older.tick() }
-  older
+// Only the first world has a head start, and it isn't drawn until that's over.
+pub live is_ready = @worlds_begun > 1 or @world.season() >= head_start_seasons
+
+// This goes a season at a time. All at once, it would hold up the page's load on a busy machine.
+task take_head_start {
+  run while not @is_ready
+
+  loop {
+    await sleep(1ms)
+    for _ in 0..ticks_per_season { @world.tick() }
+  }
 }
 
 pub fn set_speed(chosen: Speed) { @speed = chosen }
