@@ -14,6 +14,35 @@ test "a spit grows from the headland with the swell, and gains a ridge each seas
   expect seasons is [root, middle, tip] and root < middle < tip
 }
 
+// The spit of Hook Bay grows to the southeast, so its tip is its southernmost sand.
+fn tip_of_spit(world: World) -> Point {
+  land = grid.cells_around(vec2(68.0, 62.0), 22).filter(cell => world.shore.ground.is_land(cell))
+  grid.center(land.last() else panic("there's no spit"))
+}
+
+test "in each third year's gales, the spit hooks back around its tip" {
+  set_time_limit(120s)
+  var world = World(:bay)
+  for gales in [10, 22] {
+    pass_seasons(edit world, 6)
+    earlier_tip = tip_of_spit(world)
+    pass_seasons(edit world, 4)
+    tip = tip_of_spit(world)
+    pass_seasons(edit world, 2)
+    hook = tip_of_spit(world)
+
+    // It was growing east, and now it has gone past its tip and turned back to the west.
+    expect tip.x > earlier_tip.x + 3.0
+    expect hook.x < tip.x - 3.0 and hook.y > tip.y + 3.0
+    expect world.season_at(tip + vec2(0.0, 1.0)) == gales and world.season_at(hook) == gales + 1
+
+    // There's water in its crook, between its end and the spit's own inner shore.
+    is_land =
+      [5.0, 10.0].map(north => world.shore.ground.is_land(grid.cell_under(hook - vec2(2.0, north))))
+    expect is_land == [false, true]
+  }
+}
+
 test "each coast's river is bringing sand from the start" {
   world = World(each(Coast.all))
   expect world.rivers[0].is_supplying(world.waves)
