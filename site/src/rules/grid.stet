@@ -36,6 +36,16 @@ pub fn neighbors(cell: Cell) -> [Cell; 4] {
   [cell_at(x - 1, y), cell_at(x + 1, y), cell_at(x, y - 1), cell_at(x, y + 1)]
 }
 
+// A cell and the eight that touch it. At an edge, some of these are repeated.
+pub fn block_around(cell: Cell) -> [Cell; 9] {
+  (x, y) = (cell % width, cell / width)
+  [
+    cell_at(x - 1, y - 1), cell_at(x, y - 1), cell_at(x + 1, y - 1),
+    cell_at(x - 1, y), cell, cell_at(x + 1, y),
+    cell_at(x - 1, y + 1), cell_at(x, y + 1), cell_at(x + 1, y + 1),
+  ]
+}
+
 // The cells whose centers are less than `radius` from a point.
 pub fn cells_around(point: Point, radius: u8) -> List<Cell> {
   middle = cell_under(point)
@@ -67,4 +77,5 @@ expect cell_under(center(cell_at(7, 9))) == 9 * 192 + 7
 expect cell_under(vec2(-3.0, 500.0)) == 119 * 192
 expect cells_around(vec2(0.5, 0.5), 2) == [0, 1, 192, 193]
 expect neighbors(0) == [0, 1, 0, 192]
+expect block_around(193) == [0, 1, 2, 192, 193, 194, 384, 385, 386]
 expect blend(vec2(3.25, 8.0), cell => center(cell).x + center(cell).y * 10.0) == 83.25

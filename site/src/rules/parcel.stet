@@ -39,11 +39,11 @@ pub fn Parcel.wash(edit self, edit ground: Ground, waves: Waves, vigor: F64) {
   @load = heap(edit ground, waves, point, liters_to_drop(@load, point, surf, ground), @load)
 }
 
-// No rock has changed, no sand has gone, and no sheltered cell has gained any.
+// No rock has changed, no sand has gone, and none has settled in shelter or by still water.
 pub spec fn grows_where_exposed(before: Ground, after: Ground, waves: Waves) -> Bool {
   after.rock == before.rock and every cell in 0..cell_count {
     after.sand[cell] >= before.sand[cell]
-      and (after.sand[cell] == before.sand[cell] or not waves.is_sheltered(cell))
+      and (after.sand[cell] == before.sand[cell] or waves.can_build(cell))
   }
 }
 
@@ -65,7 +65,7 @@ fn heap(edit ground: Ground, waves: Waves, point: Point, liters: F64, load: Leve
 
   var left = load
   for cell in grid.cells_around(point, heap_radius) {
-    if waves.is_sheltered(cell) { continue }
+    if not waves.can_build(cell) { continue }
     share = heap_share(grid.center(cell) - point)
     left -= ground.lay_sand(cell, (liters * share + 0.5).to_int_clamped(0, left))
   }

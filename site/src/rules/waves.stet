@@ -20,9 +20,10 @@ const never_arrives = 1e6
 // how many cells the crest lags behind where it would be on an empty sea.
 pub data Wave { push: Point, detour: F64 }
 
-// `swell` is the direction of travel on the open sea.
-pub type Waves { pub readonly swell: Point, pub readonly cells: List<Wave?> }
-  where cells.size == cell_count
+// `swell` is the direction of travel on the open sea. `is_still` marks the water that no wave
+// reaches, and its banks.
+pub type Waves { pub readonly swell: Point, pub readonly cells: List<Wave?>, is_still: List<Bool> }
+  where cells.size == cell_count and is_still.size == cell_count
 
 // `bearing` is where the swell comes from, in degrees clockwise from north.
 pub fn Waves.new(ground: Ground, bearing: F64) -> Waves {
@@ -31,7 +32,7 @@ pub fn Waves.new(ground: Ground, bearing: F64) -> Waves {
   arrivals = find_arrivals(is_land, swell)
   var cells = List.filled_by(cell_count, cell => wave_in(cell, arrivals, swell))
   for _ in 0..run_up { run_up_beach(edit cells, is_land) }
-  Waves { swell, cells }
+  Waves { swell, is_still: find_still_shores(cells, is_land), cells }
 }
 
 pub fn Waves.reach(self, cell: Cell) -> Bool { @cells[cell] is not none }
@@ -42,6 +43,14 @@ pub fn Waves.is_sheltered(self, cell: Cell) -> Bool {
   claim if not @reach(cell) { result }
 
   not @reach(cell) or @strength(cell) < least_strength
+}
+
+// Waves that run up one side of a thin bar get to the far bank. Sand that they left there would
+// move the shore of the still water behind it.
+pub fn Waves.can_build(self, cell: Cell) -> Bool {
+  claim if result { not @is_sheltered(cell) }
+
+  not @is_still[cell] and not @is_sheltered(cell)
 }
 
 pub fn Waves.push_at(self, point: Point) -> Point {
@@ -140,4 +149,18 @@ fn mean_wave_beside(cell: Cell, cells: [Wave?]) -> Wave? {
 
   if count == 0.0 { return none }
   Wave { push: push / count, detour: detour / count }
+}
+
+// Sea that only meets still water at a corner isn't marked. If it couldn't fill, it would become a
+// pond in its turn, and a chain of those would cut through every later ridge.
+fn find_still_shores(cells: [Wave?], is_land: [Bool]) -> List<Bool> {
+  var is_still = List.filled(cell_count, false)
+  for cell in 0..cell_count {
+    if is_land[cell] or cells[cell] is not none { continue }
+    for near in grid.block_around(cell) {
+      if is_land[near] or cells[near] is none { is_still[near] = true }
+    }
+  }
+
+  is_still
 }

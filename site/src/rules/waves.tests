@@ -45,3 +45,16 @@ test "no swell gets into a lagoon, however thin its bar" {
     }
   }
 }
+
+test "waves can't build on a pond's banks, but can fill the sea at its corner" {
+  var ground = Ground()
+  (pond, corner) = (grid.cell_at(50, 50), grid.cell_at(49, 49))
+  for cell in grid.block_around(pond) {
+    if cell != pond and cell != corner { _ = ground.lay_sand(cell, 600_000) }
+  }
+
+  waves = Waves(ground, 315.0)
+  expect not waves.is_sheltered(grid.cell_at(50, 49))
+    and not waves.is_sheltered(grid.cell_at(51, 49))
+  expect grid.block_around(pond).filter(cell => waves.can_build(cell)) == [corner]
+}

@@ -56,12 +56,39 @@ test "the spit closes off a lagoon, whose shores then stand still while the oute
   pass_seasons(edit world, 26)
   expect world.waters.lagoons == 1
 
-  before = copy world.shore
+  before = copy world
   lagoon = closed_water(world)
   pass_seasons(edit world, 12)
   expect lagoon.size > 2000
-  expect lagoon.all(cell => world.shore.ground.sand[cell] == before.ground.sand[cell])
-  expect world.shore.budget().in_ridges > before.budget().in_ridges + 200_000_000
+  expect grown_around(lagoon, before, world) == []
+  expect world.shore.budget().in_ridges > before.shore.budget().in_ridges + 200_000_000
+}
+
+test "a lagoon's shore stands still behind a thin bar that the waves run up" {
+  set_time_limit(120s)
+  var world = World(:bay)
+  pass_seasons(edit world, 4)
+  world.turn_swell(23.0)
+  pass_seasons(edit world, 2)
+  world.add_river([vec2(13.0, 55.0), vec2(21.0, 30.0)])
+  while world.season() < 19 { pass_survey_with_still_lagoons(edit world) }
+  expect world.waters.lagoons > 0
+}
+
+fn pass_survey_with_still_lagoons(edit world: World) {
+  (closed, before) = (closed_water(world), copy world)
+  expect not closed.any(cell => world.waves.reach(cell))
+  for _ in 0..ticks_per_survey { world.tick() }
+  expect grown_around(closed, before, world) == []
+}
+
+// The column and row of each cell that has gained sand, in some water or on its banks.
+fn grown_around(water: [grid.Cell], before: World, world: World) -> List<(Int, Int)> {
+  water
+    .flat_map(cell => grid.cells_around(grid.center(cell), 2))
+    .filter(cell => not before.waters.is_open[cell])
+    .filter(cell => world.shore.ground.sand[cell] != before.shore.ground.sand[cell])
+    .map(cell => (cell % grid.width, cell / grid.width))
 }
 
 fn closed_water(world: World) -> List<grid.Cell> {
@@ -121,8 +148,7 @@ fn make_move(edit world: World, move: Move) {
   }
 }
 
-test "whatever is drawn, closed water gets no waves and no sand" (coast: Coast, moves: Moves) {
-  set_time_limit(120s)
+fn check_lagoons_after_each(moves: [Move], coast: Coast) {
   var world = World(coast)
 
   // This pen makes sure that there's some closed water from the start.
@@ -130,9 +156,17 @@ test "whatever is drawn, closed water gets no waves and no sand" (coast: Coast, 
   for k in 0..3 { world.add_jetty(pen[k], pen[k + 1]) }
   for move in moves {
     make_move(edit world, move)
-    (closed, before) = (closed_water(world), copy world.shore.ground.sand)
-    expect not closed.any(cell => world.waves.reach(cell))
-    for _ in 0..ticks_per_survey { world.tick() }
-    expect closed.all(cell => world.shore.ground.sand[cell] == before[cell])
+    pass_survey_with_still_lagoons(edit world)
   }
+}
+
+test "whatever is drawn, closed water and its banks lie still" (coast: Coast, moves: Moves) {
+  set_time_limit(120s)
+  check_lagoons_after_each(moves, coast)
+}
+
+test "sand from a cliff doesn't settle on a jetty that has closed water behind it" {
+  jetty = Move.jetty(Touch { x: 255, y: 177 }, Touch { x: 41, y: 56 })
+  headland = Move.headland(Touch { x: 60, y: 173 }, Touch { x: 234, y: 224 })
+  check_lagoons_after_each([jetty, :turn(114), headland], :bay)
 }
