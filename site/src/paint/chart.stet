@@ -25,7 +25,7 @@ pub type Chart { dates: Texture, relief: Texture, pieces_drawn: Size = 0, season
 pub data Dune { crest: F32, age: F32 }
 
 // A Piece, in numbers that suit a shader.
-data Patch { middle: Vec2, season: F32, before: Vec4, after: Vec4 }
+data Patch { middle: Vec2, season: F32, before: Vec4, after: Vec4, rock: Vec4 }
 
 pub fn Chart.new() -> Chart {
   Chart {
@@ -85,6 +85,7 @@ fn Patch.new(piece: Piece) -> Patch {
     season: F32(piece.season),
     before: as_vector(piece.before),
     after: as_vector(piece.after),
+    rock: as_vector(piece.rock),
   }
 }
 
@@ -95,7 +96,7 @@ fn as_vector(corners: Corners) -> Vec4 {
 
 fn Patch.date_at(self, uv: Vec2) -> Rgba? {
   (before, after) = (blend(@before, uv), blend(@after, uv))
-  if not (before < 0.5 <= after) { return none }
+  if not (before < 0.5 <= after) or blend(@rock, uv) >= 0.5 { return none }
   rgba(@season + (0.5 - before) / (after - before), 0, 0, 1)
 }
 

@@ -1,13 +1,13 @@
-// The record of every former coast. A season's ridge is the land between the coast at its start and
+// The record of every former coast. A season's ridge is the sand between the coast at its start and
 // the coast at its end. It's kept in pieces, one for each square between four cells' centers.
 import ./grid { Cell, Point, cell_count, width }
-import ./ground { Ground, Level, sea_level }
+import ./ground { Ground, Level, full, sea_level }
 
 // The ground's levels at the corners of a square.
 pub data Corners { top_left: Level, top_right: Level, bottom_left: Level, bottom_right: Level }
 
-// `square` is the cell at the square's top left corner.
-pub data Piece { square: Cell, season: Int, before: Corners, after: Corners }
+// `square` is the cell at the square's top left corner. `rock` is `after` without its sand.
+pub data Piece { square: Cell, season: Int, before: Corners, after: Corners, rock: Corners }
 
 // `levels` is the ground as it stood when the last season ended.
 pub type Ridges { pub readonly pieces: List<Piece> = [], pub readonly levels: List<Level> }
@@ -56,7 +56,8 @@ pub fn Ridges.add(edit self, ground: Ground, season: Int) {
 
     (before, after) = (corners(@levels, square), corners(levels, square))
     if before.lowest() < sea_level <= after.highest() and before != after {
-      @pieces.push(Piece { square, season, before, after })
+      rock = rock_in(ground, square)
+      if rock != after { @pieces.push(Piece { square, season, before, after, rock }) }
     }
   }
 
@@ -65,9 +66,7 @@ pub fn Ridges.add(edit self, ground: Ground, season: Int) {
 
 // The season in which a point rose out of the sea, if it's part of a ridge.
 pub fn Ridges.season_at(self, point: Point) -> Int? {
-  x = ((point.x - 0.5) * 256.0).to_int_clamped(0, width * 256)
-  y = ((point.y - 0.5) * 256.0).to_int_clamped(0, grid.height * 256)
-  place = Place { square: grid.cell_at(x / 256, y / 256), across: x % 256, down: y % 256 }
+  place = Place.under(point)
   @pieces.last_where(piece => piece.covers(place))?.season
 }
 
@@ -75,8 +74,20 @@ pub fn Ridges.season_at(self, point: Point) -> Int? {
 pub data Place { square: Cell, across: Offset, down: Offset }
 pub type Offset = Int where 0 <= it < 256
 
+pub fn Place.under(point: Point) -> Place {
+  x = ((point.x - 0.5) * 256.0).to_int_clamped(0, width * 256)
+  y = ((point.y - 0.5) * 256.0).to_int_clamped(0, grid.height * 256)
+  Place { square: grid.cell_at(x / 256, y / 256), across: x % 256, down: y % 256 }
+}
+
+// Whether it would be land with no sand at all.
+pub fn Place.is_rock(self, ground: Ground) -> Bool { rock_in(ground, @square).is_dry(self) }
+
 fn Piece.covers(self, place: Place) -> Bool {
-  @square == place.square and @after.is_dry(place) and not @before.is_dry(place)
+  @square == place.square
+    and @after.is_dry(place)
+    and not @before.is_dry(place)
+    and not @rock.is_dry(place)
 }
 
 fn Corners.is_dry(self, place: Place) -> Bool {
@@ -93,13 +104,19 @@ fn Corners.highest(self) -> Level {
   max(max(@top_left, @top_right), max(@bottom_left, @bottom_right))
 }
 
-fn corners(levels: [Level], square: Cell) -> Corners {
+fn corners(levels: [Level], square: Cell) -> Corners { Corners.of(square, cell => levels[cell]) }
+
+fn rock_in(ground: Ground, square: Cell) -> Corners {
+  Corners.of(square, cell => min(Int(ground.rock[cell]), full))
+}
+
+inline fn Corners.of(square: Cell, level: fn(Cell) -> Level) -> Corners {
   (x, y) = (square % width, square / width)
   Corners {
-    top_left: levels[square],
-    top_right: levels[grid.cell_at(x + 1, y)],
-    bottom_left: levels[grid.cell_at(x, y + 1)],
-    bottom_right: levels[grid.cell_at(x + 1, y + 1)],
+    top_left: level(square),
+    top_right: level(grid.cell_at(x + 1, y)),
+    bottom_left: level(grid.cell_at(x, y + 1)),
+    bottom_right: level(grid.cell_at(x + 1, y + 1)),
   }
 }
 

@@ -1,5 +1,5 @@
 import vectors { vec2 }
-import ./ground { straight_coast }
+import ./ground { Stroke, straight_coast }
 
 // Moves the straight coast north by about a cell.
 fn widen(edit ground: Ground) {
@@ -23,4 +23,16 @@ test "a coast that stands still leaves no ridge" {
   var ridges = Ridges(straight_coast())
   ridges.add(straight_coast(), 0)
   expect ridges.pieces.is_empty()
+}
+
+test "where rock and sand rise in one season, only the sand is a ridge" {
+  var ground = straight_coast()
+  var ridges = Ridges(ground)
+  ground.raise_rock(Stroke { from: vec2(40.0, 82.0), to: vec2(40.0, 60.0), radius: 2.0 })
+  widen(edit ground)
+  ridges.add(ground, 0)
+
+  // The rock ends at x = 42, and its beach at 42.8.
+  seasons = [40.0, 41.9, 42.1, 42.7, 42.9].map(x => ridges.season_at(vec2(x, 74.0)))
+  expect seasons == [none, none, 0, 0, none]
 }

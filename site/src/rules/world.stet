@@ -3,6 +3,7 @@ import random
 import ./coasts { Coast }
 import ./grid { Point, cell_count }
 import ./ground { Stroke, jetty_radius }
+import ./ridges { Place }
 import ./river { River }
 import ./shore { Shore }
 import ./waters { Waters }
@@ -47,7 +48,7 @@ pub fn World.season(self) -> Int { @ticks / ticks_per_season }
 
 // The season of the ridge at a point, unless rock has been drawn over it since.
 pub fn World.season_at(self, point: Point) -> Int? {
-  if @shore.ground.is_rock(grid.cell_under(point)) { return none }
+  if Place.under(point).is_rock(@shore.ground) { return none }
   @shore.ridges.season_at(point)
 }
 

@@ -118,6 +118,25 @@ test "a jetty builds a beach on the side that the sand comes from, and starves t
   expect sand_between(walled, 70, 192) < sand_between(plain, 70, 192) / 3
 }
 
+test "a jetty or a headland is never dated as a ridge" {
+  var world = World(:strand)
+  world.turn_swell(180.0)
+  world.add_jetty(vec2(100.3, 60.0), vec2(100.3, 40.0))
+  world.add_headland(vec2(140.0, 60.0), vec2(140.0, 50.0))
+  pass_seasons(edit world, 1)
+  expect world.shore.supplied == 0 and world.shore.ground.fullness(vec2(98.8, 50.0)) > 0.5
+  expect world.season_at(vec2(98.8, 50.0)) is none
+  expect world.shore.ridges.pieces.is_empty()
+}
+
+test "a jetty hides the ridges under it, just as far as its edge" {
+  var world = World(:bay)
+  pass_seasons(edit world, 4)
+  world.add_jetty(vec2(49.3, 45.0), vec2(49.3, 60.0))
+  is_dated = [47.6, 47.8, 50.8, 50.95].map(x => world.season_at(vec2(x, 52.0)) is not none)
+  expect is_dated == [true, false, false, true]
+}
+
 test "turning the swell sends the river's sand the other way" {
   var world = World(:strand)
   world.turn_swell(55.0)
