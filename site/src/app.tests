@@ -105,6 +105,12 @@ test "a gull flies over the sea, and swans keep to sheltered water" {
   expect not colors(tab, 145, 147, 72.9).any(Color.is_white)
 }
 
+// On a new GPU, the page paints every ridge afresh.
+fn repaint(tab: BrowserTab) {
+  tab.lose_gpu(missing_for: 1s)
+  wait(2600ms)
+}
+
 test "the spit has pines at its root, rows of grass further on and a bare tip, even on a new GPU" {
   set_time_limit(8m)
   tab = open_map()
@@ -113,9 +119,7 @@ test "the spit has pines at its root, rows of grass further on and a bare tip, e
     expect root.any(Color.is_pine) and not middle.any(Color.is_pine)
     expect grassy_crests(middle) >= 2
     expect colors(tab, 78, 80, 74.0).all(Color.is_sand)
-
-    tab.lose_gpu(missing_for: 1s)
-    wait(2600ms)
+    repaint(tab)
   }
 }
 
@@ -124,7 +128,8 @@ fn figures(tab: BrowserTab) -> List<Int> {
   tab.texts(css(".ledger dd")).filter_map(text => text.replace(",", "").replace(" m³", "").to_int())
 }
 
-// Lets time pass with nothing drawn, which is much quicker.
+// Lets time pass with nothing drawn, which is much quicker. A ridge is only painted once, so those
+// of the seasons that end meanwhile stay blank until `repaint`.
 fn skip(tab: BrowserTab, time: Duration) {
   tab.set_gpu_drawing(false)
   wait(time)
@@ -158,6 +163,7 @@ test "in time there are gales, and the spit grows across the bay and closes a la
   skip(tab, 6s)
   expect tab.texts(css(".news span")) == ["Gales swing the waves toward the north"]
   skip(tab, 9s)
+  repaint(tab)
   expect tab.texts(css(".news span")) == ["1 lagoon"] and color(tab, 101.0, 76.0).is_sand()
 }
 
@@ -253,6 +259,27 @@ test "the walker sees the coast as it was when her ridge was the beach" {
   wait(300ms)
   expect tab.is_visible("Point at a ridge, to see the coast that it once was.")
   expect color(tab, 72.0, 62.0).is_land()
+}
+
+test "ridges that grow after the first picture are painted too, each with its own date" {
+  set_time_limit(8m)
+  tab = open_map()
+  expect not colors(tab, 82, 92, 72.5).any(Color.is_green)
+
+  // Every frame of these nine seasons is drawn.
+  tab.click("Fast")
+  wait(5400ms)
+  tab.click("Pause")
+  expect tab.texts(css(".date")) == ["Summer of year 9"]
+  expect grassy_crests(colors(tab, 82, 92, 72.5)) >= 1
+
+  // The new ridges behind the walker are dry, and those in front of her are still to come.
+  tab.click("Walk")
+  expect color(tab, 90.0, 72.5).is_sand()
+  point_at(tab, 87.5, 72.5)
+  wait(300ms)
+  expect tab.is_visible("This ridge was the beach in the spring of year 8.")
+  expect not colors(tab, 82, 87, 72.5).any(Color.is_sea) and color(tab, 90.0, 72.5).is_sea()
 }
 
 test "the page loads first, and only then works out its head start" {
