@@ -21,18 +21,26 @@ const never_arrives = 1e6
 pub data Wave { push: Point, detour: F64 }
 
 // `swell` is the direction of travel on the open sea. `is_still` marks the water that no wave
-// reaches, and its banks.
-pub type Waves { pub readonly swell: Point, pub readonly cells: List<Wave?>, is_still: List<Bool> }
-  where cells.size == cell_count and is_still.size == cell_count
+// reaches, and its banks. `ground` and `bearing` are what these waves were worked out from.
+pub type Waves {
+  pub readonly swell: Point,
+  pub readonly cells: List<Wave?>,
+  is_still: List<Bool>,
+  pub readonly ground: ProofOnly<Ground>,
+  pub readonly bearing: ProofOnly<F64>,
+} where cells.size == cell_count and is_still.size == cell_count
 
 // `bearing` is where the swell comes from, in degrees clockwise from north.
 pub fn Waves.new(ground: Ground, bearing: F64) -> Waves {
+  claim result.ground == ground and identical(result.bearing, bearing)
+
   swell = vec2(-bearing.to_radians().sin(), bearing.to_radians().cos())
   is_land = List.filled_by(cell_count, cell => ground.is_land(cell))
   arrivals = find_arrivals(is_land, swell)
   var cells = List.filled_by(cell_count, cell => wave_in(cell, arrivals, swell))
   for _ in 0..run_up { run_up_beach(edit cells, is_land) }
-  Waves { swell, is_still: find_still_shores(cells, is_land), cells }
+  is_still = find_still_shores(cells, is_land)
+  Waves { swell, cells, is_still, ground: proof_only(ground), bearing: proof_only(bearing) }
 }
 
 pub fn Waves.reach(self, cell: Cell) -> Bool { @cells[cell] is not none }

@@ -31,14 +31,22 @@ pub type World {
   pub readonly swell: F64,
   pub readonly rivers: List<River>,
   pub readonly jetties: List<Stroke> = [],
-  pub readonly ticks: Int = 0,
+  pub readonly ticks: Size = 0,
   pub readonly surveys: Int = 0,
   rng: random.Rng,
 }
+  // The waves are always those of the present swell, season and rock.
+  claim identical(@waves.bearing, weather.bearing(@swell, @ticks / ticks_per_season))
+  claim @waves.ground.rock == @shore.ground.rock
+  // They catch up with the sand three times a season, and never go back to an older coast.
+  claim if @ticks % (ticks_per_season / 3) == 0 { @waves.ground == @shore.ground }
+  claim every method {
+    identical(@waves, old @waves) or (@waves.ground == @shore.ground and @surveys > old @surveys)
+  }
 
 pub fn World.new(coast: Coast) -> World {
   shore = Shore(coast.rocks())
-  waves = Waves(shore.ground, weather.bearing(coast.swell, 0))
+  waves = waves_on(shore, coast.swell, 0)
   waters = Waters(shore.ground)
   river = River.along(coast.river(), shore.ground, waters) else panic("a coast's river is at sea")
   World { shore, waves, waters, swell: coast.swell, rivers: [river], rng: random.new(1) }
@@ -55,26 +63,32 @@ pub fn World.season_at(self, point: Point) -> Int? {
 // ## What a person can do
 
 pub fn World.turn_swell(edit self, bearing: F64) {
+  claim identical(@swell, bearing)
+
   @swell = bearing
-  @survey()
+  @waves = waves_on(@shore, @swell, @ticks)
+  @finish_survey()
 }
 
 pub fn World.add_headland(edit self, from: Point, to: Point) {
   @shore.raise_rock(Stroke { from, to, radius: headland_radius, roughness: 3.0 })
-  @survey()
+  @waves = waves_on(@shore, @swell, @ticks)
+  @finish_survey()
 }
 
 pub fn World.add_jetty(edit self, from: Point, to: Point) {
   jetty = Stroke { from, to, radius: jetty_radius }
   @shore.raise_rock(jetty)
   @jetties.push(jetty)
-  @survey()
+  @waves = waves_on(@shore, @swell, @ticks)
+  @finish_survey()
 }
 
 pub fn World.add_river(edit self, line: [Point]) {
   if @rivers.size >= most_rivers { fail RiverRefusal.too_many }
   @rivers.push(River.along(line, @shore.ground, @waters) else fail RiverRefusal.all_at_sea)
-  @survey()
+  @waves = waves_on(@shore, @swell, @ticks)
+  @finish_survey()
 }
 
 // ## What happens by itself
@@ -85,12 +99,19 @@ pub fn World.tick(edit self) {
   @shore.wash(@waves, weather.quarter(@season()).vigor)
 
   @ticks += 1
-  if @ticks % ticks_per_season == 0 { @shore.end_season(@season() - 1) }
-  if @ticks % ticks_per_survey == 0 { @survey() }
+  if @ticks % ticks_per_season == 0 { @shore.end_season(@ticks / ticks_per_season - 1) }
+  if @ticks % ticks_per_survey == 0 {
+    @waves = waves_on(@shore, @swell, @ticks)
+    @finish_survey()
+  }
 }
 
-fn World.survey(edit self) {
-  @waves = Waves(@shore.ground, weather.bearing(@swell, @season()))
+fn waves_on(shore: Shore, swell: F64, ticks: Size) -> Waves {
+  Waves(shore.ground, weather.bearing(swell, ticks / ticks_per_season))
+}
+
+// Brings the waters and the rivers up to date with new waves.
+fn World.finish_survey(edit self) {
   @waters = Waters(@shore.ground)
   for edit river in @rivers { river.find_sea(@waters, @waves.swell) }
   @surveys += 1
