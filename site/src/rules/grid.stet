@@ -38,12 +38,18 @@ pub fn neighbors(cell: Cell) -> [Cell; 4] {
 
 // A cell and the eight that touch it. At an edge, some of these are repeated.
 pub fn block_around(cell: Cell) -> [Cell; 9] {
+  claim every other in 0..cell_count { result.has(other) == touches(cell, other) }
+
   (x, y) = (cell % width, cell / width)
   [
     cell_at(x - 1, y - 1), cell_at(x, y - 1), cell_at(x + 1, y - 1),
     cell_at(x - 1, y), cell, cell_at(x + 1, y),
     cell_at(x - 1, y + 1), cell_at(x, y + 1), cell_at(x + 1, y + 1),
   ]
+}
+
+pub spec fn touches(a: Cell, b: Cell) -> Bool {
+  (a % width - b % width).abs() <= 1 and (a / width - b / width).abs() <= 1
 }
 
 // The cells whose centers are less than `radius` from a point.

@@ -21,6 +21,12 @@ pub const jetty_radius = 1.6
 pub type Ground { pub readonly rock: List<u32>, pub readonly sand: List<Level> }
   where rock.size == cell_count and sand.size == cell_count
 
+pub spec fn has_kept(before: Ground, after: Ground) -> Bool {
+  every cell in 0..cell_count {
+    after.sand[cell] >= before.sand[cell] and after.rock[cell] >= before.rock[cell]
+  }
+}
+
 pub fn Ground.new() -> Ground {
   Ground { rock: List.filled(cell_count, 0), sand: List.filled(cell_count, 0) }
 }

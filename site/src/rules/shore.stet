@@ -2,7 +2,7 @@
 // rules hold whatever they do.
 import ./budget { Budget }
 import ./grid { Point, cell_count }
-import ./ground { Ground, Stroke }
+import ./ground { Ground, Stroke, has_kept }
 import ./parcel { Parcel, fresh_load, grows_where_exposed }
 import ./ridges { Ridges }
 import ./waves { Waves }
@@ -23,12 +23,6 @@ pub type Shore {
   claim every cell in 0..cell_count { @ridges.levels[cell] <= @ground.level(cell) }
   // A ridge stays as it was recorded.
   claim every method { @ridges.continues(old @ridges) }
-
-spec fn has_kept(before: Ground, after: Ground) -> Bool {
-  every cell in 0..cell_count {
-    after.sand[cell] >= before.sand[cell] and after.rock[cell] >= before.rock[cell]
-  }
-}
 
 // A shore of bare rock.
 pub fn Shore.new(strokes: [Stroke]) -> Shore {

@@ -4,6 +4,7 @@
 import vectors { vec2 }
 import ./grid { Cell, Point, cell_count, height, width }
 import ./ground { Ground }
+import ./lagoon { is_bed_or_bank, is_in_lagoon }
 
 // A wave loses about two thirds of its strength on a detour of this many cells.
 const fading_detour = 8.0
@@ -29,6 +30,13 @@ pub type Waves {
   pub readonly ground: ProofOnly<Ground>,
   pub readonly bearing: ProofOnly<F64>,
 } where cells.size == cell_count and is_still.size == cell_count
+  // No wave gets into closed water, and none can build on its banks.
+  claim every cell in 0..cell_count {
+    if is_in_lagoon(cell, @ground) { @cells[cell] is none }
+  }
+  claim every cell in 0..cell_count {
+    if is_bed_or_bank(cell, @ground) { @is_still[cell] }
+  }
 
 // `bearing` is where the swell comes from, in degrees clockwise from north.
 pub fn Waves.new(ground: Ground, bearing: F64) -> Waves {
@@ -36,7 +44,7 @@ pub fn Waves.new(ground: Ground, bearing: F64) -> Waves {
 
   swell = vec2(-bearing.to_radians().sin(), bearing.to_radians().cos())
   is_land = List.filled_by(cell_count, cell => ground.is_land(cell))
-  arrivals = find_arrivals(is_land, swell)
+  arrivals = find_arrivals(is_land, swell, proof_only(ground))
   var cells = List.filled_by(cell_count, cell => wave_in(cell, arrivals, swell))
   for _ in 0..run_up { run_up_beach(edit cells, is_land) }
   is_still = find_still_shores(cells, is_land)
@@ -82,16 +90,28 @@ const sweeps = [(false, false), (true, false), (true, true), (false, true), (fal
 // How far one crest has traveled when it gets to each cell. This is the "fast sweeping" method: a
 // sweep follows the paths that run its own way, so a few of them follow a wave around any bend that
 // leaves it some strength.
-fn find_arrivals(is_land: [Bool], swell: Point) -> List<F64> {
+fn find_arrivals(is_land: [Bool], swell: Point, ground: ProofOnly<Ground>) -> List<F64> {
+  proved require is_land.size == cell_count
+  proved require every cell in 0..cell_count { is_land[cell] == ground.is_land(cell) }
+  claim stays_at_sea(result, ground)
+
   var arrivals = List.filled(cell_count, never_arrives)
   for (against_x, against_y) in sweeps {
+    invariant stays_at_sea(arrivals, ground)
+
     (goes_west, goes_north) = (against_x != (swell.x < 0.0), against_y != (swell.y < 0.0))
     for row in 0..height {
+      invariant stays_at_sea(arrivals, ground)
+
       y = if goes_north { height - 1 - row } else { row }
       for column in 0..width {
+        invariant stays_at_sea(arrivals, ground)
+
         x = if goes_west { width - 1 - column } else { column }
         cell = y * width + x
         if is_land[cell] { continue }
+        proof lagoon.has_no_inlet(cell, ground)
+        prove cell % width == x and cell / width == y
         arrivals[cell] = if is_entrance(x, y, swell) {
           grid.center(cell).dot(swell)
         } else {
@@ -104,8 +124,24 @@ fn find_arrivals(is_land: [Bool], swell: Point) -> List<F64> {
   arrivals
 }
 
+// No crest arrives on land, or in closed water.
+spec fn stays_at_sea(arrivals: [F64], ground: Ground) -> Bool {
+  arrivals.size == cell_count and every cell in 0..cell_count {
+    if ground.is_land(cell) or is_in_lagoon(cell, ground) {
+      identical(arrivals[cell], never_arrives)
+    }
+  }
+}
+
 // When a straight crest that has passed the cell's earliest neighbors gets to the cell itself.
 fn arrival_from_neighbors(arrivals: [F64], x: Int, y: Int) -> F64 {
+  proved require arrivals.size == cell_count and 0 <= x < width and 0 <= y < height
+  claim if every cell in grid.neighbors(y * width + x) {
+    identical(arrivals[cell], never_arrives)
+  } {
+    result > never_arrives
+  }
+
   across = min(arrivals[grid.cell_at(x - 1, y)], arrivals[grid.cell_at(x + 1, y)])
   down = min(arrivals[grid.cell_at(x, y - 1)], arrivals[grid.cell_at(x, y + 1)])
   gap = (across - down).abs()
@@ -136,8 +172,15 @@ fn slope(before: F64, here: F64, after: F64) -> F64 {
 // Carries each wave one cell further onto the land. It never goes on into water, so nothing washes
 // over a thin bar into the lagoon behind it.
 fn run_up_beach(edit cells: [Wave?], is_land: [Bool]) {
+  proved require cells.size == cell_count and is_land.size == cell_count
+  claim every cell in 0..cell_count {
+    if not is_land[cell] and (old cells)[cell] is none { cells[cell] is none }
+  }
+
   var washed = List<(Cell, Wave)>()
   for cell in 0..cell_count {
+    invariant every (beach, _) in washed { is_land[beach] }
+
     if is_land[cell] and cells[cell] is none and mean_wave_beside(cell, cells) is some(wave) {
       washed.push((cell, wave))
     }
@@ -162,11 +205,24 @@ fn mean_wave_beside(cell: Cell, cells: [Wave?]) -> Wave? {
 // Sea that only meets still water at a corner isn't marked. If it couldn't fill, it would become a
 // pond in its turn, and a chain of those would cut through every later ridge.
 fn find_still_shores(cells: [Wave?], is_land: [Bool]) -> List<Bool> {
+  proved require cells.size == cell_count and is_land.size == cell_count
+  claim result.size == cell_count
+  claim every water in 0..cell_count {
+    every near in 0..cell_count {
+      if not is_land[water]
+          and cells[water] is none
+          and grid.touches(water, near)
+          and (is_land[near] or near == water) {
+        result[near]
+      }
+    }
+  }
+
   var is_still = List.filled(cell_count, false)
   for cell in 0..cell_count {
     if is_land[cell] or cells[cell] is not none { continue }
     for near in grid.block_around(cell) {
-      if is_land[near] or cells[near] is none { is_still[near] = true }
+      if is_land[near] or near == cell { is_still[near] = true }
     }
   }
 

@@ -3,6 +3,7 @@ import random
 import ./coasts { Coast }
 import ./grid { Point, cell_count }
 import ./ground { Stroke, jetty_radius }
+import ./lagoon { lagoons_lie_still }
 import ./ridges { Place }
 import ./river { River }
 import ./shore { Shore }
@@ -43,6 +44,9 @@ pub type World {
   claim every method {
     identical(@waves, old @waves) or (@waves.ground == @shore.ground and @surveys > old @surveys)
   }
+  // A lagoon that was closed at the last survey has gained no sand since, right up to the next one.
+  claim lagoons_lie_still(@waves.ground, @shore.ground)
+  claim every method { lagoons_lie_still(old @waves.ground, @shore.ground) }
 
 pub fn World.new(coast: Coast) -> World {
   shore = Shore(coast.rocks())
