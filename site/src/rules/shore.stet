@@ -19,8 +19,9 @@ pub type Shore {
   claim @lost >= 0
   // Land never goes back to the sea, and lost sand never returns.
   claim every method { has_kept(old @ground, @ground) and @lost >= old @lost }
-  // So the coast is never behind the newest ridge.
+  // So the coast is never behind a former one.
   claim every cell in 0..cell_count { @ridges.levels[cell] <= @ground.level(cell) }
+  claim every coast in @ridges.coasts { has_kept(coast, @ground) }
   // A ridge stays as it was recorded.
   claim every method { @ridges.continues(old @ridges) }
 
@@ -46,7 +47,11 @@ pub fn Shore.budget(self) -> Budget {
 
 pub fn Shore.raise_rock(edit self, stroke: Stroke) { @ground.raise_rock(stroke) }
 
-pub fn Shore.end_season(edit self, season: Int) { @ridges.add(@ground, season) }
+pub fn Shore.end_season(edit self, season: Int) {
+  proved require season == @ridges.coasts.size - 1
+
+  @ridges.add(@ground, season)
+}
 
 pub fn Shore.supply(edit self, point: Point) {
   claim @supplied == old @supplied + fresh_load and identical(@ground, old @ground)

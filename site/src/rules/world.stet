@@ -47,8 +47,20 @@ pub type World {
   // A lagoon that was closed at the last survey has gained no sand since, right up to the next one.
   claim lagoons_lie_still(@waves.ground, @shore.ground)
   claim every method { lagoons_lie_still(old @waves.ground, @shore.ground) }
+  // The coast is recorded just as each season ends, and at no other time.
+  claim @shore.ridges.coasts.size == @ticks / ticks_per_season + 1
+  claim every method {
+    @shore.ridges.coasts
+      == if @season() == old @season() {
+        old @shore.ridges.coasts
+      } else {
+        old @shore.ridges.coasts + [@shore.ground]
+      }
+  }
 
 pub fn World.new(coast: Coast) -> World {
+  claim result.shore.ridges.coasts == [result.shore.ground]
+
   shore = Shore(coast.rocks())
   waves = waves_on(shore, coast.swell, 0)
   waters = Waters(shore.ground)
@@ -60,8 +72,29 @@ pub fn World.season(self) -> Int { @ticks / ticks_per_season }
 
 // The season of the ridge at a point, unless rock has been drawn over it since.
 pub fn World.season_at(self, point: Point) -> Int? {
+  spec place = Place.under(point)
+  claim if place.is_rock(@shore.ground) {
+    result is none
+  } else {
+    @shore.ridges.is_date_of(place, result)
+  }
+
   if Place.under(point).is_rock(@shore.ground) { return none }
   @shore.ridges.season_at(point)
+}
+
+pub proof fn a_ridge_is_made_of_sand(world: World, point: Point) {
+  claim if world.season_at(point) is not none { Place.under(point).has_sand(world.shore.ground) }
+
+  if world.season_at(point) is some(season) {
+    coasts = world.shore.ridges.coasts
+    ridges.only_sand_rises(
+      Place.under(point),
+      coasts[season],
+      coasts[season + 1],
+      world.shore.ground,
+    )
+  }
 }
 
 // ## What a person can do
