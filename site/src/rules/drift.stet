@@ -56,7 +56,6 @@ pub fn Surf.speed(self) -> i32 {
 // Moves sand along the shore, and back to the water's edge as that advances.
 pub fn Surf.carry(self, from: Spot) -> Spot {
   claim goes_with_waves(from, result, self)
-  claim if push_along(self).abs() * @stir >= 65536 { travel_along(from, result, self) != 0 }
 
   speed = Int(@speed())
   Spot {
@@ -65,10 +64,11 @@ pub fn Surf.carry(self, from: Spot) -> Spot {
   }
 }
 
-// Either the sand hasn't moved along the shore, or it has gone the way that the wave pushes.
+// The sand has gone along the shore the way that the wave pushes, or that's too weak to move it.
 pub spec fn goes_with_waves(from: Spot, to: Spot, surf: Surf) -> Bool {
   travel = travel_along(from, to, surf)
-  travel == 0 or sign(travel) == sign(push_along(surf))
+  is_weak = push_along(surf).abs() * surf.stir < 65536
+  sign(travel) == sign(push_along(surf)) or (travel == 0 and is_weak)
 }
 
 spec fn travel_along(from: Spot, to: Spot, surf: Surf) -> Int {

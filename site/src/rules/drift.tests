@@ -12,6 +12,20 @@ test "sand drifts away from the side that the swell comes from" {
   expect travel(beach, ground, 45.0).x < -0.5
 }
 
+test "whichever way a beach faces, its sand goes with a slanting swell" {
+  (facing, slant) = (F64(each(0..7) * 52), each(-60.0, -15.0, 15.0, 60.0))
+  seaward = vec2(facing.to_radians().sin(), -facing.to_radians().cos())
+  beach = vec2(96.0, 60.0)
+  inland = beach - seaward * 500.0
+  var ground = Ground()
+  ground.raise_rock(Stroke { from: inland, to: inland, radius: 500.0 })
+
+  // To someone who looks out to sea, a swell from the right sends the sand to the left.
+  left = vec2(seaward.y, -seaward.x)
+  leftward = travel(beach, ground, facing + slant).dot(left)
+  expect if slant > 0.0 { leftward > 0.2 } else { leftward < -0.2 }
+}
+
 test "sand lies still under a swell that comes straight in, or from behind the land" {
   expect travel(vec2(60.0, 80.0), straight_coast(), each(0.0, 180.0)).length() < 0.005
 }

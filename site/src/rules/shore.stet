@@ -1,18 +1,24 @@
 // All of the world's sand. Other modules can only change a Shore through these methods, so its
 // rules hold whatever they do.
 import ./budget { Budget }
+import ./drift { Spot, Surf, goes_with_waves }
 import ./grid { Point, cell_count }
 import ./ground { Ground, Stroke, has_kept }
 import ./parcel { Parcel, fresh_load, grows_where_exposed }
 import ./ridges { Ridges }
 import ./waves { Waves }
 
+// One parcel's move, and the ground as that parcel found it.
+pub data Step { from: Spot, to: Parcel, ground: Ground }
+
+// `steps` are those of the latest tick.
 pub type Shore {
   pub readonly ground: Ground,
   pub readonly ridges: Ridges,
   pub readonly parcels: List<Parcel> = [],
   pub readonly supplied: Int = 0,
   pub readonly lost: Int = 0,
+  steps: ProofOnly<List<Step>> = proof_only([]),
 }
   // Every liter that was supplied is in a ridge, in transit or lost to deep water.
   claim @supplied == @ground.sand.sum() + @parcels.sum(parcel => parcel.load) + @lost
@@ -24,6 +30,35 @@ pub type Shore {
   claim every coast in @ridges.coasts { has_kept(coast, @ground) }
   // A ridge stays as it was recorded.
   claim every method { @ridges.continues(old @ridges) }
+  // Only the waves move sand, or let it settle.
+  claim every method except [wash] {
+    (old @parcels).is_prefix_of(@parcels) and @ground.sand == old @ground.sand
+  }
+
+// Each parcel of `earlier`, and each that was supplied since, has taken one step with these waves.
+// The parcels go in turn, so each one finds the sand that those before it have just dropped.
+pub spec fn Shore.has_drifted_from(self, earlier: Shore, waves: Waves, vigor: F64) -> Bool {
+  @supplied >= earlier.supplied
+    and (@steps.size - earlier.parcels.size) * fresh_load == @supplied - earlier.supplied
+    and (every k, parcel in earlier.parcels { @steps[k].from == parcel.spot })
+    and (every step in @steps { step.is_with(waves, vigor) })
+    and (every step in @steps {
+      has_kept(earlier.ground, step.ground) and has_kept(step.ground, @ground)
+    })
+    and @parcels == @steps.map(step => step.to).filter(parcel => parcel.load > 0)
+}
+
+// Nothing has happened to `earlier` but the supply of new parcels.
+pub spec fn Shore.is_resupplied(self, earlier: Shore) -> Bool {
+  @ground == earlier.ground
+    and @ridges == earlier.ridges
+    and earlier.parcels.is_prefix_of(@parcels)
+    and (@parcels.size - earlier.parcels.size) * fresh_load == @supplied - earlier.supplied
+}
+
+spec fn Step.is_with(self, waves: Waves, vigor: F64) -> Bool {
+  goes_with_waves(@from, @to.spot, Surf.at(@from, @ground, waves, vigor))
+}
 
 // A shore of bare rock.
 pub fn Shore.new(strokes: [Stroke]) -> Shore {
@@ -49,12 +84,14 @@ pub fn Shore.raise_rock(edit self, stroke: Stroke) { @ground.raise_rock(stroke) 
 
 pub fn Shore.end_season(edit self, season: Int) {
   proved require season == @ridges.coasts.size - 1
+  claim @ridges.coasts == old @ridges.coasts + [@ground]
 
   @ridges.add(@ground, season)
 }
 
 pub fn Shore.supply(edit self, point: Point) {
   claim @supplied == old @supplied + fresh_load and identical(@ground, old @ground)
+  claim @is_resupplied(old self)
 
   @parcels.push(Parcel(point, u16.wrap(@supplied / fresh_load)))
   @supplied += fresh_load
@@ -63,14 +100,32 @@ pub fn Shore.supply(edit self, point: Point) {
 // Lets the waves work for one tick. `vigor` is 1.0 in an ordinary season.
 pub fn Shore.wash(edit self, waves: Waves, vigor: F64) {
   claim grows_where_exposed(old @ground, @ground, waves)
-  claim @supplied == old @supplied
+  claim @supplied == old @supplied and @ridges == old @ridges
+  claim @has_drifted_from(old self, waves, vigor)
 
-  for edit parcel in @parcels {
+  spec var steps: List<Step> = []
+  for k, edit parcel in @parcels {
+    invariant steps.size == k and @parcels.size == old @parcels.size
+    invariant every done in 0..k {
+      steps[done].from == (old @parcels)[done].spot and steps[done].to == @parcels[done]
+    }
+
+    invariant every next in k..@parcels.size { @parcels[next] == (old @parcels)[next] }
+    invariant every step in steps { step.is_with(waves, vigor) }
+    invariant every step in steps {
+      has_kept(old @ground, step.ground) and has_kept(step.ground, @ground)
+    }
+
+    spec from = parcel.spot
+    spec ground = @ground
     loss = parcel.loss(waves)
     parcel.load -= loss
     @lost += loss
     parcel.wash(edit @ground, waves, vigor)
+    spec steps = steps + [Step { from, to: parcel, ground }]
   }
 
+  prove @parcels == steps.map(step => step.to)
+  @steps = proof_only(steps)
   @parcels.retain(parcel => parcel.load > 0)
 }

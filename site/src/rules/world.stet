@@ -4,6 +4,7 @@ import ./coasts { Coast }
 import ./grid { Point, cell_count }
 import ./ground { Stroke, jetty_radius }
 import ./lagoon { lagoons_lie_still }
+import ./parcel { grows_where_exposed }
 import ./ridges { Place }
 import ./river { River }
 import ./shore { Shore }
@@ -56,6 +57,10 @@ pub type World {
       } else {
         old @shore.ridges.coasts + [@shore.ground]
       }
+  }
+  // Nothing that a person does moves any sand.
+  claim every pub method except [tick] {
+    @shore.parcels == old @shore.parcels and @shore.ground.sand == old @shore.ground.sand
   }
 
 pub fn World.new(coast: Coast) -> World {
@@ -131,6 +136,10 @@ pub fn World.add_river(edit self, line: [Point]) {
 // ## What happens by itself
 
 pub fn World.tick(edit self) {
+  claim @ticks == old @ticks + 1 and identical(@swell, old @swell)
+  claim @shore.has_drifted_from(old @shore, old @waves, weather.quarter(old @season()).vigor)
+  claim grows_where_exposed(old @shore.ground, @shore.ground, old @waves)
+
   @supply_from_rivers()
   @supply_from_cliffs()
   @shore.wash(@waves, weather.quarter(@season()).vigor)
@@ -155,6 +164,8 @@ fn World.finish_survey(edit self) {
 }
 
 fn World.supply_from_rivers(edit self) {
+  claim @shore.is_resupplied(old @shore)
+
   if @ticks % 2 == 1 { return }
   for river in @rivers {
     if river.is_supplying(@waves) { @shore.supply(river.mouth()) }
@@ -163,6 +174,8 @@ fn World.supply_from_rivers(edit self) {
 
 // Strong waves now and then break a little sand from bare rock, so even an island grows a tail.
 fn World.supply_from_cliffs(edit self) {
+  claim @shore.is_resupplied(old @shore)
+
   for _ in 0..6 {
     cell = @rng.below(cell_count)
     if @shore.ground.is_land(cell) or @waves.strength(cell) < 0.8 { continue }

@@ -144,6 +144,20 @@ test "turning the swell sends the river's sand the other way" {
   expect sand_between(world, 0, 30) > sand_between(world, 40, 70) * 5
 }
 
+test "sand that's on its way turns back in the first tick after the swell is turned" {
+  var world = World(:strand)
+  for _ in 0..20 { world.tick() }
+  for (bearing, goes_east) in [(55.0, false), (315.0, true)] {
+    before = copy world.shore.parcels
+    world.turn_swell(bearing)
+    world.tick()
+    expect before.size >= 10
+    for k, parcel in before {
+      expect (world.shore.parcels[k].spot.x > parcel.spot.x) == goes_east
+    }
+  }
+}
+
 test "a river is refused at sea, and so is a fifth" {
   var world = World(:bay)
   expect world.add_river([vec2(120.0, 40.0)]) fails RiverRefusal.all_at_sea
