@@ -14,6 +14,26 @@ test "a spit grows from the headland with the swell, and gains a ridge each seas
   expect seasons is [root, middle, tip] and root < middle < tip
 }
 
+// The claims share their idea of a dry place with the record. This has one of its own.
+test "the record agrees with someone who walks the coast at the end of each season" {
+  var world = World(:bay)
+  var coasts: List<ground.Ground> = [world.shore.ground]
+  for _ in 0..5 {
+    pass_seasons(edit world, 1)
+    coasts.push(world.shore.ground)
+  }
+
+  var dated = 0
+  for cell in grid.cells_around(vec2(45.0, 47.0), 16) {
+    point = grid.center(cell) + vec2(0.25, 0.625)
+    first_dry = coasts.find_where(coast => coast.fullness(point) >= 0.5) else 0
+    expect world.season_at(point) == if first_dry > 0 { first_dry - 1 } else { none }
+    if first_dry > 0 { dated += 1 }
+  }
+
+  expect dated > 100
+}
+
 // The spit of Hook Bay grows to the southeast, so its tip is its southernmost sand.
 fn tip_of_spit(world: World) -> Point {
   land = grid.cells_around(vec2(68.0, 62.0), 22).filter(cell => world.shore.ground.is_land(cell))
