@@ -97,7 +97,6 @@ pub fn Ridges.add(edit self, ground: Ground, season: Int) {
   spec start = @coasts[season]
   spec coasts = @coasts + [ground]
   for square in 0..cell_count {
-    invariant every piece in @pieces { piece.is_true_to(coasts) }
     invariant every done in 0..square {
       if has_new_sand(done, start, ground) { has_piece(@pieces, done, season) }
     }
@@ -109,7 +108,6 @@ pub fn Ridges.add(edit self, ground: Ground, season: Int) {
 
     (before, after) = (corners(@levels, square), corners(levels, square))
     prove before == levels_in(start, square) and after == levels_in(ground, square)
-    proof new_sand_moves_the_coast(square, start, ground)
     if before.lowest() < sea_level <= after.highest() and before != after {
       rock = rock_in(ground, square)
       if rock != after { @pieces.push(Piece { square, season, before, after, rock }) }
@@ -120,36 +118,22 @@ pub fn Ridges.add(edit self, ground: Ground, season: Int) {
   @coasts = proof_only(coasts)
 }
 
-proof fn new_sand_moves_the_coast(square: Cell, start: Ground, end: Ground) {
-  spec before = levels_in(start, square)
-  spec after = levels_in(end, square)
-  claim if has_new_sand(square, start, end) {
-    before.lowest() < sea_level <= after.highest()
-      and before != after
-      and rock_in(end, square) != after
-  }
-}
-
 // The season in which a point rose out of the sea, if it's part of a ridge.
 pub fn Ridges.season_at(self, point: Point) -> Int? {
   claim @is_date_of(Place.under(point), result)
 
   place = Place.under(point)
-  prove every piece in @pieces {
-    piece.covers(place)
-      == (piece.square == place.square
-        and place.rose(@coasts[piece.season], @coasts[piece.season + 1]))
-  }
 
+  // If the place rose in some season, then a piece of that season covers it.
   prove every season in 0..@coasts.size - 1 {
     if place.rose(@coasts[season], @coasts[season + 1]) {
       any piece in @pieces { piece.season == season and piece.covers(place) }
     }
   } by {
-    prove has_new_sand(place.square, @coasts[season], @coasts[season + 1])
     prove has_piece(@pieces, place.square, season)
   }
 
+  // No other piece does.
   prove every later in 0..@pieces.size {
     every earlier in 0..later {
       not (@pieces[earlier].covers(place) and @pieces[later].covers(place))
@@ -189,8 +173,6 @@ pub spec fn Place.has_sand(self, ground: Ground) -> Bool {
 pub proof fn only_sand_rises(place: Place, before: Ground, after: Ground, now: Ground) {
   require place.rose(before, after) and has_kept(after, now)
   claim place.has_sand(now)
-
-  prove levels_in(after, place.square) != rock_in(after, place.square)
 }
 
 fn Piece.covers(self, place: Place) -> Bool {
@@ -205,8 +187,9 @@ fn Corners.is_dry(self, place: Place) -> Bool {
 
   top = @top_left * (256 - place.across) + @top_right * place.across
   bottom = @bottom_left * (256 - place.across) + @bottom_right * place.across
-  prove @lowest() * 256 <= top <= @highest() * 256
-  prove @lowest() * 256 <= bottom <= @highest() * 256
+
+  // A blend lies between the levels that it's made from.
+  prove @lowest() * 256 <= min(top, bottom) and max(top, bottom) <= @highest() * 256
   top * (256 - place.down) + bottom * place.down >= sea_level * 256 * 256
 }
 

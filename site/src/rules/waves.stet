@@ -97,21 +97,16 @@ fn find_arrivals(is_land: [Bool], swell: Point, ground: ProofOnly<Ground>) -> Li
 
   var arrivals = List.filled(cell_count, never_arrives)
   for (against_x, against_y) in sweeps {
-    invariant stays_at_sea(arrivals, ground)
-
     (goes_west, goes_north) = (against_x != (swell.x < 0.0), against_y != (swell.y < 0.0))
     for row in 0..height {
-      invariant stays_at_sea(arrivals, ground)
-
       y = if goes_north { height - 1 - row } else { row }
       for column in 0..width {
-        invariant stays_at_sea(arrivals, ground)
-
         x = if goes_west { width - 1 - column } else { column }
         cell = y * width + x
         if is_land[cell] { continue }
+
+        // A crest comes from an edge or a neighbor, and neither can bring one into a lagoon.
         proof lagoon.has_no_inlet(cell, ground)
-        prove cell % width == x and cell / width == y
         arrivals[cell] = if is_entrance(x, y, swell) {
           grid.center(cell).dot(swell)
         } else {
@@ -179,8 +174,6 @@ fn run_up_beach(edit cells: [Wave?], is_land: [Bool]) {
 
   var washed = List<(Cell, Wave)>()
   for cell in 0..cell_count {
-    invariant every (beach, _) in washed { is_land[beach] }
-
     if is_land[cell] and cells[cell] is none and mean_wave_beside(cell, cells) is some(wave) {
       washed.push((cell, wave))
     }
