@@ -7,7 +7,8 @@ import shading {
 }
 import ../rules/grid
 import ../rules/ground { full }
-import ../rules/ridges { Corners, Piece, Ridges }
+import ../rules/ridges { Piece, Ridges }
+import ../rules/squares { Corners }
 import ./terrain { map_size }
 
 const pixels_per_cell = 8

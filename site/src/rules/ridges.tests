@@ -1,4 +1,5 @@
 import vectors { vec2 }
+import ./grid { width }
 import ./ground { Stroke, straight_coast }
 
 // Moves the straight coast north by about a cell.

@@ -5,9 +5,9 @@ import ./grid { Point, cell_count }
 import ./ground { Stroke, jetty_radius }
 import ./lagoon { lagoons_lie_still }
 import ./parcel { grows_where_exposed }
-import ./ridges { Place }
 import ./river { River }
 import ./shore { Shore }
+import ./squares { Place }
 import ./waters { Waters }
 import ./waves { Waves }
 import ./weather
@@ -93,7 +93,7 @@ pub proof fn a_ridge_is_made_of_sand(world: World, point: Point) {
 
   if world.season_at(point) is some(season) {
     coasts = world.shore.ridges.coasts
-    ridges.only_sand_rises(
+    squares.only_sand_rises(
       Place.under(point),
       coasts[season],
       coasts[season + 1],
