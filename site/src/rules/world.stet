@@ -58,9 +58,11 @@ pub type World {
         old @shore.ridges.coasts + [@shore.ground]
       }
   }
-  // Nothing that a person does moves any sand.
+  // Nothing that a person does moves any sand, or the calendar.
   claim every pub method except [tick] {
-    @shore.parcels == old @shore.parcels and @shore.ground.sand == old @shore.ground.sand
+    @shore.parcels == old @shore.parcels
+      and @shore.ground.sand == old @shore.ground.sand
+      and @ticks == old @ticks
   }
 
 pub fn World.new(coast: Coast) -> World {
