@@ -58,3 +58,14 @@ test "waves can't build on a pond's banks, but can fill the sea at its corner" {
     and not waves.is_sheltered(grid.cell_at(51, 49))
   expect grid.block_around(pond).filter(cell => waves.can_build(cell)) == [corner]
 }
+
+test "waves wind through a channel between staggered walls, and bend around the last one too" {
+  var ground = straight_coast()
+  for (x, root, tip) in [(60.0, 82.0, 61.0), (80.0, -2.0, 59.0), (100.0, 82.0, 61.0)] {
+    ground.raise_rock(Stroke { from: vec2(x, root), to: vec2(x, tip), radius: 1.6 })
+  }
+
+  waves = Waves(ground, 260.0)
+  expect not waves.is_sheltered(grid.cell_at(120, 57))
+  expect not waves.is_sheltered(grid.cell_at(120, 63))
+}
