@@ -1,3 +1,4 @@
+import random
 import ./ground { Stroke, straight_coast }
 
 // A wall that runs north from the straight coast, to (96, 50).
@@ -68,4 +69,31 @@ test "waves wind through a channel between staggered walls, and bend around the 
   waves = Waves(ground, 260.0)
   expect not waves.is_sheltered(grid.cell_at(120, 57))
   expect not waves.is_sheltered(grid.cell_at(120, 63))
+}
+
+// A sea that's strewn with walls, which lie every way.
+fn maze(seed: Int) -> Ground {
+  var ground = Ground(), rng = random.new(seed)
+  for _ in 0..20 {
+    from = vec2(rng.float() * 192.0, rng.float() * 120.0)
+    to = from + vec2(rng.float() - 0.5, rng.float() - 0.5) * 100.0
+    ground.raise_rock(Stroke { from, to, radius: 1.6 })
+  }
+
+  ground
+}
+
+test "only land stops a wave, or holds it back" (seed: Int, bearing: u16) {
+  ground = maze(seed)
+  waves = Waves(ground, F64(bearing))
+  for cell, here in waves.cells {
+    wave = here else continue
+    if ground.is_land(cell) { continue }
+    for neighbor in grid.neighbors(cell) {
+      if ground.is_land(neighbor) { continue }
+
+      // At worst it goes a cell against the swell, and so falls two cells further behind.
+      expect waves.cells[neighbor] is some(next) and next.detour < wave.detour + 2.001
+    }
+  }
 }
