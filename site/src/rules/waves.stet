@@ -17,6 +17,9 @@ const run_up = 2
 
 const never_arrives = 1e6
 
+// A path that saves a crest fewer cells than this isn't worth another sweep.
+const least_gain = 1e-4
+
 // `push` points the way that the wave travels, and its length is the wave's strength. `detour` is
 // how many cells the crest lags behind where it would be on an empty sea.
 pub data Wave { push: Point, detour: F64 }
@@ -85,35 +88,45 @@ fn is_entrance(x: Int, y: Int, swell: Point) -> Bool {
 }
 
 // Whether each sweep runs against the swell, across the map and down it.
-const sweeps = [(false, false), (true, false), (true, true), (false, true), (false, false)]
+const sweeps = [(false, false), (true, false), (true, true), (false, true)]
 
 // How far one crest has traveled when it gets to each cell. This is the "fast sweeping" method: a
-// sweep follows the paths that run its own way, so a few of them follow a wave around any bend that
-// leaves it some strength.
+// sweep follows the paths that run its own way, so each bend of a channel takes another one. A cell
+// is only due for a look if the swell enters there, or a neighbor has had an earlier crest.
 fn find_arrivals(is_land: [Bool], swell: Point, ground: ProofOnly<Ground>) -> List<F64> {
   proved require is_land.size == cell_count
   proved require every cell in 0..cell_count { is_land[cell] == ground.is_land(cell) }
   claim stays_at_sea(result, ground)
 
   var arrivals = List.filled(cell_count, never_arrives)
-  for (against_x, against_y) in sweeps {
+  var is_due = List.filled_by(cell_count, cell => is_entrance(cell % width, cell / width, swell))
+  var sweep = 0
+  while is_due.has(true) {
+    (against_x, against_y) = sweeps[sweep % sweeps.size]
     (goes_west, goes_north) = (against_x != (swell.x < 0.0), against_y != (swell.y < 0.0))
     for row in 0..height {
       y = if goes_north { height - 1 - row } else { row }
       for column in 0..width {
         x = if goes_west { width - 1 - column } else { column }
         cell = y * width + x
-        if is_land[cell] { continue }
+        if not replace(edit is_due[cell], false) or is_land[cell] { continue }
 
         // A crest comes from an edge or a neighbor, and neither can bring one into a lagoon.
         proof lagoon.has_no_inlet(cell, ground)
-        arrivals[cell] = if is_entrance(x, y, swell) {
+        arrival = if is_entrance(x, y, swell) {
           grid.center(cell).dot(swell)
         } else {
-          min(arrivals[cell], arrival_from_neighbors(arrivals, x, y))
+          arrival_from_neighbors(arrivals, x, y)
+        }
+
+        if arrival < arrivals[cell] - least_gain {
+          arrivals[cell] = arrival
+          for neighbor in grid.neighbors(cell) { is_due[neighbor] = true }
         }
       }
     }
+
+    sweep += 1
   }
 
   arrivals
