@@ -34,3 +34,20 @@ test "a river stays as it is when there's no sea left to find" {
   ground.raise_rock(Stroke { from: vec2(0.0, 0.0), to: vec2(0.0, 0.0), radius: 999.0 })
   expect River.along([vec2(9.0, 9.0)], ground, Waters(ground))?.mouth() == vec2(9.0, 9.0)
 }
+
+test "a river that's drawn in one quick stroke still ends at the coast" {
+  expect draw([vec2(50.0, 110.0), vec2(50.0, 50.0)]) is some(river) and river.mouth().y > 78.0
+}
+
+test "a river that's drawn off the map has its mouth on it" {
+  line = [vec2(5.0, 90.0), vec2(-9.0, 90.0), vec2(-9.0, 81.0), vec2(-9.0, 79.5)]
+  expect draw(line) is some(river) and grid.contains(river.mouth())
+}
+
+test "a river on an island in deep water ends at the island's own coast" {
+  var ground = Ground()
+  island = vec2(120.0, 8.0)
+  ground.raise_rock(Stroke { from: island, to: island, radius: 5.0 })
+  expect River.along([island], ground, Waters(ground)) is some(river)
+    and (river.mouth() - island).length() < 7.0
+}
