@@ -1,3 +1,4 @@
+import random
 import ./ground { Stroke, straight_coast }
 
 fn draw(line: [Point]) -> River? {
@@ -50,4 +51,36 @@ test "a river on an island in deep water ends at the island's own coast" {
   ground.raise_rock(Stroke { from: island, to: island, radius: 5.0 })
   expect River.along([island], ground, Waters(ground)) is some(river)
     and (river.mouth() - island).length() < 7.0
+}
+
+// A drag can leave the map, so these places can too.
+fn anywhere(edit rng: random.Rng) -> Point {
+  vec2(rng.float() * 232.0 - 20.0, rng.float() * 160.0 - 20.0)
+}
+
+// The mouth is in the sea and on the map, and the river has kept to the land all the way there.
+fn check_course(river: River, ground: Ground) {
+  expect grid.contains(river.mouth()) and Waters(ground).is_open[grid.cell_under(river.mouth())]
+  for k in 1..river.course.size {
+    for step in 0..=50 {
+      cell = grid.cell_under(river.course[k - 1].mix(river.course[k], F64(step) / 50.0))
+      expect grid.cells_around(grid.center(cell), 3).any(near => ground.is_land(near))
+    }
+  }
+}
+
+test "no river runs out to sea, as it's drawn or as its mouth is closed" (seed: Int) {
+  var ground = straight_coast(), rng = random.new(seed)
+  island = vec2(rng.float() * 192.0, rng.float() * 50.0)
+  ground.raise_rock(Stroke { from: island, to: island, radius: 6.0 })
+  for spring in [island, vec2(rng.float() * 192.0, 100.0)] {
+    line = [spring] + List.filled_by(rng.below(4), _ => anywhere(edit rng))
+    var river = River.along(line, ground, Waters(ground)) else panic("it starts on land")
+    check_course(river, ground)
+
+    var blocked = copy ground
+    blocked.raise_rock(Stroke { from: river.mouth(), to: river.mouth(), radius: 4.0 })
+    river.find_sea(Waters(blocked), vec2(1.0, 0.0))
+    check_course(river, blocked)
+  }
 }
