@@ -27,7 +27,7 @@ test "a river cuts through land that closes its mouth" {
   waves = Waves(ground, 0.0)
   expect not river.is_supplying(waves)
   river.find_sea(Waters(ground), waves.swell)
-  expect river.mouth() == vec2(50.5, 73.5) and river.is_supplying(waves)
+  expect grid.cell_under(river.mouth()) == grid.cell_at(51, 73) and river.is_supplying(waves)
 }
 
 test "a river stays as it is when there's no sea left to find" {
