@@ -138,6 +138,23 @@ test "a jetty builds a beach on the side that the sand comes from, and starves t
   expect sand_between(walled, 70, 192) < sand_between(plain, 70, 192) / 3
 }
 
+test "no sand passes through a jetty that leans into the swell" {
+  var world = World(:strand)
+  (root, tip) = (vec2(55.0, 95.0), vec2(51.0, 5.0))
+  world.turn_swell(320.0)
+  world.add_jetty(root, tip)
+  var caught = Set<u16>()
+  for _ in 0..2 * ticks_per_season {
+    world.tick()
+    for parcel in world.shore.parcels {
+      is_west = (tip - root).cross(parcel.spot.point() - root) < 0.0
+      if is_west { caught.add(parcel.tag) } else { expect not caught.has(parcel.tag) }
+    }
+  }
+
+  expect caught.size >= 90
+}
+
 test "a jetty or a headland is never dated as a ridge" {
   var world = World(:strand)
   world.turn_swell(180.0)
