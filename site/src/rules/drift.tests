@@ -1,4 +1,5 @@
-import ./ground { Stroke, straight_coast }
+import random
+import ./ground { Stroke, jetty_radius, straight_coast }
 
 // How far one tick moves sand that lies at this point.
 fn travel(point: Point, ground: Ground, bearing: F64) -> Point {
@@ -41,4 +42,29 @@ test "sand goes around both sides of an island, toward its lee" {
 test "sand returns to the water's edge from either side" {
   expect travel(vec2(60.0, 81.0), straight_coast(), 0.0) == vec2(0.0, -0.5)
   expect travel(vec2(60.0, 79.0), straight_coast(), 0.0) == vec2(0.0, 0.5)
+}
+
+test "however the sand lies around a jetty, none gets through it" (seed: Int) {
+  var ground = Ground(), rng = random.new(seed)
+  angle = rng.float() * 7.0
+  (middle, along) = (vec2(96.0, 60.0 + rng.float()), vec2(angle.cos(), angle.sin()))
+  ground.raise_rock(Stroke {
+    from: middle - along * 200.0,
+    to: middle + along * 200.0,
+    radius: jetty_radius,
+  })
+
+  // Some cells are left bare, as those beside a pond are.
+  for cell in grid.cells_around(middle, 40) {
+    if rng.below(2) == 0 { _ = ground.lay_sand(cell, rng.below(2_000_000)) }
+  }
+
+  waves = Waves(ground, rng.float() * 360.0)
+  for k in -40..=40 {
+    var spot = Spot.near(middle + along * F64(k) + along.perpendicular() * jetty_radius)
+    for _ in 0..20 {
+      spot = Surf.at(spot, ground, waves, 1.2).carry(spot)
+      expect (spot.point() - middle).dot(along.perpendicular()) > 0.0
+    }
+  }
 }
