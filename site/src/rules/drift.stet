@@ -14,6 +14,10 @@ pub type Part = Int where -256 <= it <= 256
 
 const spot_scale = 65536.0
 
+// No sand goes into rock that's fuller than this. Even in a jetty, that leaves a core which is
+// wider than a parcel's longest step.
+const solid_rock = 0.7
+
 pub fn Spot.near(point: Point) -> Spot { Spot { x: to_fine(point.x), y: to_fine(point.y) } }
 pub fn Spot.point(self) -> Point { vec2(F64(@x), F64(@y)) / spot_scale }
 pub fn Arrow.near(vector: Point) -> Arrow { Arrow { x: to_part(vector.x), y: to_part(vector.y) } }
@@ -27,7 +31,7 @@ fn to_part(share: F64) -> Part { (share * 256.0).to_int_clamped(-256, 256) }
 
 // What a parcel feels where it lies. `along` runs along the shore, with the water on its left, and
 // `push` is the wave's. `stir` is how well that wave lifts sand, and `inland` is how far the parcel
-// is above the water's edge.
+// is above the water's edge. Both are 0 if there's rock in its way.
 pub data Surf { along: Arrow, push: Arrow, stir: u16, inland: Part }
 
 pub fn Surf.at(spot: Spot, ground: Ground, waves: Waves, vigor: F64) -> Surf {
@@ -37,12 +41,16 @@ pub fn Surf.at(spot: Spot, ground: Ground, waves: Waves, vigor: F64) -> Surf {
 
   // A wave that breaks on the beach lifts more sand than one that only runs past it.
   facing = max(-push.normalize_or_zero().dot(seaward), 0.0)
-  Surf {
+  surf = Surf {
     along: Arrow.near(seaward.perpendicular()),
     push: Arrow.near(push),
     stir: u16(((0.45 + 0.7 * facing) * vigor * 256.0).to_int_clamped(0, 512)),
     inland: to_part((ground.fullness(point) - 0.5) * 2.0),
   }
+
+  rock_ahead = ground.rock_fullness(surf.carry(spot).point())
+  is_blocked = rock_ahead > solid_rock and rock_ahead > ground.rock_fullness(point)
+  if is_blocked { Surf { ..surf, stir: 0, inland: 0 } } else { surf }
 }
 
 // How far the sand goes along the shore in one tick, in 256ths of a cell.

@@ -42,6 +42,11 @@ pub fn Ground.fullness(self, point: Point) -> F64 {
   grid.blend(point, cell => F64(@level(cell))) / F64(full)
 }
 
+// The same for the rock alone, which goes on past 1.0 inland.
+pub fn Ground.rock_fullness(self, point: Point) -> F64 {
+  grid.blend(point, cell => F64(@rock[cell])) / F64(full)
+}
+
 // The direction in which the ground falls toward the water. It's zero far from any coast.
 pub fn Ground.seaward(self, point: Point) -> Point {
   (across, down) = (vec2(1.5, 0.0), vec2(0.0, 1.5))
