@@ -25,6 +25,13 @@ pub type Chart { dates: Texture, relief: Texture, pieces_drawn: Size = 0, season
 // `crest` runs from 0.0 in a hollow to 1.0 on top of a ridge, and `age` is in seasons.
 pub data Dune { crest: F32, age: F32 }
 
+fn Dune.texel(self) -> Rgba { rgba(@crest, @age, 0, 1) }
+
+// The dune in a texel of the relief, some seasons after that was worked out.
+fn Dune.of(texel: Rgba, seasons_later: F32) -> Dune {
+  Dune { crest: texel.r, age: texel.g + seasons_later * texel.a }
+}
+
 // A Piece, in numbers that suit a shader.
 data Patch { middle: Vec2, season: F32, before: Vec4, after: Vec4, rock: Vec4 }
 
@@ -56,8 +63,7 @@ pub fn Chart.update(edit self, ridges: Ridges, season: Int) {
 
 // `now` is in seasons.
 pub fn Chart.dune_at(self, point: Vec2, now: F32) -> Dune {
-  texel = @relief.sample(point / map_size)
-  Dune { crest: texel.r, age: texel.g + (now - @season) * texel.a }
+  Dune.of(@relief.sample(point / map_size), now - @season)
 }
 
 pub fn Chart.slope_at(self, point: Vec2) -> Vec2 {
@@ -116,7 +122,7 @@ fn relief_at(dates: Texture, x: Size, y: Size, now: F32) -> Rgba {
   turns = (date - 0.5) / period
   wave =
     mix(cos(turns * tau), cos(turns * tau / 2), smoothstep(0.2, 0.8, thinning - floor(thinning)))
-  rgba(wave * 0.5 + 0.5, now - date, 0, 1)
+  Dune { crest: wave * 0.5 + 0.5, age: now - date }.texel()
 }
 
 // How fast the date changes around a pixel. This averages logarithms, so that one long gap in the
