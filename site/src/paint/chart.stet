@@ -25,11 +25,17 @@ pub type Chart { dates: Texture, relief: Texture, pieces_drawn: Size = 0, season
 // `crest` runs from 0.0 in a hollow to 1.0 on top of a ridge, and `age` is in seasons.
 pub data Dune { crest: F32, age: F32 }
 
-fn Dune.texel(self) -> Rgba { rgba(@crest, @age, 0, 1) }
+// A channel of the relief has only three digits, so an age takes two: eras, and what's left over.
+const seasons_per_era: F32 = 64
+
+fn Dune.texel(self) -> Rgba {
+  eras = floor(@age / seasons_per_era + 0.5)
+  rgba(@crest, eras, @age - eras * seasons_per_era, 1)
+}
 
 // The dune in a texel of the relief, some seasons after that was worked out.
 fn Dune.of(texel: Rgba, seasons_later: F32) -> Dune {
-  Dune { crest: texel.r, age: texel.g + seasons_later * texel.a }
+  Dune { crest: texel.r, age: texel.g * seasons_per_era + seasons_later * texel.a + texel.b }
 }
 
 // A Piece, in numbers that suit a shader.
