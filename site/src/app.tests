@@ -311,6 +311,26 @@ test "the controls fit on a phone" {
   }
 }
 
+// The page before its head start, with no GPU. That's quick, and the controls all work.
+fn open_controls(width: Int, height: Int) -> BrowserTab {
+  tab = open_blank_tab()
+  tab.resize(width, height)
+  tab.visit("/")
+  tab
+}
+
+fn walker_stands_at(tab: BrowserTab, x: Int, y: Int) -> Bool {
+  tab.attribute(css(".walker"), "transform") == "translate({x} {y}) scale(0.2)"
+}
+
+test "the pointer finds its place on the map before the first picture" {
+  set_time_limit(8m)
+  tab = open_controls(960, 600)
+  tab.click("Walk")
+  point_at(tab, 20.0, 30.0)
+  expect walker_stands_at(tab, 20, 30)
+}
+
 test "the page says so if there's no GPU" {
   set_time_limit(8m)
   expect open_tab("/").is_visible("This page needs WebGPU.")
