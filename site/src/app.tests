@@ -331,6 +331,17 @@ test "the pointer finds its place on the map before the first picture" {
   expect walker_stands_at(tab, 20, 30)
 }
 
+test "the map fills the window whenever that's resized, even if nothing is being drawn" {
+  set_time_limit(8m)
+  tab = open_controls(960, 600)
+  tab.click("Walk")
+  for pixels_per_cell in [8, 4, 6] {
+    tab.resize(192 * pixels_per_cell, 120 * pixels_per_cell)
+    tab.point_at(css("canvas"), 96.0 * F64(pixels_per_cell), 40.0 * F64(pixels_per_cell))
+    expect walker_stands_at(tab, 96, 40)
+  }
+}
+
 test "the page says so if there's no GPU" {
   set_time_limit(8m)
   expect open_tab("/").is_visible("This page needs WebGPU.")
