@@ -44,7 +44,6 @@ task animate {
     play.pass_time(seconds)
 
     graphics.resize_to_display(canvas)
-    hand.fit_window()
     scene.update(play.world, F32(seconds), hand.season_underfoot)
     scene.draw(play.world, canvas, hand.shown.camera())
   }

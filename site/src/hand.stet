@@ -33,9 +33,12 @@ var pointers = gestures.Pointers()
 
 pub fn choose(chosen: Tool) { (@tool, @line, @place) = (chosen, [], none) }
 
-pub fn fit_window() {
-  (width, height) = Window.size()
-  @shown.resize(width, height)
+task fit_window {
+  loop {
+    (width, height) = Window.size()
+    @shown.resize(width, height)
+    await Window.wait_for(["resize"])
+  }
 }
 
 pub fn turn_wheel(event: PointerEvent) {
