@@ -342,6 +342,14 @@ test "the map fills the window whenever that's resized, even if nothing is being
   }
 }
 
+test "a right click on the dial leaves the swell alone" {
+  set_time_limit(8m)
+  tab = open_controls(960, 600)
+  tab.point_at("Bearing of the swell", 56.0, 10.0)
+  tab.right_click("Bearing of the swell")
+  expect tab.is_visible("Swell from W")
+}
+
 test "the page says so if there's no GPU" {
   set_time_limit(8m)
   expect open_tab("/").is_visible("This page needs WebGPU.")
