@@ -350,6 +350,21 @@ test "a right click on the dial leaves the swell alone" {
   expect tab.is_visible("Swell from W")
 }
 
+test "only the main button changes the world, on the map or on the dial" {
+  set_time_limit(8m)
+  tab = open_controls(960, 600)
+  tab.click("River")
+  for (target, x, y) in [(css("canvas"), 600.0, 100.0), ("Bearing of the swell", 100.0, 100.0)] {
+    before = tab.screen()
+    tab.point_at(target, x, y)
+    tab.right_click(target)
+    expect tab.screen() == before
+    tab.pointer_down()
+    tab.pointer_up()
+    expect tab.screen() != before
+  }
+}
+
 test "the page says so if there's no GPU" {
   set_time_limit(8m)
   expect open_tab("/").is_visible("This page needs WebGPU.")
