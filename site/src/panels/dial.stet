@@ -23,7 +23,7 @@ pub view Dial() {
       aria-valuemax="359"
       aria-valuenow={@bearing}
       on.pointerdown={
-        @is_held = true
+        @is_held = event.button == 0
         aim(event)
       }
       on.pointermove={aim(event)}
