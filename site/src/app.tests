@@ -365,6 +365,29 @@ test "only the main button changes the world, on the map or on the dial" {
   }
 }
 
+// Chooses a tool, tabs back to the map and presses keys there, where "up*3" is one of them three
+// times. They start in the middle of the map, at (96, 60).
+fn use_keys(tab: BrowserTab, tool: Str, keys: Str) {
+  tab.press_in(tool, "enter")
+  for _ in 0..6 {
+    if not tab.is_focused(css("canvas")) { tab.press("shift+tab") }
+  }
+
+  for word in keys.words() {
+    (key, times) = word.cut('*')
+    for _ in 0..(times?.to_int() else 1) { tab.press(key) }
+  }
+}
+
+test "the keyboard alone can walk a ridge" {
+  set_time_limit(8m)
+  tab = open_controls(960, 600)
+  wait(head_start)
+  use_keys(tab, "Walk", "shift+left*5 up*4")
+  expect tab.is_visible("This ridge was the beach in the summer of year 2.")
+  expect walker_stands_at(tab, 56, 56)
+}
+
 test "the page says so if there's no GPU" {
   set_time_limit(8m)
   expect open_tab("/").is_visible("This page needs WebGPU.")
