@@ -388,6 +388,40 @@ test "the keyboard alone can walk a ridge" {
   expect walker_stands_at(tab, 56, 56)
 }
 
+test "the keyboard can do whatever a drag can, with each tool" {
+  set_time_limit(8m)
+  for tool in hand.Tool.all {
+    // This line crosses Hook Bay from cliff to cliff, and the river's stays at sea.
+    across_bay = "shift+left*7 shift+up enter shift+right*7 shift+down*6"
+    (keys, outcome) = match tool {
+      :swell => ("enter shift+left", "Swell from E")
+      :headland | :jetty => (across_bay, "1 lagoon")
+      :river => ("enter shift+up", "A river has to start on land.")
+      :walk => continue
+    }
+
+    tab = open_controls(960, 600)
+    expect not tab.is_visible(outcome)
+    use_keys(tab, tool.label, "{keys} enter")
+    expect tab.is_visible(outcome)
+    tab.close()
+  }
+}
+
+test "the keyboard can give up a line, and zoom and pan the map" {
+  set_time_limit(8m)
+  tab = open_controls(960, 600)
+  use_keys(tab, "Jetty", "shift+left*7 shift+up enter shift+right*7 shift+down*6")
+  expect tab.count(css(".sketch line")) == 1
+  tab.press("escape")
+  expect tab.count(css(".sketch line")) == 0 and not tab.is_visible("1 lagoon")
+
+  // At four times the size, the keys go a quarter as far.
+  use_keys(tab, "Walk", "+*12 shift+right*3")
+  expect walker_stands_at(tab, 102, 60)
+  expect tab.attribute(css(".sketch"), "viewBox") == "78 45 48 30"
+}
+
 test "the page says so if there's no GPU" {
   set_time_limit(8m)
   expect open_tab("/").is_visible("This page needs WebGPU.")
