@@ -87,6 +87,7 @@ canvas { position: fixed; inset: 0; width: 100%; height: 100%; cursor: crosshair
 .sketch.walk { opacity: 1; }
 .sketch.swell { stroke: white; stroke-width: 0.4; stroke-dasharray: 0.1 1; }
 .sketch.jetty { stroke: #d5d5d5; stroke-width: 3.2; }
+.sketch .cursor { stroke: white; stroke-width: 0.4; stroke-dasharray: none; filter: drop-shadow(0 0 0.3px black); }
 .sketch.river { stroke: #8fe0ee; stroke-width: 1.4; }
 
 @media (max-width: 860px) {

@@ -52,7 +52,8 @@ task animate {
 view Page() {
   <main class="dark">
     <canvas
-      role="img"
+      role="application"
+      tabindex="0"
       aria-label="A map of a coast, where waves build a sand spit ridge by ridge."
       on.mount={@screen = element}
       on.pointerdown={hand.press(event)}
@@ -60,6 +61,9 @@ view Page() {
       on.pointerup={hand.lift(event)}
       on.pointercancel={hand.cancel(event)}
       on.wheel={hand.turn_wheel(event)}
+      on.keydown={hand.press_key(event)}
+      on.keyup={hand.lift_key(event)}
+      on.blur={hand.lose_focus()}
       on.contextmenu={event.prevent_default()}
     ></canvas>
     <Sketch/>

@@ -1,4 +1,5 @@
-// What the pointer does on the map.
+// What the pointer and the keys do on the map.
+import vectors { vec2 }
 import extra/gestures
 import ./play
 import ./rules/grid { Point }
@@ -6,6 +7,9 @@ import ./viewport { Viewport }
 
 // A drag shorter than this many cells has no clear direction.
 const least_drag = 2.0
+
+// With Shift, an arrow key goes this many times as far.
+const long_step = 8.0
 
 pub table Tool | label: Str | hint: Str {
   swell        | "Swell"    | "Drag across the sea, the way that the waves should run."
@@ -21,7 +25,10 @@ pub var shown = Viewport()
 // The line that's being drawn, which is empty between drags.
 pub var line: List<Point> = []
 
-// Where the pointer was last seen on the map.
+// The cross that the keys move, while they're in use.
+pub var cursor: Point? = none
+
+// Where the pointer or the cursor was last seen on the map.
 var place: Point? = none
 
 pub live walker = if @tool == :walk { @place } else { none }
@@ -50,7 +57,7 @@ pub fn turn_wheel(event: PointerEvent) {
 pub fn press(event: PointerEvent) {
   @place = @shown.point_under(event.x, event.y)
   @pointers.press(event)
-  @line = []
+  (@line, @cursor) = ([], none)
   if @pointers.count() == 1 and event.button == 0 {
     @line.push(@shown.point_under(event.x, event.y))
   }
@@ -69,12 +76,60 @@ pub fn move(event: PointerEvent) {
 pub fn lift(event: PointerEvent) {
   @pointers.lift(event)
   finish_line()
-  @line = []
 }
 
 pub fn cancel(event: PointerEvent) {
   @pointers.cancel(event)
   @line = []
+}
+
+// The cursor stands in for a pointer, and Enter for its button.
+pub fn press_key(event: KeyEvent) {
+  if event.ctrl or event.alt or event.meta or @pointers.count() > 0 { return }
+
+  point = @cursor else @shown.middle()
+  (width, height) = Window.size()
+  if heading_of(event.key) is some(heading) {
+    next = @shown.step_from(point, heading * (if event.shift { long_step } else { 1.0 }))
+    if @line.last() is some(last) { extend_line(last, next) }
+    put_cursor(next)
+  } else if event.key is "Enter" | " " {
+    if not event.repeat { start_or_finish_line(point) }
+    put_cursor(point)
+  } else if event.key == "Escape" {
+    @line = []
+  } else {
+    @shown.follow(gestures.key(event, F64(width), F64(height)) else return)
+    put_cursor(point)
+  }
+
+  event.prevent_default()
+}
+
+// A Tab that's let go on the map has just brought the focus there.
+pub fn lift_key(event: KeyEvent) {
+  if event.key == "Tab" and @cursor is none { put_cursor(@shown.middle()) }
+}
+
+pub fn lose_focus() {
+  if @cursor is not none { (@line, @cursor) = ([], none) }
+}
+
+table heading_of(key: Str) -> Point? {
+  "ArrowLeft"  => vec2(-1.0, 0.0)
+  "ArrowRight" => vec2(1.0, 0.0)
+  "ArrowUp"    => vec2(0.0, -1.0)
+  "ArrowDown"  => vec2(0.0, 1.0)
+  else         => none
+}
+
+fn put_cursor(point: Point) {
+  (@cursor, @place) = (point, point)
+  @shown.center_on(point)
+}
+
+fn start_or_finish_line(point: Point) {
+  if @line.is_empty() { @line.push(point) } else { finish_line() }
 }
 
 fn extend_line(last: Point, point: Point) {
@@ -96,4 +151,6 @@ fn finish_line() {
     :river => play.add_river(@line)
     else => {}
   }
+
+  @line = []
 }

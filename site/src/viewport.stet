@@ -32,6 +32,15 @@ pub fn Viewport.point_under(self, x: F64, y: F64) -> Point {
   @top_left() + vec2(x, y) / @pixels_per_cell()
 }
 
+pub fn Viewport.middle(self) -> Point { @top_left() + @size() / 2.0 }
+
+pub fn Viewport.center_on(edit self, point: Point) { @focus = point }
+
+// A step is a cell, or less as the map is zoomed. It stops at the map's edge.
+pub fn Viewport.step_from(self, point: Point, steps: Point) -> Point {
+  (point + steps / @zoom).min(map_size - 0.5).max(vec2(0.5, 0.5))
+}
+
 // Pans and zooms, so that what was under the gesture stays under it.
 pub fn Viewport.follow(edit self, motion: Motion) {
   held = @point_under(motion.x - motion.dx, motion.y - motion.dy)

@@ -5,6 +5,9 @@ import ../rules/weather
 
 pub view Toolbar() {
   <div class="tools">
+    if hand.cursor is not none {
+      <p class="hint">"Arrows move the cross. Enter starts and ends a line. + and − zoom."</p>
+    }
     <p class="hint">
       match hand.season_underfoot {
         some(season) => "This ridge was the beach in the {weather.date(season)}."
@@ -34,6 +37,9 @@ pub view Sketch() {
     for k in 1..hand.line.size {
       (from, to) = (hand.line[k - 1], hand.line[k])
       <line x1={from.x} y1={from.y} x2={to.x} y2={to.y}/>
+    }
+    if hand.cursor is some(at) {
+      <path class="cursor" d="M-2 0H2M0 -2V2" transform="translate({at.x} {at.y})"/>
     }
     if hand.walker is some(feet) { <Walker x={feet.x} y={feet.y}/> }
   </svg>
