@@ -422,6 +422,22 @@ test "the keyboard can give up a line, and zoom and pan the map" {
   expect tab.attribute(css(".sketch"), "viewBox") == "78 45 48 30"
 }
 
+fn start_coast(tab: BrowserTab, title: Str) {
+  tab.click("New coast")
+  tab.click(title)
+}
+
+test "a new coast can be undone" {
+  set_time_limit(8m)
+  tab = open_controls(960, 600)
+  wait(head_start)
+  before = figures(tab)
+  start_coast(tab, "Long Strand")
+  expect figures(tab) == [0, 0, 0, 0] and before[0] > 0
+  tab.click("Undo")
+  expect figures(tab) == before
+}
+
 test "the page says so if there's no GPU" {
   set_time_limit(8m)
   expect open_tab("/").is_visible("This page needs WebGPU.")
