@@ -1,4 +1,5 @@
 import test_tabs { BrowserTab, css, open_blank_tab, open_tab, wait }
+import ./rules/coasts { Coast }
 
 with test_tabs
 
@@ -436,6 +437,25 @@ test "a new coast can be undone" {
   expect figures(tab) == [0, 0, 0, 0] and before[0] > 0
   tab.click("Undo")
   expect figures(tab) == before
+}
+
+test "each coast that's replaced can be had back as it was, even after another" {
+  set_time_limit(8m)
+  for coast in Coast.all {
+    tab = open_controls(960, 600)
+    use_keys(tab, "Jetty", "shift+left*7 shift+up enter shift+right*7 shift+down*6 enter")
+    use_keys(tab, "Swell", "enter shift+up enter")
+    expect tab.is_visible("1 lagoon") and tab.is_visible("Swell from S")
+
+    start_coast(tab, coast.title)
+    start_coast(tab, Coast.all[(Int(coast) + 1) % Coast.all.size].title)
+    expect not tab.is_visible("1 lagoon") and not tab.is_visible("Swell from S")
+
+    // The oldest toast is the last.
+    tab.click(css(".toast:last-child button", text: "Undo"))
+    expect tab.is_visible("1 lagoon") and tab.is_visible("Swell from S")
+    tab.close()
+  }
 }
 
 test "the page says so if there's no GPU" {
