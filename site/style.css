@@ -99,6 +99,8 @@ canvas { position: fixed; inset: 0; width: 100%; height: 100%; cursor: crosshair
       "dial    pace  " auto
       "tools   tools " auto / 1fr auto;
   }
+
+  .toasts { --toasts-inset: auto 8px 150px auto; }
 }
 
 @media (max-width: 860px), (max-height: 500px) {
@@ -111,4 +113,5 @@ canvas { position: fixed; inset: 0; width: 100%; height: 100%; cursor: crosshair
 
 @media (max-width: 480px) {
   .tools .buttons > button { flex-direction: column; gap: 2px; height: auto; padding: 6px 10px; font-size: 12px; }
+  .toasts { --toasts-inset: auto 8px 224px auto; }
 }

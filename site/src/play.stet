@@ -38,9 +38,19 @@ task take_head_start {
 
 pub fn set_speed(chosen: Speed) { @speed = chosen }
 
-pub fn start(coast: Coast) {
-  @world = World(coast)
+pub action start(coast: Coast) {
+  overlap if running
+
+  earlier = switch_to(World(coast))
+  if await toasts.show_with_button("{coast.title} has replaced your coast.", "Undo") {
+    _ = switch_to(earlier)
+  }
+}
+
+// Returns the world that was on the page.
+fn switch_to(take next: World) -> World {
   @worlds_begun += 1
+  replace(edit @world, next)
 }
 
 pub fn turn_swell(bearing: F64) {
