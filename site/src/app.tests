@@ -300,24 +300,28 @@ test "a new coast ends the head start" {
   expect figures(tab) == [0, 0, 0, 0]
 }
 
-test "the controls fit on a phone" {
-  set_time_limit(8m)
-  tab = open_blank_tab()
-  tab.resize(360, 740)
-  tab.visit("/")
-  wait(head_start)
-  for panel in [css(".almanac"), css(".ledger"), css(".dial"), css(".tools"), css(".pace")] {
-    box = tab.bounding_box(panel)
-    expect box.x >= 0.0 and box.x + box.width <= 360.0 and box.y + box.height <= 740.0
-  }
-}
-
 // The page before its head start, with no GPU. That's quick, and the controls all work.
 fn open_controls(width: Int, height: Int) -> BrowserTab {
   tab = open_blank_tab()
   tab.resize(width, height)
   tab.visit("/")
   tab
+}
+
+fn check_fit(tab: BrowserTab, width: Int, height: Int) {
+  tab.resize(width, height)
+  for panel in [css(".almanac"), css(".ledger"), css(".dial"), css(".tools"), css(".pace")] {
+    box = tab.bounding_box(panel)
+    expect box.x >= 0.0 and box.x + box.width <= F64(width) and box.y + box.height <= F64(height)
+  }
+}
+
+test "the controls fit on a phone, even a small one" {
+  set_time_limit(8m)
+  tab = open_controls(360, 740)
+  wait(head_start)
+  check_fit(tab, 360, 740)
+  check_fit(tab, 320, 568)
 }
 
 fn walker_stands_at(tab: BrowserTab, x: Int, y: Int) -> Bool {
