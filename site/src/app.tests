@@ -324,6 +324,16 @@ test "the controls fit on a phone, even a small one" {
   check_fit(tab, 320, 568)
 }
 
+test "the controls fit any window from a small phone's up, with their longest hints" {
+  set_time_limit(8m)
+  tab = open_controls(960, 600)
+  wait(head_start)
+  use_keys(tab, "Headland", "left")
+  for width in 320..=1000 by 20 {
+    for height in [if width < 560 { 480 } else { 320 }, 740] { check_fit(tab, width, height) }
+  }
+}
+
 fn walker_stands_at(tab: BrowserTab, x: Int, y: Int) -> Bool {
   tab.attribute(css(".walker"), "transform") == "translate({x} {y}) scale(0.2)"
 }
