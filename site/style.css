@@ -115,3 +115,14 @@ canvas { position: fixed; inset: 0; width: 100%; height: 100%; cursor: crosshair
   .tools .buttons > button { flex-direction: column; gap: 2px; height: auto; padding: 6px 10px; font-size: 12px; }
   .toasts { --toasts-inset: auto 8px 224px auto; }
 }
+
+@media (max-width: 350px) {
+  .ledger { width: 192px; padding: 6px; font-size: 10px; }
+  .pace > button:not(.icon) { padding: 0 4px; font-size: 12px; }
+  .pace > button:not(.icon) svg { display: none; }
+}
+
+@media (max-height: 350px) {
+  .dial { padding: 4px 20px; }
+  .dial p { margin-inline: -16px; }
+}

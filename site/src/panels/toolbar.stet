@@ -6,7 +6,7 @@ import ../rules/weather
 pub view Toolbar() {
   <div class="tools">
     if hand.cursor is not none {
-      <p class="hint">"Arrows move the cross. Enter starts and ends a line. + and − zoom."</p>
+      <p class="hint">"Arrows move, Enter starts and ends a line, + and − zoom."</p>
     }
     <p class="hint">
       match hand.season_underfoot {
