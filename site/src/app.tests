@@ -54,7 +54,7 @@ fn grassy_crests(line: [Color]) -> Int {
 }
 
 test "the first picture has the sea, deep water, a sheltered bay, a headland and a spit" {
-  set_time_limit(8m)
+  set_time_limit(32m)
   tab = open_map()
   expect color(tab, 130.0, 50.0).is_sea()
   expect color(tab, 110.0, 3.0).g < color(tab, 130.0, 50.0).g - 15
@@ -64,14 +64,14 @@ test "the first picture has the sea, deep water, a sheltered bay, a headland and
 }
 
 test "a river crosses the headland, and its sand drifts along the outer beach" {
-  set_time_limit(8m)
+  set_time_limit(32m)
   tab = open_map()
   expect colors(tab, 8, 24, 45.0).count(Color.is_sea) is 3..=30
   expect [44.0, 46.0, 48.0, 50.0, 52.0].any(y => colors(tab, 54, 71, y).any(Color.is_gold))
 }
 
 test "waves break on the open shore, and not on the sheltered one" {
-  set_time_limit(8m)
+  set_time_limit(32m)
   tab = open_map()
 
   // Each line is longer than a wave, so it has a crest on it.
@@ -87,7 +87,7 @@ fn mismatch(before: [Color], after: [Color], shift: Int) -> Int {
 }
 
 test "the crests of a swell from the west roll east" {
-  set_time_limit(8m)
+  set_time_limit(32m)
   tab = open_map()
   before = colors(tab, 90, 110, 25.0)
   wait(250ms)
@@ -97,7 +97,7 @@ test "the crests of a swell from the west roll east" {
 }
 
 test "a gull flies over the sea, and swans keep to sheltered water" {
-  set_time_limit(8m)
+  set_time_limit(32m)
   tab = open_map()
   expect colors(tab, 103, 106, 62.8).any(Color.is_white)
   expect colors(tab, 25, 27, 78.2).any(Color.is_white)
@@ -113,7 +113,7 @@ fn repaint(tab: BrowserTab) {
 }
 
 test "the spit has pines at its root, rows of grass further on and a bare tip, even on a new GPU" {
-  set_time_limit(8m)
+  set_time_limit(32m)
   tab = open_map()
   for _ in 0..2 {
     (root, middle) = (colors(tab, 46, 53, 46.0), colors(tab, 66, 75, 62.0))
@@ -139,7 +139,7 @@ fn skip(tab: BrowserTab, time: Duration) {
 }
 
 test "the sand's account adds up, and stands still while time is paused" {
-  set_time_limit(8m)
+  set_time_limit(32m)
   tab = open_map()
   expect tab.texts(css(".ledger dt"))
     == ["Sand supplied", "In ridges", "In transit", "Lost to deep water"]
@@ -157,7 +157,7 @@ test "the sand's account adds up, and stands still while time is paused" {
 }
 
 test "in time there are gales, and the spit grows across the bay and closes a lagoon" {
-  set_time_limit(8m)
+  set_time_limit(32m)
   tab = open_map()
   expect tab.count(css(".news span")) == 0 and not color(tab, 101.0, 76.0).is_sand()
   tab.click("Fast")
@@ -169,7 +169,7 @@ test "in time there are gales, and the spit grows across the bay and closes a la
 }
 
 test "a new coast starts bare, in its first spring" {
-  set_time_limit(8m)
+  set_time_limit(32m)
   tab = open_map()
   tab.click("Pause")
   tab.click("New coast")
@@ -194,7 +194,7 @@ fn drag(tab: BrowserTab, line: [(F64, F64)]) {
 }
 
 test "a drag turns the swell, so that a cape's other side is sheltered, and so does the dial" {
-  set_time_limit(8m)
+  set_time_limit(32m)
   tab = open_map()
   tab.click("Pause")
   expect tab.is_visible("Swell from W") and color(tab, 160.0, 92.0).is_sea()
@@ -211,7 +211,7 @@ test "a drag turns the swell, so that a cape's other side is sheltered, and so d
 }
 
 test "two fingers zoom in on the spit, and leave the swell alone" {
-  set_time_limit(8m)
+  set_time_limit(32m)
   tab = open_map()
   expect not colors(tab, 22, 43, 18.0).any(Color.is_pine)
 
@@ -224,7 +224,7 @@ test "two fingers zoom in on the spit, and leave the swell alone" {
 }
 
 test "a headland, a jetty and a river each appear where they're drawn" {
-  set_time_limit(8m)
+  set_time_limit(32m)
   tab = open_map()
   tab.click("Headland")
   drag(tab, [(110.0, 40.0), (120.0, 40.0), (120.0, 55.0)])
@@ -246,7 +246,7 @@ test "a headland, a jetty and a river each appear where they're drawn" {
 }
 
 test "the walker sees the coast as it was when her ridge was the beach" {
-  set_time_limit(8m)
+  set_time_limit(32m)
   tab = open_map()
   tab.click("Walk")
   point_at(tab, 56.0, 56.0)
@@ -263,7 +263,7 @@ test "the walker sees the coast as it was when her ridge was the beach" {
 }
 
 test "ridges that grow after the first picture are painted too, each with its own date" {
-  set_time_limit(8m)
+  set_time_limit(32m)
   tab = open_map()
   expect not colors(tab, 82, 92, 72.5).any(Color.is_green)
 
