@@ -122,6 +122,9 @@ pub fn Shore.wash(edit self, waves: Waves, vigor: F64) {
     parcel.load -= loss
     @lost += loss
     parcel.wash(edit @ground, waves, vigor)
+
+    // The ground that this parcel found lies between the tick's first and its latest.
+    prove has_kept(old @ground, ground) and has_kept(ground, @ground)
     spec steps = steps + [Step { from, to: parcel, ground }]
   }
 
