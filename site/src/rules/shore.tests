@@ -35,13 +35,19 @@ test "sand piles up against a wall, and none gets to its lee or goes against the
   expect budget.in_ridges > 40_000_000 and budget.in_transit > 0 and budget.lost < 5_000_000
 }
 
-test "sand that's left in a lagoon never settles, and the tide takes it in the end" {
+// A second wall closes off the water around (105, 74).
+fn shore_with_lagoon() -> Shore {
   var shore = walled_shore()
   shore.raise_rock(Stroke { from: vec2(96.0, 50.0), to: vec2(130.0, 82.0), radius: jetty_radius })
+  shore
+}
+
+test "sand that's shut in a lagoon never settles, and is never lost" {
+  var shore = shore_with_lagoon()
   shore.supply(vec2(110.0, 80.0))
   waves = Waves(shore.ground, 315.0)
   for _ in 0..450 { shore.wash(waves, 1.0) }
-  expect shore.budget() == Budget { supplied: 900_000, in_ridges: 0, in_transit: 0, lost: 900_000 }
+  expect shore.budget() == Budget { supplied: 900_000, in_ridges: 0, in_transit: 900_000, lost: 0 }
 }
 
 test "no beach can be built in deep water" {

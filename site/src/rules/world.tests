@@ -63,6 +63,28 @@ test "in each third year's gales, the spit hooks back around its tip" {
   }
 }
 
+test "a spit that's left alone keeps nearly all of its sand, and most of that settles" {
+  set_time_limit(120s)
+  var world = World(each(Coast.bay, Coast.skerries))
+  for years in [6, 15] {
+    pass_seasons(edit world, years * 4 - world.season())
+    budget = world.shore.budget()
+    expect budget.lost * 20 < budget.supplied and budget.in_transit * 5 < budget.supplied
+  }
+}
+
+test "when the swell is turned offshore, the sand on its way stays on the coast" {
+  set_time_limit(120s)
+  var world = World(:bay)
+  pass_seasons(edit world, 24)
+  before = world.shore.budget()
+  world.turn_swell(180.0)
+  pass_seasons(edit world, 8)
+  after = world.shore.budget()
+  expect before.in_transit > 50_000_000 and after.lost - before.lost < 1_000_000
+  expect after.in_ridges - before.in_ridges > before.in_transit * 9 / 10
+}
+
 test "each coast's river is bringing sand from the start" {
   world = World(each(Coast.all))
   expect world.rivers[0].is_supplying(world.waves)
