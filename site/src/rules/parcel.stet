@@ -3,6 +3,7 @@
 import ./drift { Spot, Surf }
 import ./grid { Point, cell_count }
 import ./ground { Ground, Level }
+import ./lagoon { is_bed_or_bank }
 import ./seabed
 import ./waves { Waves }
 
@@ -85,10 +86,21 @@ fn heap_share(offset: Point) -> F64 {
 pub fn Parcel.loss(self, waves: Waves) -> Level {
   claim result <= @load
   claim if @load > 0 { result > 0 }
+  claim if @is_on_shelf() and @is_in_shelter(waves) { result == 0 }
 
   point = @spot.point()
   if not grid.contains(point) { return @load }
   washed_out = if waves.is_sheltered(grid.cell_under(point)) { 2000 } else { 100 }
   slid = (seabed.depth(point).powi(3) * F64(fresh_load)).to_int_clamped(0, fresh_load)
   min(washed_out + slid, @load)
+}
+
+spec fn Parcel.is_on_shelf(self) -> Bool {
+  grid.contains(@spot.point()) and seabed.depth(@spot.point()) == 0.0
+}
+
+// A lagoon's bank is shelter too, even where waves run up the other side of it.
+spec fn Parcel.is_in_shelter(self, waves: Waves) -> Bool {
+  cell = grid.cell_under(@spot.point())
+  waves.is_sheltered(cell) or is_bed_or_bank(cell, waves.ground)
 }

@@ -1,7 +1,7 @@
 // All of the world's sand. Other modules can only change a Shore through these methods, so its
 // rules hold whatever they do.
 import ./budget { Budget }
-import ./drift { Spot, Surf, goes_with_waves }
+import ./drift { Surf, goes_with_waves }
 import ./grid { Point, cell_count }
 import ./ground { Ground, Stroke, has_kept }
 import ./parcel { Parcel, fresh_load, grows_where_exposed }
@@ -9,7 +9,7 @@ import ./ridges { Ridges }
 import ./waves { Waves }
 
 // One parcel's move, and the ground as that parcel found it.
-pub data Step { from: Spot, to: Parcel, ground: Ground }
+pub data Step { from: Parcel, to: Parcel, ground: Ground }
 
 // `steps` are those of the latest tick.
 pub type Shore {
@@ -30,21 +30,25 @@ pub type Shore {
   claim every coast in @ridges.coasts { has_kept(coast, @ground) }
   // A ridge stays as it was recorded.
   claim every method { @ridges.continues(old @ridges) }
-  // Only the waves move sand, or let it settle.
+  // Only the waves move sand, let it settle or lose it.
   claim every method except [wash] {
-    (old @parcels).is_prefix_of(@parcels) and @ground.sand == old @ground.sand
+    (old @parcels).is_prefix_of(@parcels)
+      and @ground.sand == old @ground.sand
+      and @lost == old @lost
   }
 
 // Each parcel of `earlier`, and each that was supplied since, has taken one step with these waves.
 // The parcels go in turn, so each one finds the sand that those before it have just dropped.
+// Nothing has been lost but each parcel's own loss.
 pub spec fn Shore.has_drifted_from(self, earlier: Shore, waves: Waves, vigor: F64) -> Bool {
   @supplied >= earlier.supplied
     and (@steps.size - earlier.parcels.size) * fresh_load == @supplied - earlier.supplied
-    and (every k, parcel in earlier.parcels { @steps[k].from == parcel.spot })
+    and (every k, parcel in earlier.parcels { @steps[k].from == parcel })
     and (every step in @steps { step.is_with(waves, vigor) })
     and (every step in @steps {
       has_kept(earlier.ground, step.ground) and has_kept(step.ground, @ground)
     })
+    and @lost == earlier.lost + @steps.sum(step => step.from.loss(waves))
     and @parcels == @steps.map(step => step.to).filter(parcel => parcel.load > 0)
 }
 
@@ -52,12 +56,13 @@ pub spec fn Shore.has_drifted_from(self, earlier: Shore, waves: Waves, vigor: F6
 pub spec fn Shore.is_resupplied(self, earlier: Shore) -> Bool {
   @ground == earlier.ground
     and @ridges == earlier.ridges
+    and @lost == earlier.lost
     and earlier.parcels.is_prefix_of(@parcels)
     and (@parcels.size - earlier.parcels.size) * fresh_load == @supplied - earlier.supplied
 }
 
 spec fn Step.is_with(self, waves: Waves, vigor: F64) -> Bool {
-  goes_with_waves(@from, @to.spot, Surf.at(@from, @ground, waves, vigor))
+  goes_with_waves(@from.spot, @to.spot, Surf.at(@from.spot, @ground, waves, vigor))
 }
 
 // A shore of bare rock.
@@ -107,7 +112,7 @@ pub fn Shore.wash(edit self, waves: Waves, vigor: F64) {
   for k, edit parcel in @parcels {
     invariant steps.size == k and @parcels.size == old @parcels.size
     invariant every done in 0..k {
-      steps[done].from == (old @parcels)[done].spot and steps[done].to == @parcels[done]
+      steps[done].from == (old @parcels)[done] and steps[done].to == @parcels[done]
     }
 
     invariant every next in k..@parcels.size { @parcels[next] == (old @parcels)[next] }
@@ -116,7 +121,9 @@ pub fn Shore.wash(edit self, waves: Waves, vigor: F64) {
       has_kept(old @ground, step.ground) and has_kept(step.ground, @ground)
     }
 
-    spec from = parcel.spot
+    invariant @lost == old @lost + steps.sum(step => step.from.loss(waves))
+
+    spec from = parcel
     spec ground = @ground
     loss = parcel.loss(waves)
     parcel.load -= loss

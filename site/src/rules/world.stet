@@ -62,6 +62,7 @@ pub type World {
   claim every pub method except [tick] {
     @shore.parcels == old @shore.parcels
       and @shore.ground.sand == old @shore.ground.sand
+      and @shore.lost == old @shore.lost
       and @ticks == old @ticks
   }
 
