@@ -5,6 +5,7 @@ import vectors { vec2 }
 import ./grid { Cell, Point, cell_count, height, width }
 import ./ground { Ground }
 import ./lagoon { is_bed_or_bank, is_in_lagoon }
+import ./waters { Waters }
 
 // A wave loses about two thirds of its strength on a detour of this many cells.
 const fading_detour = 8.0
@@ -24,11 +25,12 @@ const least_gain = 1e-4
 // how many cells the crest lags behind where it would be on an empty sea.
 pub data Wave { push: Point, detour: F64 }
 
-// `swell` is the direction of travel on the open sea. `is_still` marks the water that no wave
-// reaches, and its banks. `ground` and `bearing` are what these waves were worked out from.
+// `swell` is the direction of travel on the open sea. `is_still` marks the water that's closed off,
+// and its banks. `ground` and `bearing` are what these waves were worked out from.
 pub type Waves {
   pub readonly swell: Point,
   pub readonly cells: List<Wave?>,
+  pub readonly waters: Waters,
   is_still: List<Bool>,
   pub readonly ground: ProofOnly<Ground>,
   pub readonly bearing: ProofOnly<F64>,
@@ -50,8 +52,9 @@ pub fn Waves.new(ground: Ground, bearing: F64) -> Waves {
   arrivals = find_arrivals(is_land, swell, proof_only(ground))
   var cells = List.filled_by(cell_count, cell => wave_in(cell, arrivals, swell))
   for _ in 0..run_up { run_up_beach(edit cells, is_land) }
-  is_still = find_still_shores(cells, is_land)
-  Waves { swell, cells, is_still, ground: proof_only(ground), bearing: proof_only(bearing) }
+  waters = Waters(ground)
+  is_still = find_still_shores(waters, is_land)
+  Waves { swell, cells, waters, is_still, ground: proof_only(ground), bearing: proof_only(bearing) }
 }
 
 pub fn Waves.reach(self, cell: Cell) -> Bool { @cells[cell] is not none }
@@ -210,13 +213,13 @@ fn mean_wave_beside(cell: Cell, cells: [Wave?]) -> Wave? {
 
 // Sea that only meets still water at a corner isn't marked. If it couldn't fill, it would become a
 // pond in its turn, and a chain of those would cut through every later ridge.
-fn find_still_shores(cells: [Wave?], is_land: [Bool]) -> List<Bool> {
-  proved require cells.size == cell_count and is_land.size == cell_count
+fn find_still_shores(waters: Waters, is_land: [Bool]) -> List<Bool> {
+  proved require is_land.size == cell_count
   claim result.size == cell_count
   claim every water in 0..cell_count {
     every near in 0..cell_count {
       if not is_land[water]
-          and cells[water] is none
+          and not waters.is_open[water]
           and grid.touches(water, near)
           and (is_land[near] or near == water) {
         result[near]
@@ -226,7 +229,7 @@ fn find_still_shores(cells: [Wave?], is_land: [Bool]) -> List<Bool> {
 
   var is_still = List.filled(cell_count, false)
   for cell in 0..cell_count {
-    if is_land[cell] or cells[cell] is not none { continue }
+    if is_land[cell] or waters.is_open[cell] { continue }
     for near in grid.block_around(cell) {
       if is_land[near] or near == cell { is_still[near] = true }
     }

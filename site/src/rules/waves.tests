@@ -60,6 +60,14 @@ test "waves can't build on a pond's banks, but can fill the sea at its corner" {
   expect grid.block_around(pond).filter(cell => waves.can_build(cell)) == [corner]
 }
 
+test "water that's open to the sea isn't closed off, even if no wave gets there" {
+  (water, beach) = (grid.cell_at(50, 79), grid.cell_at(50, 80))
+  var ground = straight_coast()
+  ground.raise_rock(Stroke { from: vec2(96.0, 82.0), to: vec2(96.0, -2.0), radius: 1.6 })
+  waves = Waves(ground, 100.0)
+  expect not waves.reach(water) and not waves.is_still[water] and not waves.is_still[beach]
+}
+
 test "waves wind through a channel between staggered walls, and bend around the last one too" {
   var ground = straight_coast()
   for (x, root, tip) in [(60.0, 82.0, 61.0), (80.0, -2.0, 59.0), (100.0, 82.0, 61.0)] {

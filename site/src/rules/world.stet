@@ -71,7 +71,7 @@ pub fn World.new(coast: Coast) -> World {
 
   shore = Shore(coast.rocks())
   waves = waves_on(shore, coast.swell, 0)
-  waters = Waters(shore.ground)
+  waters = waves.waters
   river = River.along(coast.river(), shore.ground, waters) else panic("a coast's river is at sea")
   World { shore, waves, waters, swell: coast.swell, rivers: [river], rng: random.new(1) }
 }
@@ -161,7 +161,7 @@ fn waves_on(shore: Shore, swell: F64, ticks: Size) -> Waves {
 
 // Brings the waters and the rivers up to date with new waves.
 fn World.finish_survey(edit self) {
-  @waters = Waters(@shore.ground)
+  @waters = @waves.waters
   for edit river in @rivers { river.find_sea(@waters, @waves.swell) }
   @surveys += 1
 }
