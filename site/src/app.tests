@@ -60,7 +60,7 @@ test "the first picture has the sea, deep water, a sheltered bay, a headland and
   expect color(tab, 110.0, 3.0).g < color(tab, 130.0, 50.0).g - 15
   expect color(tab, 30.0, 70.0).is_still_water()
   expect color(tab, 28.0, 47.0).is_green()
-  expect color(tab, 79.0, 74.0).is_sand()
+  expect color(tab, 79.0, 82.0).is_sand()
 }
 
 test "a river crosses the headland, and its sand drifts along the outer beach" {
@@ -119,7 +119,7 @@ test "the spit has pines at its root, rows of grass further on and a bare tip, e
     (root, middle) = (colors(tab, 46, 53, 46.0), colors(tab, 66, 75, 62.0))
     expect root.any(Color.is_pine) and not middle.any(Color.is_pine)
     expect grassy_crests(middle) >= 2
-    expect colors(tab, 78, 80, 74.0).all(Color.is_sand)
+    expect colors(tab, 78, 80, 82.0).all(Color.is_sand)
     repaint(tab)
   }
 }
@@ -145,7 +145,7 @@ test "the sand's account adds up, and stands still while time is paused" {
     == ["Sand supplied", "In ridges", "In transit", "Lost to deep water"]
   expect figures(tab) is [supplied, in_ridges, in_transit, lost]
     and supplied == in_ridges + in_transit + lost
-    and in_ridges > lost > in_transit > 0
+    and in_ridges > in_transit > lost > 0
 
   tab.click("Pause")
   before = figures(tab)
@@ -251,9 +251,9 @@ test "the walker sees the coast as it was when her ridge was the beach" {
   tab.click("Walk")
   point_at(tab, 56.0, 56.0)
   wait(300ms)
-  expect tab.is_visible("This ridge was the beach in the summer of year 2.")
+  expect tab.is_visible("This ridge was the beach in the spring of year 2.")
   expect tab.attribute(css(".walker"), "transform") == "translate(56 56) scale(0.2)"
-  expect color(tab, 72.0, 62.0).is_sea() and color(tab, 56.0, 55.5).is_sand()
+  expect color(tab, 72.0, 62.0).is_sea() and color(tab, 55.5, 55.5).is_sand()
   expect not colors(tab, 46, 53, 46.0).any(Color.is_pine)
 
   point_at(tab, 130.0, 50.0)
@@ -265,22 +265,22 @@ test "the walker sees the coast as it was when her ridge was the beach" {
 test "ridges that grow after the first picture are painted too, each with its own date" {
   set_time_limit(32m)
   tab = open_map()
-  expect not colors(tab, 82, 92, 72.5).any(Color.is_green)
+  expect not colors(tab, 89, 97, 78.5).any(Color.is_green)
 
   // Every frame of these nine seasons is drawn.
   tab.click("Fast")
   wait(5400ms)
   tab.click("Pause")
   expect tab.texts(css(".date")) == ["Summer of year 9"]
-  expect grassy_crests(colors(tab, 82, 92, 72.5)) >= 1
+  expect grassy_crests(colors(tab, 89, 97, 78.5)) >= 1
 
   // The new ridges behind the walker are dry, and those in front of her are still to come.
   tab.click("Walk")
-  expect color(tab, 90.0, 72.5).is_sand()
-  point_at(tab, 87.5, 72.5)
+  expect color(tab, 96.0, 78.5).is_sand()
+  point_at(tab, 92.0, 78.5)
   wait(300ms)
   expect tab.is_visible("This ridge was the beach in the spring of year 8.")
-  expect not colors(tab, 82, 87, 72.5).any(Color.is_sea) and color(tab, 90.0, 72.5).is_sea()
+  expect not colors(tab, 87, 92, 78.5).any(Color.is_sea) and color(tab, 96.0, 78.5).is_sea()
 }
 
 test "the page loads first, and only then works out its head start" {
@@ -399,7 +399,7 @@ test "the keyboard alone can walk a ridge" {
   tab = open_controls(960, 600)
   wait(head_start)
   use_keys(tab, "Walk", "shift+left*5 up*4")
-  expect tab.is_visible("This ridge was the beach in the summer of year 2.")
+  expect tab.is_visible("This ridge was the beach in the spring of year 2.")
   expect walker_stands_at(tab, 56, 56)
 }
 

@@ -17,10 +17,10 @@ pub fn Coast.rocks(self) -> List<Stroke> {
       rock(100, 128, 210, 122, radius: 22),
       rock(-14, 50, -2, 112, radius: 24),
       rock(8, 54, 18, 50, radius: 9),
-      rock(84, 107, 97, 99, radius: 6),
+      rock(88, 107, 111, 100, radius: 6),
       rock(10, 106, 40, 112, radius: 14),
       rock(-10, 35, 38, 47, radius: 10),
-      rock(94, 112, 100, 88, radius: 6),
+      rock(110, 112, 116, 90, radius: 6),
       rock(196, 108, 177, 76, radius: 9),
       rock(44, 84, 48, 85, radius: 3),
       rock(166, 58, 168, 59, radius: 3),

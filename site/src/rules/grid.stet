@@ -48,12 +48,16 @@ pub fn block_around(cell: Cell) -> [Cell; 9] {
   ]
 }
 
-pub spec fn touches(a: Cell, b: Cell) -> Bool {
-  (a % width - b % width).abs() <= 1 and (a / width - b / width).abs() <= 1
+pub spec fn touches(a: Cell, b: Cell) -> Bool { is_within(1, a, b) }
+
+pub spec fn is_within(cells: Int, a: Cell, b: Cell) -> Bool {
+  (a % width - b % width).abs() <= cells and (a / width - b / width).abs() <= cells
 }
 
 // The cells whose centers are less than `radius` from a point.
 pub fn cells_around(point: Point, radius: u8) -> List<Cell> {
+  claim every cell in result { is_within(radius, cell_under(point), cell) }
+
   middle = cell_under(point)
   (column, row) = (middle % width, middle / width)
   var cells = List<Cell>()

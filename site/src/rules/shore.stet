@@ -4,25 +4,27 @@ import ./budget { Budget }
 import ./drift { Surf, goes_with_waves }
 import ./grid { Point, cell_count }
 import ./ground { Ground, Stroke, has_kept }
-import ./parcel { Parcel, fresh_load, grows_where_exposed }
+import ./parcel { Parcel, can_settle, fresh_load, spares_still_water }
 import ./ridges { Ridges }
 import ./waves { Waves }
 
 // One parcel's move, and the ground as that parcel found it.
 pub data Step { from: Parcel, to: Parcel, ground: Ground }
 
-// `steps` are those of the latest tick.
+// `shut_in` is the sand that waits in lagoons or under the land. Land never goes back to the sea,
+// so no wave will come for it, and it needs no parcels. `steps` are those of the latest tick.
 pub type Shore {
   pub readonly ground: Ground,
   pub readonly ridges: Ridges,
   pub readonly parcels: List<Parcel> = [],
+  pub readonly shut_in: Int = 0,
   pub readonly supplied: Int = 0,
   pub readonly lost: Int = 0,
   steps: ProofOnly<List<Step>> = proof_only([]),
 }
   // Every liter that was supplied is in a ridge, in transit or lost to deep water.
-  claim @supplied == @ground.sand.sum() + @parcels.sum(parcel => parcel.load) + @lost
-  claim @lost >= 0
+  claim @supplied == @ground.sand.sum() + @parcels.sum(parcel => parcel.load) + @shut_in + @lost
+  claim @lost >= 0 and @shut_in >= 0
   // Land never goes back to the sea, and lost sand never returns.
   claim every method { has_kept(old @ground, @ground) and @lost >= old @lost }
   // So the coast is never behind a former one.
@@ -39,7 +41,7 @@ pub type Shore {
 
 // Each parcel of `earlier`, and each that was supplied since, has taken one step with these waves.
 // The parcels go in turn, so each one finds the sand that those before it have just dropped.
-// Nothing has been lost but each parcel's own loss.
+// No sand has settled that one of them didn't bring, and none is lost but each one's own loss.
 pub spec fn Shore.has_drifted_from(self, earlier: Shore, waves: Waves, vigor: F64) -> Bool {
   @supplied >= earlier.supplied
     and (@steps.size - earlier.parcels.size) * fresh_load == @supplied - earlier.supplied
@@ -48,7 +50,9 @@ pub spec fn Shore.has_drifted_from(self, earlier: Shore, waves: Waves, vigor: F6
     and (every step in @steps {
       has_kept(earlier.ground, step.ground) and has_kept(step.ground, @ground)
     })
+    and is_built_by(@steps, earlier.ground, @ground, waves)
     and @lost == earlier.lost + @steps.sum(step => step.from.loss(waves))
+    and @shut_in == earlier.shut_in + @steps.sum(step => step.liters_shut_in(waves))
     and @parcels == @steps.map(step => step.to).filter(parcel => parcel.load > 0)
 }
 
@@ -57,12 +61,25 @@ pub spec fn Shore.is_resupplied(self, earlier: Shore) -> Bool {
   @ground == earlier.ground
     and @ridges == earlier.ridges
     and @lost == earlier.lost
+    and @shut_in == earlier.shut_in
     and earlier.parcels.is_prefix_of(@parcels)
     and (@parcels.size - earlier.parcels.size) * fresh_load == @supplied - earlier.supplied
 }
 
+spec fn is_built_by(steps: [Step], before: Ground, after: Ground, waves: Waves) -> Bool {
+  every cell in 0..cell_count {
+    after.sand[cell] == before.sand[cell]
+      or any step in steps { can_settle(step.from.spot.point(), cell, waves) }
+  }
+}
+
 spec fn Step.is_with(self, waves: Waves, vigor: F64) -> Bool {
   goes_with_waves(@from.spot, @to.spot, Surf.at(@from.spot, @ground, waves, vigor))
+}
+
+// Sand that's still sliding off the shelf keeps its parcel, even in a lagoon.
+spec fn Step.liters_shut_in(self, waves: Waves) -> Int {
+  if @from.loss(waves) == 0 and @from.is_shut_in(waves) { @from.load } else { 0 }
 }
 
 // A shore of bare rock.
@@ -80,7 +97,7 @@ pub fn Shore.budget(self) -> Budget {
   Budget {
     supplied: @supplied,
     in_ridges: @ground.sand.sum(),
-    in_transit: @parcels.sum(parcel => parcel.load),
+    in_transit: @parcels.sum(parcel => parcel.load) + @shut_in,
     lost: @lost,
   }
 }
@@ -104,7 +121,7 @@ pub fn Shore.supply(edit self, point: Point) {
 
 // Lets the waves work for one tick. `vigor` is 1.0 in an ordinary season.
 pub fn Shore.wash(edit self, waves: Waves, vigor: F64) {
-  claim grows_where_exposed(old @ground, @ground, waves)
+  claim spares_still_water(old @ground, @ground, waves)
   claim @supplied == old @supplied and @ridges == old @ridges
   claim @has_drifted_from(old self, waves, vigor)
 
@@ -121,13 +138,16 @@ pub fn Shore.wash(edit self, waves: Waves, vigor: F64) {
       has_kept(old @ground, step.ground) and has_kept(step.ground, @ground)
     }
 
+    invariant is_built_by(steps, old @ground, @ground, waves)
     invariant @lost == old @lost + steps.sum(step => step.from.loss(waves))
+    invariant @shut_in == old @shut_in + steps.sum(step => step.liters_shut_in(waves))
 
     spec from = parcel
     spec ground = @ground
     loss = parcel.loss(waves)
     parcel.load -= loss
     @lost += loss
+    if loss == 0 and parcel.is_shut_in(waves) { @shut_in += replace(edit parcel.load, 0) }
     parcel.wash(edit @ground, waves, vigor)
 
     // The ground that this parcel found lies between the tick's first and its latest.

@@ -50,6 +50,33 @@ test "sand that's shut in a lagoon never settles, and is never lost" {
   expect shore.budget() == Budget { supplied: 900_000, in_ridges: 0, in_transit: 900_000, lost: 0 }
 }
 
+test "sand that's shut in a lagoon or buried under rock is in transit, but leaves no parcels" {
+  var shore = shore_with_lagoon()
+  feed(edit shore, each(vec2(110.0, 80.0), vec2(97.6, 70.0), vec2(60.0, 90.0)), 100)
+  expect shore.parcels.is_empty() and shore.budget().in_transit == 90_000_000
+}
+
+test "sand that stalls in open shelter settles there, whether or not a faint wave gets in" {
+  var shore = walled_shore()
+  shore.raise_rock(Stroke { from: vec2(96.0, 50.0), to: vec2(96.0, each(50.0, -2.0)), radius: 2.0 })
+  waves = Waves(shore.ground, 260.0)
+  lee = vec2(101.0, 80.0)
+  shore.supply(lee)
+  for _ in 0..90 { shore.wash(waves, 1.0) }
+  expect shore.budget() == Budget { supplied: 900_000, in_ridges: 900_000, in_transit: 0, lost: 0 }
+  expect grid.cells_around(lee, 4).sum(cell => shore.ground.sand[cell]) == 900_000
+}
+
+test "stalled sand that hasn't settled yet goes on when the waves come back" {
+  var shore = straight_shore(80.0)
+  shore.supply(vec2(70.0, 80.0))
+  (calm, surf) = (Waves(shore.ground, 180.0), Waves(shore.ground, 315.0))
+  for _ in 0..3 { shore.wash(calm, 1.0) }
+  expect shore.parcels is [waiting] and (waiting.spot.point().x - 70.0).abs() < 0.01
+  for _ in 0..10 { shore.wash(surf, 1.0) }
+  expect shore.parcels is [moving] and moving.spot.point().x > 75.0
+}
+
 test "no beach can be built in deep water" {
   var shore = straight_shore(5.0)
   feed(edit shore, vec2(70.0, 5.0), 25)

@@ -31,7 +31,7 @@ pub type Waves {
   pub readonly swell: Point,
   pub readonly cells: List<Wave?>,
   pub readonly waters: Waters,
-  is_still: List<Bool>,
+  pub readonly is_still: List<Bool>,
   pub readonly ground: ProofOnly<Ground>,
   pub readonly bearing: ProofOnly<F64>,
 } where cells.size == cell_count and is_still.size == cell_count

@@ -4,7 +4,7 @@ import ./coasts { Coast }
 import ./grid { Point, cell_count }
 import ./ground { Stroke, jetty_radius }
 import ./lagoon { lagoons_lie_still }
-import ./parcel { grows_where_exposed }
+import ./parcel { spares_still_water }
 import ./river { River }
 import ./shore { Shore }
 import ./squares { Place }
@@ -141,7 +141,7 @@ pub fn World.add_river(edit self, line: [Point]) {
 pub fn World.tick(edit self) {
   claim @ticks == old @ticks + 1 and identical(@swell, old @swell)
   claim @shore.has_drifted_from(old @shore, old @waves, weather.quarter(old @season()).vigor)
-  claim grows_where_exposed(old @shore.ground, @shore.ground, old @waves)
+  claim spares_still_water(old @shore.ground, @shore.ground, old @waves)
 
   @supply_from_rivers()
   @supply_from_cliffs()

@@ -36,7 +36,7 @@ test "the record agrees with someone who walks the coast at the end of each seas
 
 // The spit of Hook Bay grows to the southeast, so its tip is its southernmost sand.
 fn tip_of_spit(world: World) -> Point {
-  land = grid.cells_around(vec2(68.0, 62.0), 22).filter(cell => world.shore.ground.is_land(cell))
+  land = grid.cells_around(vec2(72.0, 66.0), 24).filter(cell => world.shore.ground.is_land(cell))
   grid.center(land.last() else panic("there's no spit"))
 }
 
@@ -54,13 +54,27 @@ test "in each third year's gales, the spit hooks back around its tip" {
     // It was growing east, and now it has gone past its tip and turned back to the west.
     expect tip.x > earlier_tip.x + 3.0
     expect hook.x < tip.x - 3.0 and hook.y > tip.y + 3.0
-    expect world.season_at(tip + vec2(0.0, 1.0)) == gales and world.season_at(hook) == gales + 1
+    expect world.season_at(tip + vec2(-1.0, 1.0)) == gales and world.season_at(hook) == gales + 1
 
     // There's water in its crook, between its end and the spit's own inner shore.
     is_land =
-      [5.0, 10.0].map(north => world.shore.ground.is_land(grid.cell_under(hook - vec2(2.0, north))))
+      [7.0, 14.0].map(north => world.shore.ground.is_land(grid.cell_under(hook - vec2(2.0, north))))
     expect is_land == [false, true]
   }
+}
+
+test "a hook's inner shore stops growing once no sand reaches it, while the bay is still open" {
+  set_time_limit(120s)
+  var world = World(:bay)
+  pass_seasons(edit world, 24)
+  before = copy world.shore.ground
+  crook = grid.cells_around(vec2(53.0, 69.0), 10)
+  expect crook.any(cell => world.season_at(grid.center(cell)) == 11)
+  expect crook.any(cell => world.waters.is_open[cell])
+
+  pass_seasons(edit world, 36)
+  expect crook.all(cell => world.shore.ground.sand[cell] == before.sand[cell])
+  expect world.waters.lagoons > 0
 }
 
 test "a spit that's left alone keeps nearly all of its sand, and most of that settles" {
@@ -83,6 +97,25 @@ test "when the swell is turned offshore, the sand on its way stays on the coast"
   after = world.shore.budget()
   expect before.in_transit > 50_000_000 and after.lost - before.lost < 1_000_000
   expect after.in_ridges - before.in_ridges > before.in_transit * 9 / 10
+}
+
+test "waiting sand leaves no parcels behind, however many times a game strands some" {
+  set_time_limit(120s)
+  var world = World(:strand)
+  for year in 0..12 {
+    world.turn_swell(315.0)
+    pass_seasons(edit world, 3)
+
+    // Each year, a pen closes off another stretch of the beach with its drifting sand.
+    x = 170.0 - F64(year) * 11.0
+    pen = [vec2(x - 10.0, 115.0), vec2(x - 10.0, 65.0), vec2(x, 65.0), vec2(x, 115.0)]
+    for k in 0..3 { world.add_jetty(pen[k], pen[k + 1]) }
+    world.turn_swell(180.0)
+    pass_seasons(edit world, 1)
+    expect world.shore.parcels.count(parcel => parcel.loss(world.waves) == 0) < 5
+  }
+
+  expect world.shore.budget().in_transit > 50_000_000
 }
 
 test "each coast's river is bringing sand from the start" {
