@@ -77,6 +77,12 @@ test "stalled sand that hasn't settled yet goes on when the waves come back" {
   expect shore.parcels is [moving] and moving.spot.point().x > 75.0
 }
 
+test "a beach just inside the shelf's edge loses only a little silt" {
+  var shore = straight_shore(27.0)
+  feed(edit shore, vec2(70.0, 27.0), 150)
+  expect shore.supplied == 135_000_000 and 0 < shore.lost < 2_000_000
+}
+
 test "no beach can be built in deep water" {
   var shore = straight_shore(5.0)
   feed(edit shore, vec2(70.0, 5.0), 25)
