@@ -110,6 +110,8 @@ fn heap_share(offset: Point) -> F64 {
 // slides away, and the surf grinds a little of it to silt.
 pub fn Parcel.loss(self, waves: Waves) -> Level {
   claim result <= @load
+  claim if not grid.contains(@spot.point()) { result == @load }
+  claim if @is_on_shelf() { result <= 100 }
   claim if @is_on_shelf() and @is_in_shelter(waves) { result == 0 }
 
   point = @spot.point()
@@ -123,7 +125,9 @@ pub fn Parcel.loss(self, waves: Waves) -> Level {
 // Whether the parcel lies in a lagoon, or is buried too far inland to reach the sea.
 pub fn Parcel.is_shut_in(self, waves: Waves) -> Bool {
   claim every sea in 0..cell_count {
-    if waves.waters.is_open[sea] and grid.touches(grid.cell_under(@spot.point()), sea) { not result }
+    if waves.waters.is_open[sea] and grid.touches(grid.cell_under(@spot.point()), sea) {
+      not result
+    }
   }
 
   point = @spot.point()

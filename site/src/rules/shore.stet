@@ -93,6 +93,7 @@ pub fn Shore.new(strokes: [Stroke]) -> Shore {
 // the others.
 pub fn Shore.budget(self) -> Budget {
   claim result.adds_up()
+  claim result.lost == @lost and result.in_ridges == @ground.sand.sum()
 
   Budget {
     supplied: @supplied,

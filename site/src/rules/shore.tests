@@ -89,6 +89,18 @@ test "no beach can be built in deep water" {
   expect shore.lost == shore.supplied
 }
 
+test "sand slides away in deep water even from a lagoon" {
+  var shore = straight_shore(14.0)
+  shore.raise_rock(Stroke { from: vec2(60.0, 16.0), to: vec2(70.0, 3.0), radius: jetty_radius })
+  shore.raise_rock(Stroke { from: vec2(70.0, 3.0), to: vec2(80.0, 16.0), radius: jetty_radius })
+  shore.supply(vec2(70.0, 14.0))
+  waves = Waves(shore.ground, 315.0)
+  for _ in 0..90 { shore.wash(waves, 1.0) }
+
+  // The rest has settled on the land behind the bank.
+  expect waves.waters.lagoons == 1 and shore.budget().in_transit == 0 and shore.lost > 750_000
+}
+
 test "sand that drifts off the map is lost" {
   var shore = straight_shore(80.0)
   feed(edit shore, vec2(190.0, 80.0), 25)
