@@ -1,5 +1,7 @@
 import test_tabs { BrowserTab, css, open_blank_tab, open_tab, wait }
 import ./rules/coasts { Coast }
+import ./rules/grid { Point }
+import ./rules/world { World, pass_seasons }
 
 with test_tabs
 
@@ -470,6 +472,47 @@ test "each coast that's replaced can be had back as it was, even after another" 
     expect tab.is_visible("1 lagoon") and tab.is_visible("Swell from S")
     tab.close()
   }
+}
+
+// The west, north, width and height of the part of the map that's in sight.
+fn view_box(tab: BrowserTab) -> List<F64> {
+  box = tab.attribute(css(".sketch"), "viewBox") else panic("there's no map")
+  box.words().list().filter_map(word => word.to_float())
+}
+
+fn count_in_sight(tab: BrowserTab, points: [Point]) -> Int {
+  [west, north, width, height] = view_box(tab) else panic("a view has four figures")
+  points.count(point => west <= point.x <= west + width and north <= point.y <= north + height)
+}
+
+// The middle of each cell that becomes a ridge in a coast's first seasons.
+fn first_ridges(coast: Coast, seasons: Int) -> List<Point> {
+  var grown = World(coast)
+  pass_seasons(edit grown, seasons)
+  List
+    .filled_by(grid.cell_count, cell => grid.center(cell))
+    .filter(point => grown.season_at(point) is not none)
+}
+
+test "on an upright phone, most of a new coast's ridges are in sight after two years" {
+  set_time_limit(8m)
+  tab = open_controls(390, 780)
+  for coast in Coast.all {
+    start_coast(tab, coast.title)
+    ridges = first_ridges(coast, 8)
+    expect count_in_sight(tab, ridges) * 4 > ridges.size * 3
+  }
+}
+
+test "a new coast is shown whole, and Undo goes back to the headland that was in sight" {
+  set_time_limit(8m)
+  tab = open_controls(960, 600)
+  use_keys(tab, "Walk", "shift+right*10 shift+down*2 +*12")
+  expect view_box(tab) == [144.0, 61.0, 48.0, 30.0]
+  start_coast(tab, "The Skerries")
+  expect view_box(tab) == [0.0, 0.0, 192.0, 120.0]
+  tab.click("Undo")
+  expect view_box(tab) == [144.0, 61.0, 48.0, 30.0]
 }
 
 test "the page says so if there's no GPU" {
