@@ -515,6 +515,28 @@ test "a new coast is shown whole, and Undo goes back to the headland that was in
   expect view_box(tab) == [144.0, 61.0, 48.0, 30.0]
 }
 
+test "from any view, in a window of any shape, a new coast starts zoomed out on its first ridges" {
+  set_time_limit(16m)
+  tab = open_controls(960, 600)
+  for coast in Coast.all {
+    ridges = first_ridges(coast, 4)
+    for (width, height) in [(320, 2400), (390, 780), (700, 700), (844, 390), (2400, 320)] {
+      tab.resize(width, height)
+      use_keys(tab, "Walk", "+*5 shift+up*9 shift+left*3 tab")
+      start_coast(tab, coast.title)
+      expect view_box(tab) is [_, _, across, down] and (across > 191.99 or down > 119.99)
+      expect count_in_sight(tab, ridges) * 3 > ridges.size
+
+      // The window may have been turned before the earlier view comes back.
+      tab.resize(960, 600)
+      tab.click("Undo")
+      expect view_box(tab) is [_, _, across, down]
+        and across < 150.0
+        and (across / down - 1.6).abs() < 0.001
+    }
+  }
+}
+
 test "the page says so if there's no GPU" {
   set_time_limit(8m)
   expect open_tab("/").is_visible("This page needs WebGPU.")
