@@ -1,8 +1,11 @@
-// What the pointer and the keys do on the map.
+// The part of the map that's shown, and what the pointer and the keys do there.
 import vectors { vec2 }
 import extra/gestures
+import widgets/toasts
 import ./play
+import ./rules/coasts { Coast }
 import ./rules/grid { Point }
+import ./rules/world { World }
 import ./viewport { Viewport }
 
 // A drag shorter than this many cells has no clear direction.
@@ -39,6 +42,18 @@ pub live season_underfoot = if @walker is some(point) { play.world.season_at(poi
 var pointers = gestures.Pointers()
 
 pub fn choose(chosen: Tool) { (@tool, @line, @place) = (chosen, [], none) }
+
+// A new coast has a view of its own, and Undo brings back the earlier coast and view together.
+pub action start_coast(coast: Coast) {
+  overlap if running
+
+  (earlier, earlier_view) = (play.switch_to(World(coast)), @shown)
+  @shown.go_to(Viewport.around(coast.first_ridges))
+  if await toasts.show_with_button("{coast.title} has replaced your coast.", "Undo") {
+    _ = play.switch_to(earlier)
+    @shown.go_to(earlier_view)
+  }
+}
 
 task fit_window {
   loop {

@@ -1,6 +1,5 @@
 // The world that's on the page, and the passing of its time.
 import widgets/toasts
-import ./rules/coasts { Coast }
 import ./rules/grid { Point }
 import ./rules/world { RiverRefusal, World, most_rivers, ticks_per_season }
 
@@ -38,17 +37,8 @@ task take_head_start {
 
 pub fn set_speed(chosen: Speed) { @speed = chosen }
 
-pub action start(coast: Coast) {
-  overlap if running
-
-  earlier = switch_to(World(coast))
-  if await toasts.show_with_button("{coast.title} has replaced your coast.", "Undo") {
-    _ = switch_to(earlier)
-  }
-}
-
 // Returns the world that was on the page.
-fn switch_to(take next: World) -> World {
+pub fn switch_to(take next: World) -> World {
   @worlds_begun += 1
   replace(edit @world, next)
 }

@@ -12,6 +12,12 @@ pub type Viewport { window: Point = map_size, focus: Point = vec2(66.0, 60.0), z
 
 pub fn Viewport.new() -> Viewport { Viewport {} }
 
+// Fully zoomed out, and as near to centered on the point as the map allows.
+pub fn Viewport.around(point: Point) -> Viewport { Viewport { focus: point } }
+
+// Shows the same place as `other`, at the same zoom, in this window.
+pub fn Viewport.go_to(edit self, other: Viewport) { (@focus, @zoom) = (other.focus, other.zoom) }
+
 pub fn Viewport.resize(edit self, width: Int, height: Int) {
   @window = vec2(F64(max(width, 1)), F64(max(height, 1)))
 }

@@ -1,6 +1,7 @@
 // The controls for time, and for starting again.
 import icons { Icon }
 import widgets/menus { Menu, MenuItem }
+import ../hand
 import ../play { Speed }
 import ../rules/coasts { Coast }
 
@@ -20,7 +21,7 @@ pub view Pace() {
     <Menu class="ghost">
       view label() { <Icon name={icons.map}/>"New coast" }
       for coast in Coast.all {
-        <MenuItem on.click={play.start(coast)}>{coast.title}</MenuItem>
+        <MenuItem on.click={hand.start_coast(coast)}>{coast.title}</MenuItem>
       }
     </Menu>
   </div>

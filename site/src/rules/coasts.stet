@@ -3,11 +3,12 @@ import vectors { vec2 }
 import ./grid { Point }
 import ./ground { Stroke }
 
-// `swell` is the bearing that the waves first come from.
-pub table Coast | title: Str     | swell: F64 {
-  bay           | "Hook Bay"     | 281.0
-  skerries      | "The Skerries" | 70.0
-  strand        | "Long Strand"  | 315.0
+// `swell` is the bearing that the waves first come from, and most of the first years' ridges form
+// around `first_ridges`.
+pub table Coast | title: Str     | swell: F64 | first_ridges: Point {
+  bay           | "Hook Bay"     | 281.0      | vec2(48.0, 52.0)
+  skerries      | "The Skerries" | 70.0       | vec2(150.0, 54.0)
+  strand        | "Long Strand"  | 315.0      | vec2(180.0, 95.0)
 }
 
 pub fn Coast.rocks(self) -> List<Stroke> {
