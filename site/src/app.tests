@@ -444,6 +444,14 @@ fn start_coast(tab: BrowserTab, title: Str) {
   tab.click(title)
 }
 
+test "in a narrow window, a click finds its button straight after the keys have been used" {
+  set_time_limit(8m)
+  tab = open_controls(390, 780)
+  use_keys(tab, "Walk", "left")
+  tab.click("Pause")
+  expect tab.attribute("Pause", "aria-pressed") == "true"
+}
+
 test "a new coast can be undone" {
   set_time_limit(8m)
   tab = open_controls(960, 600)
