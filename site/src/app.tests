@@ -452,6 +452,25 @@ test "in a narrow window, a click finds its button straight after the keys have 
   expect tab.attribute("Pause", "aria-pressed") == "true"
 }
 
+fn button_heights(tab: BrowserTab) -> List<F64> {
+  [css(".dial"), css(".tools .buttons"), css(".pace")].map(panel => tab.bounding_box(panel).y)
+}
+
+test "in a window of any width, no control moves as the map loses the focus" {
+  set_time_limit(8m)
+  tab = open_controls(960, 600)
+  for width in 320..=1000 by 40 {
+    for height in [if width < 560 { 480 } else { 320 }, 740] {
+      tab.resize(width, height)
+      use_keys(tab, "Headland", "left")
+      expect tab.count(css(".hint")) == 2
+      before = button_heights(tab)
+      tab.press("tab")
+      expect tab.count(css(".hint")) == 1 and button_heights(tab) == before
+    }
+  }
+}
+
 test "a new coast can be undone" {
   set_time_limit(8m)
   tab = open_controls(960, 600)
