@@ -81,6 +81,8 @@ canvas { position: fixed; inset: 0; width: 100%; height: 100%; cursor: crosshair
 
 .tools { grid-area: tools; align-self: end; display: grid; justify-items: center; gap: 6px; }
 .hint { margin: 0; padding: 3px 12px; border-radius: 14px; background: #0d2b3ea6; text-align: center; }
+/* A press on any control takes this hint away, so it has a row in which that moves nothing. */
+.hint.keys { grid-area: 2 / 1 / 3 / -1; place-self: end center; }
 .toasts { --toasts-inset: auto 14px 80px auto; }
 
 .sketch { position: fixed; inset: 0; width: 100%; height: 100%; opacity: 0.75; stroke-linecap: round; pointer-events: none; }

@@ -4,10 +4,10 @@ import ../hand { Tool }
 import ../rules/weather
 
 pub view Toolbar() {
+  if hand.cursor is not none {
+    <p class="hint keys">"Arrows move, Enter starts and ends a line, + and − zoom."</p>
+  }
   <div class="tools">
-    if hand.cursor is not none {
-      <p class="hint">"Arrows move, Enter starts and ends a line, + and − zoom."</p>
-    }
     <p class="hint">
       match hand.season_underfoot {
         some(season) => "This ridge was the beach in the {weather.date(season)}."
