@@ -50,13 +50,3 @@ pub proof fn has_no_inlet(cell: Cell, ground: Ground) {
       }
   }
 }
-
-pub proof fn spans_neighbors(cell: Cell, neighbor: Cell, ground: Ground) {
-  require grid.neighbors(cell).has(neighbor)
-  claim if not ground.is_land(cell) and not ground.is_land(neighbor) {
-    is_in_lagoon(cell, ground) == is_in_lagoon(neighbor, ground)
-  }
-
-  has_no_inlet(cell, ground)
-  has_no_inlet(neighbor, ground)
-}

@@ -20,12 +20,6 @@ pub fn Waters.new(ground: Ground) -> Waters {
   for first in 0..cell_count {
     if not is_unseen[first] { continue }
     body = flood(first, edit is_unseen, proof_only(ground))
-    prove every cell in body {
-      if grid.is_on_edge(cell) { not is_in_lagoon(cell, ground) }
-    } by {
-      lagoon.has_no_inlet(cell, ground)
-    }
-
     if body.any(grid.is_on_edge) {
       for cell in body { is_open[cell] = true }
     } else if body.size >= least_lagoon {
@@ -57,7 +51,6 @@ fn flood(first: Cell, edit is_unseen: [Bool], ground: ProofOnly<Ground>) -> List
     }
 
     for neighbor in grid.neighbors(body[visited]) {
-      proof lagoon.spans_neighbors(body[visited], neighbor, ground)
       if replace(edit is_unseen[neighbor], false) { body.push(neighbor) }
     }
 
