@@ -2,6 +2,7 @@
 // taken away. The coast runs wherever they fill a cell halfway.
 import shading { noise }
 import vectors { vec2 }
+import ./chunks { Chunks }
 import ./grid { Cell, Point, cell_count }
 
 pub const full = 1_000_000
@@ -89,4 +90,29 @@ fn Stroke.depth_of(self, point: Point) -> F64 {
 
   crags = noise(point.to_f32() * 0.11) * 1.3 + noise(point.to_f32() * 0.3) * 0.7 - 1
   depth + F64(crags) * @roughness
+}
+
+// ## Packed away, for a snapshot
+
+pub type PackedGround {
+  rock: Chunks<u32>,
+  sand: Chunks<Level>,
+  pub readonly whole: ProofOnly<Ground>,
+}
+  claim @rock.items() == @whole.rock and @sand.items() == @whole.sand
+
+pub fn Ground.pack(self, earlier: read PackedGround?) -> PackedGround {
+  claim result.whole == self
+
+  PackedGround {
+    rock: Chunks.of(@rock, earlier?.rock),
+    sand: Chunks.of(@sand, earlier?.sand),
+    whole: proof_only(self),
+  }
+}
+
+pub fn PackedGround.unpack(self) -> Ground {
+  claim result == @whole
+
+  Ground { rock: @rock.list(), sand: @sand.list() }
 }

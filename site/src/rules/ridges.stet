@@ -1,5 +1,6 @@
 // The record of every former coast. A season's ridge is the sand between the coast at its start and
 // the coast at its end. It's kept in pieces, one for each square between four cells' centers.
+import ./chunks { Chunks }
 import ./grid { Cell, Point, cell_count }
 import ./ground { Ground, Level, sea_level }
 import ./squares { Corners, Place, corners, levels_in, rock_in }
@@ -152,4 +153,29 @@ fn Piece.covers(self, place: Place) -> Bool {
 
 fn levels_of(ground: Ground) -> List<Level> {
   List.filled_by(cell_count, cell => ground.level(cell))
+}
+
+// ## Packed away, for a snapshot
+
+pub type PackedRidges {
+  pieces: Chunks<Piece>,
+  levels: Chunks<Level>,
+  pub readonly whole: ProofOnly<Ridges>,
+}
+  claim @pieces.items() == @whole.pieces and @levels.items() == @whole.levels
+
+pub fn Ridges.pack(self, earlier: read PackedRidges?) -> PackedRidges {
+  claim result.whole == self
+
+  PackedRidges {
+    pieces: Chunks.of(@pieces, earlier?.pieces),
+    levels: Chunks.of(@levels, earlier?.levels),
+    whole: proof_only(self),
+  }
+}
+
+pub fn PackedRidges.unpack(self) -> Ridges {
+  claim result == @whole
+
+  Ridges { pieces: @pieces.list(), levels: @levels.list(), coasts: proof_only(@whole.coasts) }
 }

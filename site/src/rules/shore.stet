@@ -3,9 +3,9 @@
 import ./budget { Budget }
 import ./drift { Surf, goes_with_waves }
 import ./grid { Point, cell_count }
-import ./ground { Ground, Stroke, has_kept }
+import ./ground { Ground, PackedGround, Stroke, has_kept }
 import ./parcel { Parcel, can_settle, fresh_load, spares_still_water }
-import ./ridges { Ridges }
+import ./ridges { PackedRidges, Ridges }
 import ./waves { Waves }
 
 // One parcel's move, and the ground as that parcel found it.
@@ -159,4 +159,47 @@ pub fn Shore.wash(edit self, waves: Waves, vigor: F64) {
   prove @parcels == steps.map(step => step.to)
   @steps = proof_only(steps)
   @parcels.retain(parcel => parcel.load > 0)
+}
+
+// ## Packed away, for a snapshot
+
+pub type PackedShore {
+  ground: PackedGround,
+  ridges: PackedRidges,
+  parcels: List<Parcel>,
+  shut_in: Int,
+  supplied: Int,
+  lost: Int,
+  pub readonly whole: ProofOnly<Shore>,
+}
+  claim @ground.whole == @whole.ground and @ridges.whole == @whole.ridges
+  claim @parcels == @whole.parcels and @shut_in == @whole.shut_in
+  claim @supplied == @whole.supplied and @lost == @whole.lost
+
+pub fn Shore.pack(self, earlier: read PackedShore?) -> PackedShore {
+  claim result.whole == self
+
+  PackedShore {
+    ground: @ground.pack(earlier?.ground),
+    ridges: @ridges.pack(earlier?.ridges),
+    parcels: @parcels,
+    shut_in: @shut_in,
+    supplied: @supplied,
+    lost: @lost,
+    whole: proof_only(self),
+  }
+}
+
+pub fn PackedShore.unpack(self) -> Shore {
+  claim result == @whole
+
+  Shore {
+    ground: @ground.unpack(),
+    ridges: @ridges.unpack(),
+    parcels: @parcels,
+    shut_in: @shut_in,
+    supplied: @supplied,
+    lost: @lost,
+    steps: proof_only(@whole.steps),
+  }
 }

@@ -6,7 +6,7 @@ import ./ground { Stroke, jetty_radius }
 import ./lagoon { lagoons_lie_still }
 import ./parcel { spares_still_water }
 import ./river { River }
-import ./shore { Shore }
+import ./shore { PackedShore, Shore }
 import ./squares { Place }
 import ./waters { Waters }
 import ./waves { Waves }
@@ -42,6 +42,10 @@ pub type World {
   claim @waves.ground.rock == @shore.ground.rock
   // They catch up with the sand three times a season, and never go back to an older coast.
   claim if @ticks % (ticks_per_season / 3) == 0 { @waves.ground == @shore.ground }
+  claim if @ticks % (ticks_per_season / 3) == 0 {
+    identical(@waves, waves_on(@shore, @swell, @ticks))
+  }
+  claim @waters == @waves.waters
   claim every method {
     identical(@waves, old @waves) or (@waves.ground == @shore.ground and @surveys > old @surveys)
   }
@@ -185,5 +189,60 @@ fn World.supply_from_cliffs(edit self) {
     if grid.neighbors(cell).any(neighbor => @shore.ground.is_rock(neighbor)) {
       @shore.supply(grid.center(cell))
     }
+  }
+}
+
+// ## Snapshots
+
+// A world at the turn of a season, in a small part of the room. Its waves are left out, since they
+// had just been worked out from the rest.
+pub type Snapshot {
+  shore: PackedShore,
+  swell: F64,
+  rivers: List<River>,
+  jetties: List<Stroke>,
+  pub readonly ticks: Size,
+  surveys: Int,
+  rng: random.Rng,
+  pub readonly whole: ProofOnly<World>,
+}
+  claim @ticks == @whole.ticks and @ticks % ticks_per_season == 0
+  claim @shore.whole == @whole.shore and identical(@swell, @whole.swell)
+  claim identical(@rivers, @whole.rivers) and identical(@jetties, @whole.jetties)
+  claim @surveys == @whole.surveys and @rng == @whole.rng
+
+// It shares whatever hasn't changed since the `earlier` one.
+pub fn World.snapshot(self, earlier: read Snapshot?) -> Snapshot {
+  proved require @ticks % ticks_per_season == 0
+  claim identical(result.whole, self)
+
+  Snapshot {
+    shore: @shore.pack(earlier?.shore),
+    swell: @swell,
+    rivers: @rivers,
+    jetties: @jetties,
+    ticks: @ticks,
+    surveys: @surveys,
+    rng: @rng,
+    whole: proof_only(self),
+  }
+}
+
+pub fn Snapshot.world(self) -> World {
+  claim identical(result, @whole)
+
+  shore = @shore.unpack()
+  waves = waves_on(shore, @swell, @ticks)
+  waters = waves.waters
+  World {
+    shore,
+    waves,
+    waters,
+    swell: @swell,
+    rivers: @rivers,
+    jetties: @jetties,
+    ticks: @ticks,
+    surveys: @surveys,
+    rng: @rng,
   }
 }

@@ -295,3 +295,34 @@ test "sand from a cliff doesn't settle on a jetty that has closed water behind i
   headland = Move.headland(Touch { x: 60, y: 173 }, Touch { x: 234, y: 224 })
   check_lagoons_after_each([jetty, :turn(114), headland], :bay)
 }
+
+// A world holds values that only proofs can read, so `==` can't compare two.
+pub fn are_same(one: World, other: World) -> Bool {
+  one.shore.ground == other.shore.ground
+    and one.shore.ridges.pieces == other.shore.ridges.pieces
+    and one.shore.ridges.levels == other.shore.ridges.levels
+    and one.shore.parcels == other.shore.parcels
+    and one.shore.budget() == other.shore.budget()
+    and one.waves.cells == other.waves.cells
+    and (one.waters, one.rivers, one.jetties) == (other.waters, other.rivers, other.jetties)
+    and (one.swell, one.ticks, one.surveys) == (other.swell, other.ticks, other.surveys)
+    and next_random(one.rng) == next_random(other.rng)
+}
+
+fn next_random(take rng: random.Rng) -> u64 { rng.next() }
+
+test "a snapshot gives back the very world, which then grows as it would have" {
+  var world = World(:strand)
+  first = world.snapshot(none)
+  pass_seasons(edit world, 1)
+  world.add_jetty(vec2(70.0, 88.0), vec2(70.0, 66.0))
+  world.turn_swell(300.0)
+  pass_seasons(edit world, 1)
+  var restored = world.snapshot(first).world()
+  expect are_same(restored, world) and are_same(first.world(), World(:strand))
+
+  pass_seasons(edit world, 1)
+  expect not are_same(restored, world)
+  pass_seasons(edit restored, 1)
+  expect are_same(restored, world)
+}
