@@ -1,0 +1,108 @@
+// All that the walker has done to a coast, and when. The world has no luck of its own, so this is
+// enough to grow it again.
+import ./coasts { Coast }
+import ./grid { Point }
+import ./world { World }
+
+pub type Deed = turn(F64) | headland(Point, Point) | jetty(Point, Point) | river(List<Point>)
+
+// A deed that was done when the world was this many ticks old.
+pub data Act { ticks: Size, deed: Deed }
+
+// A place on the timeline, after so many ticks and so many acts.
+pub data Instant { ticks: Size, acts: Size }
+
+// One use of a tool, which may be many acts. It began at `from`, and took the place of a future
+// that had the `dropped` acts and ran to `earlier_end`.
+pub data Change { from: Instant, dropped: List<Act>, earlier_end: Size }
+
+// `script` has the acts of the present timeline, which runs to the tick `end`. `changes` are in the
+// order that they were made, and include those that a later one has dropped.
+pub type Diary {
+  pub readonly coast: Coast,
+  pub readonly script: List<Act> = [],
+  pub readonly end: Size = 0,
+  pub readonly changes: List<Change> = [],
+}
+  // Each change has an act of its own, once those after it have been taken back.
+  claim if @changes.last() is some(change) { change.from.acts < @script.size }
+  claim every k in 1..@changes.size {
+    @changes[k - 1].from.acts < @changes[k].from.acts + @changes[k].dropped.size
+  }
+
+pub fn Deed.apply(self, edit world: World) {
+  match self {
+    :turn(bearing) => world.turn_swell(bearing)
+    :headland(from, to) => world.add_headland(from, to)
+    :jetty(from, to) => world.add_jetty(from, to)
+    :river(line) => world.add_river(line)
+  }
+}
+
+// Whether this comes no later than the other, on one timeline.
+pub fn Instant.is_by(self, other: Instant) -> Bool { @ticks <= other.ticks and @acts <= other.acts }
+
+pub fn Diary.new(coast: Coast) -> Diary { Diary { coast } }
+
+pub fn Diary.latest(self) -> Instant { Instant { ticks: @end, acts: @script.size } }
+
+// The first instant of a tick, before any act that was made in it.
+pub fn Diary.start_of(self, ticks: Size) -> Instant {
+  Instant { ticks, acts: @script.partition_point(act => act.ticks < ticks) }
+}
+
+// The first act of each change that's on the timeline, from the earliest.
+pub fn Diary.first_acts(self) -> List<Act> {
+  var acts = List<Act>(), standing = @script.size
+  for change in reverse @changes {
+    if change.from.acts < standing {
+      standing = change.from.acts
+      acts.push(@script[standing])
+    }
+  }
+
+  acts.reversed()
+}
+
+// The diary as it was just before the latest change, if there's been one.
+pub fn Diary.taken_back(self) -> Diary {
+  change = @changes.last() else return self
+  Diary {
+    coast: @coast,
+    script: @script[..change.from.acts].list() + change.dropped,
+    end: change.earlier_end,
+    changes: @changes[..@changes.size - 1].list(),
+  }
+}
+
+pub fn Diary.begin_change(edit self, from: Instant, take deed: Deed) {
+  require from.acts <= @script.size
+
+  // All that came before it stays, and all that came after it goes.
+  claim identical(@script, (old @script)[..from.acts] + [Act { ticks: from.ticks, deed }])
+  claim @end == from.ticks
+
+  // Yet nothing is lost.
+  claim identical(@taken_back(), old self)
+
+  @changes.push(Change { from, dropped: @script[from.acts..].list(), earlier_end: @end })
+  @script.truncate(from.acts)
+  @script.push(Act { ticks: from.ticks, deed })
+  @end = from.ticks
+}
+
+// Adds an act to the latest change, at the latest instant.
+pub fn Diary.continue_change(edit self, take deed: Deed) {
+  require not @changes.is_empty()
+  claim identical(@script, old @script + [Act { ticks: @end, deed }]) and @end == old @end
+  claim identical(@taken_back(), old @taken_back())
+
+  @script.push(Act { ticks: @end, deed })
+}
+
+pub fn Diary.add_tick(edit self) {
+  claim identical(self, Diary { ..old self, end: old @end + 1 })
+  claim if not @changes.is_empty() { identical(@taken_back(), old @taken_back()) }
+
+  @end += 1
+}
