@@ -42,14 +42,20 @@ pub fn Deed.apply(self, edit world: World) {
 // Whether this comes no later than the other, on one timeline.
 pub fn Instant.is_by(self, other: Instant) -> Bool { @ticks <= other.ticks and @acts <= other.acts }
 
+// The first instant of a tick, before any act that was made in it.
+pub fn start_of(script: [Act], ticks: Size) -> Instant {
+  Instant { ticks, acts: script.partition_point(act => act.ticks < ticks) }
+}
+
+// The act that comes next, unless a tick comes first.
+pub fn act_due(script: [Act], now: Instant) -> read Act? {
+  act = try script.get(now.acts)
+  if act.ticks == now.ticks { act } else { none }
+}
+
 pub fn Diary.new(coast: Coast) -> Diary { Diary { coast } }
 
 pub fn Diary.latest(self) -> Instant { Instant { ticks: @end, acts: @script.size } }
-
-// The first instant of a tick, before any act that was made in it.
-pub fn Diary.start_of(self, ticks: Size) -> Instant {
-  Instant { ticks, acts: @script.partition_point(act => act.ticks < ticks) }
-}
 
 // The first act of each change that's on the timeline, from the earliest.
 pub fn Diary.first_acts(self) -> List<Act> {

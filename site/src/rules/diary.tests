@@ -19,24 +19,24 @@ fn marks(diary: Diary) -> List<Int> { diary.first_acts().map(act => act.ticks) }
 
 test "a tick starts before the acts that were made in it" {
   diary = two_changes()
-  expect [0, 10, 11, 20, 21, 50, 51].map(ticks => diary.start_of(ticks).acts)
+  expect [0, 10, 11, 20, 21, 50, 51].map(ticks => start_of(diary.script, ticks).acts)
     == [0, 0, 1, 1, 2, 2, 3]
   expect diary.latest() == Instant { ticks: 90, acts: 3 } and marks(diary) == [10, 50]
 }
 
 test "a change in the middle of a drag drops the rest of it, and all that followed" {
   var diary = two_changes()
-  diary.begin_change(diary.start_of(15), :turn(4.0))
+  diary.begin_change(start_of(diary.script, 15), :turn(4.0))
   expect diary.script.map(act => act.deed) == [Deed.turn(1.0), Deed.turn(4.0)]
   expect diary.end == 15 and marks(diary) == [10, 15]
 
-  diary.begin_change(diary.start_of(10), :turn(5.0))
+  diary.begin_change(start_of(diary.script, 10), :turn(5.0))
   expect marks(diary) == [10] and diary.script[0].deed == :turn(5.0)
 }
 
 test "changes are taken back in the order that they were made, each with the years that it dropped" {
   var diary = two_changes()
-  diary.begin_change(diary.start_of(5), :turn(4.0))
+  diary.begin_change(start_of(diary.script, 5), :turn(4.0))
   pass_ticks(edit diary, 200)
   for (end, ticks) in [(90, [10, 20, 50].list()), (50, [10, 20].list()), (10, List<Int>())] {
     diary = diary.taken_back()
