@@ -10,7 +10,7 @@ const acts: List<Act> = [
 ]
 
 // The plain way, which starts from bare rock each time.
-pub fn grown_afresh(coast: Coast, script: [Act], to: Instant) -> World {
+fn grown_afresh(coast: Coast, script: [Act], to: Instant) -> World {
   var world = World(coast)
   for act in script[..to.acts] {
     while world.ticks < act.ticks { world.tick() }

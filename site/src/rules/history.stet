@@ -1,0 +1,129 @@
+// A coast with its history: the instant that's shown, and what the walker can do from there.
+import ./diary { Deed, Diary, Instant }
+import ./replay { Replay }
+import ./world { World, ticks_per_season }
+
+// `chosen` is the instant to show, or none for the latest. `mine` grows the diary's coast, and
+// `other` the one that Take back would bring back. Those two only save work, and may lag behind.
+// `is_changing` is true while the next act would belong to the latest change.
+pub type History {
+  pub readonly diary: Diary,
+  pub readonly chosen: Instant? = none,
+  mine: Replay,
+  other: Replay? = none,
+  is_changing: Bool = false,
+}
+
+// It has still to catch up with whatever is in the diary.
+pub fn History.new(take diary: Diary) -> History {
+  History { diary, mine: Replay(diary.coast, diary.script) }
+}
+
+pub fn History.world(self) -> read World { @mine.world() }
+
+pub fn History.goal(self) -> Instant { @chosen else @diary.latest() }
+
+pub fn History.is_at_goal(self) -> Bool { @mine.instant() == @goal() }
+
+// The last season that has been grown so far.
+pub fn History.furthest_season(self) -> Int { @mine.furthest().ticks / ticks_per_season }
+
+// ## Catching up
+
+pub fn History.is_behind(self) -> Bool { not @is_at_goal() or @mine.furthest() != @diary.latest() }
+
+// Works for about as long as `effort` ticks take. What's to be shown comes first.
+pub fn History.catch_up(edit self, effort: Int) {
+  var left = effort
+  while left > 0 and @is_behind() {
+    left -= if @is_at_goal() { @mine.step_ahead() } else { @mine.step_toward(@goal()) }
+  }
+}
+
+// ## The timeline
+
+// The seasons' stops are numbered from 0, and this one follows them.
+pub fn History.last_stop(self) -> Int { @diary.end / ticks_per_season + 1 }
+
+// Partway through a season, this is that season's stop.
+pub fn History.stop(self) -> Int {
+  if @chosen is some(instant) { instant.ticks / ticks_per_season } else { @last_stop() }
+}
+
+// Choosing a stop past either end chooses that end.
+pub fn History.go_to(edit self, stop: Int) {
+  @is_changing = false
+  @chosen = if stop < @last_stop() {
+    diary.start_of(@diary.script, max(stop, 0) * ticks_per_season)
+  } else {
+    none
+  }
+
+  @mine.step_toward(@goal())
+}
+
+pub fn History.is_act_due(self) -> Bool { diary.act_due(@diary.script, @goal()) is not none }
+
+// Replays the next act if that's due, and otherwise lets a tick pass.
+pub fn History.step(edit self) {
+  now = @goal()
+  if now == @diary.latest() { @diary.add_tick() }
+  @choose(
+    if diary.act_due(@diary.script, now) is none {
+      Instant { ..now, ticks: now.ticks + 1 }
+    } else {
+      Instant { ..now, acts: now.acts + 1 }
+    }
+  )
+}
+
+fn History.choose(edit self, instant: Instant) {
+  @chosen = if instant == @diary.latest() { none } else { instant }
+  @mine.step_toward(instant)
+}
+
+// ## Changes
+
+// The next act will begin a new change.
+pub fn History.end_change(edit self) { @is_changing = false }
+
+// Fails if it's a river that's refused.
+pub fn History.act(edit self, deed: Deed) {
+  require @is_at_goal()
+
+  if deed is :river(_) {
+    var trial = copy @world()
+    deed.apply(edit trial)
+  }
+
+  now = @goal()
+  if @is_changing {
+    @diary.continue_change(deed)
+  } else {
+    (@other, @is_changing) = (@mine, true)
+    @diary.begin_change(now, deed)
+  }
+
+  @mine.branch(now, @diary.script)
+  @choose(@diary.latest())
+}
+
+pub fn History.take_back(edit self) {
+  change = @diary.changes.last() else return
+  from = change.from
+  @mine = @take_other(from)
+  (@diary, @is_changing) = (@diary.taken_back(), false)
+
+  // Compare may have grown it further than it had ever been.
+  @mine.branch(@diary.latest(), @diary.script)
+  @choose(from)
+}
+
+// The two coasts are the same up to the `fork`, where the latest change began.
+fn History.take_other(edit self, fork: Instant) -> Replay {
+  if @other.take() is some(other) { return other }
+
+  var other = @mine
+  other.branch(fork, @diary.taken_back().script)
+  other
+}

@@ -1,0 +1,216 @@
+import vectors { vec2 }
+import ./coasts { Coast }
+import ./weather
+import ./world { RiverRefusal, are_same }
+
+const jetty = Deed.jetty(vec2(80.0, 88.0), vec2(80.0, 68.0))
+const river_at_sea = Deed.river([vec2(60.0, 30.0), vec2(90.0, 30.0)])
+
+fn season_of(year: Int, quarter: weather.Quarter) -> Int { (year - 1) * 4 + Int(quarter) }
+
+fn spring(year: Int) -> Int { season_of(year, :spring) }
+
+fn settle(edit history: History) { history.catch_up(Int.max_value()) }
+
+fn play_to(edit history: History, season: Int) {
+  while history.world().season() < season { history.step() }
+}
+
+fn left_alone(coast: Coast, seasons: Int) -> History {
+  var history = History(Diary(coast))
+  play_to(edit history, seasons)
+  history
+}
+
+fn change(edit history: History, deed: Deed) {
+  history.end_change()
+  history.act(deed)
+}
+
+fn figures(history: History) -> [Int; 4] {
+  budget = history.world().shore.budget().in_cubic_meters()
+  [budget.supplied, budget.in_ridges, budget.in_transit, budget.lost]
+}
+
+test "Hook Bay's earlier years come back, and its lagoon closes in the summer of year 12" {
+  set_time_limit(240s)
+  var history = left_alone(:bay, spring(16))
+  for _ in 0..40 { history.step() }
+  (as_left, diary_as_left) = (copy history.world(), copy history.diary)
+
+  history.go_to(season_of(12, :summer))
+  expect history.world().waters.lagoons == 0
+  history.go_to(history.stop() + 1)
+  expect history.world().waters.lagoons == 1
+
+  history.go_to(spring(4))
+  expect figures(history) == [504_000, 427_848, 65_633, 10_519]
+  place = vec2(92.0, 78.5)
+  expect history.world().season_at(place) is none and as_left.season_at(place) is not none
+  expect history.world().shore.ground.fullness(place) == 0.0
+
+  history.go_to(history.last_stop())
+  expect are_same(history.world(), as_left) and history.diary == diary_as_left
+}
+
+test "a change in the past drops the later years, and Take back brings them back" {
+  set_time_limit(240s)
+  var history = left_alone(:strand, spring(12))
+  as_left = copy history.world()
+  history.go_to(spring(5))
+  expect history.act(river_at_sea) fails RiverRefusal.all_at_sea
+  expect history.last_stop() == spring(12) + 1 and history.diary.changes.is_empty()
+
+  change(edit history, jetty)
+  expect history.last_stop() == spring(5) + 1 and history.stop() == history.last_stop()
+  history.go_to(spring(5))
+  expect history.world().jetties.is_empty()
+  history.go_to(history.last_stop())
+  expect history.world().jetties.size == 1
+
+  play_to(edit history, spring(7))
+  history.take_back()
+  expect not history.is_behind() and history.stop() == spring(5)
+  expect history.world().season() == spring(5) and history.world().jetties.is_empty()
+  history.go_to(history.last_stop())
+  expect are_same(history.world(), as_left)
+}
+
+test "once every change is taken back, the coast grows as if she'd touched nothing" {
+  set_time_limit(240s)
+  var history = left_alone(:bay, spring(7))
+  bare = copy history.world().shore.ground.rock
+  change(edit history, :headland(vec2(130.0, 40.0), vec2(130.0, 40.0)))
+  history.end_change()
+  for bearing in [10.0, 90.0, 200.0] { history.act(:turn(bearing)) }
+
+  history.take_back()
+  expect history.world().swell == 281.0 and history.world().shore.ground.rock != bare
+  history.take_back()
+  expect history.world().shore.ground.rock == bare and history.diary.changes.is_empty()
+  play_to(edit history, spring(11))
+  expect figures(history)[..2] == [1_672_200, 1_540_427]
+}
+
+// ## A plain model
+
+// It keeps every event, with none for a tick, and a whole copy of itself from before each change.
+// `shown` counts the events that have happened on the coast that's shown.
+data Tape { events: List<Deed?> = [], shown: Int = 0 }
+data Model { tape: Tape = Tape {}, earlier: List<Tape> = [], is_changing: Bool = false }
+
+fn Tape.world(self) -> World {
+  var world = World(:strand)
+  for event in @events[..@shown] {
+    match event {
+      some(deed) => deed.apply(edit world) catch RiverRefusal(_) { panic("it was allowed before") }
+      none => world.tick()
+    }
+  }
+
+  world
+}
+
+fn ticks_in(events: [Deed?]) -> Int { events.count(event => event is none) }
+
+fn Model.step(edit self) {
+  if @tape.shown == @tape.events.size { @tape.events.push(none) }
+  @tape.shown += 1
+}
+
+fn Model.go_to(edit self, season: Int) {
+  (@tape.shown, @is_changing) = (0, false)
+  while @tape.shown < @tape.events.size and ticks_in(@tape.events[..@tape.shown]) < season * 90 {
+    @tape.shown += 1
+  }
+}
+
+fn Model.act(edit self, deed: Deed) {
+  if not replace(edit @is_changing, true) { @earlier.push(@tape) }
+  @tape.events.truncate(@tape.shown)
+  @tape.events.push(deed)
+  @tape.shown += 1
+}
+
+fn Model.take_back(edit self) {
+  @tape = @earlier.pop() else return
+  @is_changing = false
+}
+
+type Move = play(Steps) | go_to(Stop) | begin(Tool) | drag_on(Tool) | take_back | reload | idle
+type Steps = u8 where it <= 100
+type Stop = u8 where it <= 3
+type Tool = turn(u8) | wall(u8) | island(u8) | river(u8) | refused_river
+type Moves = List<Move> where it.size <= 8
+
+fn Tool.deed(self) -> Deed {
+  match self {
+    :turn(steps) => :turn(F64(steps % 24) * 15.0)
+    :wall(x) => :jetty(vec2(F64(x) + 30.0, 88.0), vec2(F64(x) + 30.0, 68.0))
+    :island(x) => :headland(vec2(F64(x), 66.0), vec2(F64(x), 66.0))
+    :river(x) => :river([vec2(F64(x % 190), 118.0)])
+    :refused_river => river_at_sea
+  }
+}
+
+fn make_move(edit history: History, edit model: Model, move: Move) {
+  match move {
+    :play(steps) => for _ in 0..steps {
+      history.step()
+      model.step()
+    }
+    :go_to(stop) => {
+      history.go_to(stop)
+      model.go_to(stop)
+    }
+    :begin(tool) | :drag_on(tool) => {
+      if move is :begin(_) {
+        history.end_change()
+        model.is_changing = false
+      }
+
+      history.act(tool.deed()) catch RiverRefusal(_) { return }
+      model.act(tool.deed())
+    }
+    :take_back => {
+      history.take_back()
+      model.take_back()
+    }
+    :reload => {
+      history = History(history.diary)
+      (model.tape.shown, model.is_changing) = (model.tape.events.size, false)
+    }
+    :idle => history.catch_up(50)
+  }
+}
+
+fn check_against_model(moves: [Move]) {
+  var history = History(Diary(:strand)), model = Model {}
+  for move in moves {
+    make_move(edit history, edit model, move)
+    while not history.is_at_goal() { history.catch_up(1) }
+    expect are_same(history.world(), model.tape.world())
+    expect history.diary.end == ticks_in(model.tape.events)
+    expect history.diary.changes.size == model.earlier.size
+  }
+
+  settle(edit history)
+  history.go_to(history.last_stop())
+  expect are_same(history.world(), Tape { ..model.tape, shown: model.tape.events.size }.world())
+}
+
+test "whatever she does, the coast that's shown is the one that a plain model grows" (
+  moves: Moves,
+) {
+  set_time_limit(240s)
+  check_against_model(moves)
+}
+
+test "changes that drop one another are taken back in turn, even after a reload" {
+  set_time_limit(240s)
+  drag: List<Move> = [:play(80), :begin(:turn(2)), :play(20), :drag_on(:turn(20)), :play(95)]
+  inside_it: List<Move> = [:go_to(1), :play(3), :begin(:wall(9)), :play(100)]
+  before_it: List<Move> = [:go_to(0), :begin(:island(40)), :go_to(0), :begin(:river(60))]
+  back: List<Move> = [:take_back, :take_back, :idle, :take_back, :play(100), :take_back]
+  check_against_model(drag + inside_it + before_it + [each(Move.idle, Move.reload)] + back)
+}
