@@ -22,9 +22,10 @@ canvas { position: fixed; inset: 0; width: 100%; height: 100%; cursor: crosshair
   inset: 14px;
   display: grid;
   grid-template:
-    "almanac almanac ledger" auto
-    ".       .       .     " 1fr
-    "dial    tools   pace  " auto / 1fr auto 1fr;
+    "almanac almanac  ledger" auto
+    "map     map      map   " 1fr
+    "dial    tools    tools " auto
+    "dial    timeline pace  " auto / auto 1fr auto;
   gap: 8px;
   color: white;
   pointer-events: none;
@@ -82,8 +83,37 @@ canvas { position: fixed; inset: 0; width: 100%; height: 100%; cursor: crosshair
 .tools { grid-area: tools; align-self: end; display: grid; justify-items: center; gap: 6px; }
 .hint { margin: 0; padding: 3px 12px; border-radius: 14px; background: #0d2b3ea6; text-align: center; }
 /* A press on any control takes this hint away, so it has a row in which that moves nothing. */
-.hint.keys { grid-area: 2 / 1 / 3 / -1; place-self: end center; }
-.toasts { --toasts-inset: auto 14px 80px auto; }
+.hint.keys { grid-area: map; place-self: end center; }
+.toasts { --toasts-inset: auto 14px 160px auto; }
+
+.timeline { grid-area: timeline; align-self: end; align-items: center; }
+/* The marks run between the two places where the thumb's middle stops. */
+.track { --thumb: 16px; position: relative; flex: 1; min-width: 0; height: 32px; margin-inline: 6px; }
+.track > * { position: absolute; }
+.track svg { top: 4px; left: calc(var(--thumb) / 2); width: calc(100% - var(--thumb)); height: 24px; overflow: visible; }
+.track input { width: 100%; height: 100%; margin: 0; padding: 0; appearance: none; background: none; cursor: pointer; touch-action: none; }
+.track input::-webkit-slider-thumb { appearance: none; box-sizing: border-box; width: var(--thumb); height: var(--thumb); border: 3px solid white; border-radius: 50%; background: #0d2b3e80; }
+.track input::-moz-range-thumb { box-sizing: border-box; width: var(--thumb); height: var(--thumb); border: 3px solid white; border-radius: 50%; background: #0d2b3e80; }
+.years { fill: #fff5; }
+.gale { fill: #9fe0e8; }
+.change { stroke: #ffc83d; stroke-width: 2; vector-effect: non-scaling-stroke; }
+.catching-up { grid-area: map; place-self: center; }
+
+/* In a small window the timeline goes along the top, where it hides no coast's first ridges. */
+@media (max-height: 500px) {
+  .overlay {
+    grid-template:
+      "timeline timeline ledger" auto
+      "almanac  almanac  ledger" auto
+      "map      map      map   " 1fr
+      "dial     tools    pace  " auto / 1fr auto 1fr;
+  }
+
+  .timeline { align-self: start; }
+  .almanac { display: flex; flex-wrap: wrap; align-items: baseline; column-gap: 10px; }
+  .almanac .news { flex-basis: 100%; margin: 0; }
+  .toasts { --toasts-inset: auto 14px 80px auto; }
+}
 
 .sketch { position: fixed; inset: 0; width: 100%; height: 100%; opacity: 0.75; stroke-linecap: round; pointer-events: none; }
 .sketch.walk { opacity: 1; }
@@ -96,13 +126,25 @@ canvas { position: fixed; inset: 0; width: 100%; height: 100%; cursor: crosshair
   .overlay {
     inset: 8px;
     grid-template:
-      "almanac ledger" auto
-      ".       .     " 1fr
-      "dial    pace  " auto
-      "tools   tools " auto / 1fr auto;
+      "timeline timeline" auto
+      "almanac  ledger  " auto
+      "map      map     " 1fr
+      "dial     pace    " auto
+      "tools    tools   " auto / 1fr auto;
   }
 
   .toasts { --toasts-inset: auto 8px 150px auto; }
+}
+
+@media (min-width: 560px) and (max-width: 860px) and (max-height: 500px) {
+  .overlay {
+    grid-template:
+      "timeline timeline ledger" auto
+      "almanac  almanac  ledger" auto
+      "map      map      map   " 1fr
+      "dial     dial     pace  " auto
+      "tools    tools    tools " auto / 1fr auto auto;
+  }
 }
 
 @media (max-width: 860px), (max-height: 500px) {

@@ -10,6 +10,7 @@ import ./panels/almanac { Almanac }
 import ./panels/dial { Dial }
 import ./panels/ledger { Ledger }
 import ./panels/pace { Pace }
+import ./panels/timeline { CatchingUp, Timeline }
 import ./panels/toolbar { Sketch, Toolbar }
 import ./play
 
@@ -31,9 +32,8 @@ task find_gpu {
 
 task animate {
   run while play.is_ready and @has_gpu == true and @screen is some(canvas)
-  restart on play.worlds_begun
 
-  var scene = Scene(play.world)
+  var scene = Scene(play.world), jumps_seen = play.jumps
   var last_frame = await Window.next_frame()
   loop {
     now = await Window.next_frame()
@@ -44,6 +44,7 @@ task animate {
     play.pass_time(seconds)
 
     graphics.resize_to_display(canvas)
+    if replace(edit jumps_seen, play.jumps) != play.jumps { scene.jump_to(play.world) }
     scene.update(play.world, F32(seconds), hand.season_underfoot)
     scene.draw(play.world, canvas, hand.shown.camera())
   }
@@ -72,7 +73,9 @@ view Page() {
       <Ledger/>
       <Dial/>
       <Toolbar/>
+      <Timeline/>
       <Pace/>
+      <CatchingUp/>
     </div>
     <ToastList/>
     <Tooltips/>

@@ -1,6 +1,7 @@
-import test_tabs { BrowserTab, css, open_blank_tab, open_tab, wait }
+import test_tabs { BrowserTab, becomes_true, css, open_blank_tab, open_tab, wait }
 import ./rules/coasts { Coast }
 import ./rules/grid { Point }
+import ./rules/weather
 import ./rules/world { World, pass_seasons }
 
 with test_tabs
@@ -312,9 +313,11 @@ fn open_controls(width: Int, height: Int) -> BrowserTab {
 
 fn check_fit(tab: BrowserTab, width: Int, height: Int) {
   tab.resize(width, height)
-  for panel in [css(".almanac"), css(".ledger"), css(".dial"), css(".tools"), css(".pace")] {
-    box = tab.bounding_box(panel)
+  boxes = tab.bounding_boxes(css(".almanac, .tools, .overlay > .panel"))
+  expect boxes.size >= 6
+  for k, box in boxes {
     expect box.x >= 0.0 and box.x + box.width <= F64(width) and box.y + box.height <= F64(height)
+    expect not boxes[..k].any(other => other.overlaps(box))
   }
 }
 
@@ -453,7 +456,9 @@ test "in a narrow window, a click finds its button straight after the keys have 
 }
 
 fn button_heights(tab: BrowserTab) -> List<F64> {
-  [css(".dial"), css(".tools .buttons"), css(".pace")].map(panel => tab.bounding_box(panel).y)
+  [css(".dial"), css(".tools .buttons"), css(".pace"), css(".timeline")].map(
+    panel => tab.bounding_box(panel).y
+  )
 }
 
 test "in a window of any width, no control moves as the map loses the focus" {
@@ -567,4 +572,150 @@ test "from any view, in a window of any shape, a new coast starts zoomed out on 
 test "the page says so if there's no GPU" {
   set_time_limit(8m)
   expect open_tab("/").is_visible("This page needs WebGPU.")
+}
+
+// ## Turning back the years
+
+fn spring(year: Int) -> Int { (year - 1) * 4 }
+
+fn choose_stop(tab: BrowserTab, stop: Int) { tab.type("Timeline", "{stop}") }
+
+fn shows_date(tab: BrowserTab, date: Str) -> Bool {
+  tab.texts(css(".date"))[0].lower_ascii() == date
+}
+
+fn is_paused(tab: BrowserTab) -> Bool { tab.attribute("Pause", "aria-pressed") == "true" }
+
+// The timeline's last season is the one before its last stop.
+fn ends_in(tab: BrowserTab, season: Int) -> Bool {
+  tab.attribute("Timeline", "max") == "{season + 1}"
+}
+
+// Plays on Fast with nothing drawn, and pauses early in a season.
+fn hurry_to(tab: BrowserTab, season: Int) {
+  tab.set_gpu_drawing(false)
+  tab.click("Fast")
+  while not shows_date(tab, weather.date(season)) { wait(250ms) }
+  tab.click("Pause")
+}
+
+test "the timeline goes back to bare rock, and a replay goes on past the latest moment" {
+  set_time_limit(32m)
+  tab = open_map()
+  expect tab.count(css(".gale")) == 4 and tab.count(css(".change")) == 0
+  for season in [10, 11, 22, 23] { expect tab.count(css(`.gale[x="` + "{season}" + `"]`)) == 1 }
+
+  tab.press_in("Timeline", "home")
+  wait(300ms)
+  expect is_paused(tab) and shows_date(tab, "spring of year 1") and figures(tab) == [0, 0, 0, 0]
+  expect colors(tab, 48, 53, 46.0).all(pixel => not pixel.is_land() and not pixel.is_pine())
+
+  // Surf breaks on that year's beach, and the later ridges and pines are gone.
+  for _ in 0..12 { tab.press("right") }
+  wait(300ms)
+  expect shows_date(tab, "spring of year 4") and figures(tab) == [504_000, 427_848, 65_633, 10_519]
+  expect [44.0, 47.0, 50.0].any(y => colors(tab, 52, 63, y).any(Color.is_white))
+  expect color(tab, 60.0, 70.0).is_sand() and color(tab, 79.0, 82.0).is_still_water()
+  expect not colors(tab, 46, 53, 46.0).any(Color.is_pine)
+
+  hurry_to(tab, spring(9))
+  expect ends_in(tab, spring(9))
+  tab.set_gpu_drawing(true)
+  choose_stop(tab, spring(7))
+  wait(300ms)
+  expect figures(tab) == [1_011_600, 909_032, 76_922, 25_646]
+  expect colors(tab, 46, 53, 46.0).any(Color.is_pine) and color(tab, 92.0, 78.5).is_sea()
+
+  // The walker only finds the ridges of the coast that's shown.
+  tab.set_gpu_drawing(false)
+  tab.click("Walk")
+  point_at(tab, 92.0, 78.5)
+  expect tab.is_visible("Point at a ridge, to see the coast that it once was.")
+  tab.press_in("Timeline", "end")
+  expect tab.is_visible("This ridge was the beach in the spring of year 8.")
+}
+
+// A new coast, paused, in a window that draws nothing. Time only passes where there's a GPU.
+fn open_undrawn(title: Str) -> BrowserTab {
+  tab = open_blank_tab()
+  tab.add_gpu()
+  tab.resize(960, 600)
+  tab.set_frame_rate(4)
+  tab.visit("/")
+  tab.set_gpu_drawing(false)
+  tab.click("Pause")
+  start_coast(tab, title)
+  tab
+}
+
+// Each point takes a frame.
+fn drag_slowly(tab: BrowserTab, tool: Str, line: [(F64, F64)]) {
+  tab.click(tool)
+  for k, (x, y) in line {
+    point_at(tab, x, y)
+    if k == 0 { tab.pointer_down() }
+    wait(250ms)
+  }
+
+  tab.pointer_up()
+}
+
+fn figures_at_stops(tab: BrowserTab, seasons: Int) -> List<List<Int>> {
+  tab.press_in("Timeline", "home")
+  List.filled_by(seasons, _ => {
+    tab.press("right")
+    figures(tab)
+  })
+}
+
+test "a replay brings each change when it first came, and alters nothing" {
+  set_time_limit(32m)
+  tab = open_undrawn("Long Strand")
+  tab.click("Fast")
+  drag_slowly(tab, "Swell", [(90.0, 30.0), (99.0, 40.0), (92.0, 45.0), (80.0, 45.0), (99.0, 45.0)])
+  drag_slowly(tab, "Headland", [(60.0, 70.0), (64.0, 72.0), (66.0, 78.0)])
+  drag_slowly(tab, "River", [(50.0, 92.0), (50.0, 70.0)])
+  hurry_to(tab, 6)
+  (as_left, swell) = (figures(tab), tab.texts(css(".dial p")))
+  first_time = figures_at_stops(tab, 6)
+  expect tab.count(css(".change")) == 3
+
+  tab.press("home")
+  tab.click("Play")
+  expect tab.is_visible("Swell from NW")
+  expect becomes_true(4s, () => tab.is_visible("Swell from N"))
+  expect shows_date(tab, "spring of year 1")
+
+  // Partway through a season, Left goes back to its start, and so does Home in the first.
+  tab.press_in("Timeline", "home")
+  expect figures(tab) == [0, 0, 0, 0]
+  hurry_to(tab, 4)
+  expect tab.texts(css(".dial p")) == swell and figures(tab) != first_time[3]
+  tab.press_in("Timeline", "left")
+  expect figures(tab) == first_time[3]
+
+  expect figures_at_stops(tab, 6) == first_time and tab.count(css(".change")) == 3
+  tab.press("end")
+  expect figures(tab) == as_left
+}
+
+test "a click on the timeline chooses a stop, and keeps the zoom and the tool" {
+  set_time_limit(8m)
+  tab = open_controls(960, 600)
+  wait(head_start)
+  use_keys(tab, "Jetty", "+*12")
+  zoomed = view_box(tab)
+  tab.point_at("Timeline", 8.0 + (tab.bounding_box("Timeline").width - 16.0) * 12.0 / 25.0, 16.0)
+  tab.pointer_down()
+  tab.pointer_up()
+  expect shows_date(tab, "spring of year 4") and is_paused(tab)
+  expect view_box(tab) == zoomed and tab.attribute("Jetty", "aria-pressed") == "true"
+
+  tab.press("left")
+  expect tab.texts(css(".news span")) == ["Gales swing the waves toward the north"]
+
+  // The latest moment is the first instant of its season, and each has a stop.
+  tab.press("end")
+  for _ in 0..2 { tab.press("left") }
+  expect shows_date(tab, "winter of year 6")
 }

@@ -4,8 +4,9 @@ import extra/gestures
 import widgets/toasts
 import ./play
 import ./rules/coasts { Coast }
+import ./rules/diary { Diary }
 import ./rules/grid { Point }
-import ./rules/world { World }
+import ./rules/history { History }
 import ./viewport { Viewport }
 
 // A drag shorter than this many cells has no clear direction.
@@ -47,7 +48,7 @@ pub fn choose(chosen: Tool) { (@tool, @line, @place) = (chosen, [], none) }
 pub action start_coast(coast: Coast) {
   overlap if running
 
-  (earlier, earlier_view) = (play.switch_to(World(coast)), @shown)
+  (earlier, earlier_view) = (play.switch_to(History(Diary(coast))), @shown)
   @shown.go_to(Viewport.around(coast.first_ridges))
   if await toasts.show_with_button("{coast.title} has replaced your coast.", "Undo") {
     _ = play.switch_to(earlier)
@@ -74,7 +75,7 @@ pub fn press(event: PointerEvent) {
   @pointers.press(event)
   (@line, @cursor) = ([], none)
   if @pointers.count() == 1 and event.button == 0 {
-    @line.push(@shown.point_under(event.x, event.y))
+    start_line(@shown.point_under(event.x, event.y))
   }
 }
 
@@ -144,7 +145,12 @@ fn put_cursor(point: Point) {
 }
 
 fn start_or_finish_line(point: Point) {
-  if @line.is_empty() { @line.push(point) } else { finish_line() }
+  if @line.is_empty() { start_line(point) } else { finish_line() }
+}
+
+fn start_line(point: Point) {
+  play.begin_change()
+  @line = [point]
 }
 
 fn extend_line(last: Point, point: Point) {

@@ -1,12 +1,19 @@
-// The world that's on the page, and the passing of its time.
+// The history that's on the page, and the passing of its time.
 import widgets/toasts
+import ./rules/diary { Deed, Diary }
 import ./rules/grid { Point }
-import ./rules/world { RiverRefusal, World, most_rivers, ticks_per_season }
+import ./rules/history { History }
+import ./rules/replay { survey_effort }
+import ./rules/weather
+import ./rules/world { RiverRefusal, most_rivers, ticks_per_season }
 
 const ticks_per_second = 30.0
 
 // The page opens on a spit that's already growing.
 const head_start_seasons = 24
+
+// A drag that was made in a pause is many acts in one tick. Its replay is spread over some frames.
+const most_acts_per_frame = 4
 
 pub table Speed | label: Str | factor: F64 {
   paused        | "Pause"    | 0.0
@@ -16,14 +23,17 @@ pub table Speed | label: Str | factor: F64 {
 
 pub var speed = Speed.normal
 
-// This counts the worlds, so that the page can tell when there's a new one to draw.
-pub var worlds_begun = 1
+// This counts the times that the coast has been swapped for another, or for itself at another time,
+// so that the page can tell when to draw it afresh.
+pub var jumps = 0
 
-pub var world = World(:bay)
+pub var history = History(Diary(:bay))
 var ticks_due = 0.0
 
+pub live world = @history.world()
+
 // Only the first world has a head start, and it isn't drawn until that's over.
-pub live is_ready = @worlds_begun > 1 or @world.season() >= head_start_seasons
+pub live is_ready = @jumps > 0 or @world.season() >= head_start_seasons
 
 // This goes a season at a time. All at once, it would hold up the page's load on a busy machine.
 task take_head_start {
@@ -31,42 +41,76 @@ task take_head_start {
 
   loop {
     await sleep(1ms)
-    for _ in 0..ticks_per_season { @world.tick() }
+    for _ in 0..ticks_per_season { @history.step() }
+  }
+}
+
+// This goes a little at a time too, so that the page still responds.
+task catch_up {
+  run while @history.is_behind()
+
+  loop {
+    await sleep(1ms)
+    @history.catch_up(survey_effort)
   }
 }
 
 pub fn set_speed(chosen: Speed) { @speed = chosen }
 
-// Returns the world that was on the page.
-pub fn switch_to(take next: World) -> World {
-  @worlds_begun += 1
-  replace(edit @world, next)
+// Returns the history that was on the page.
+pub fn switch_to(take next: History) -> History {
+  @jumps += 1
+  replace(edit @history, next)
 }
 
-pub fn turn_swell(bearing: F64) {
-  @world.turn_swell(bearing - (bearing / 360.0).floor() * 360.0)
+pub fn go_to(stop: Int) {
+  @history.go_to(stop)
+  (@speed, @jumps) = (:paused, @jumps + 1)
 }
+
+// Whatever is done from now until the next call is one change.
+pub fn begin_change() { @history.end_change() }
+
+pub fn turn_swell(bearing: F64) { act(:turn(bearing - (bearing / 360.0).floor() * 360.0)) }
 
 // Turns the swell so that it travels this way.
 pub fn send_swell(heading: Point) { turn_swell((-heading.x).atan2(heading.y).to_degrees()) }
 
-pub fn add_headland(from: Point, to: Point) { @world.add_headland(from, to) }
+pub fn add_headland(from: Point, to: Point) { act(:headland(from, to)) }
 
-pub fn add_jetty(from: Point, to: Point) { @world.add_jetty(from, to) }
+pub fn add_jetty(from: Point, to: Point) { act(:jetty(from, to)) }
 
-pub fn add_river(line: [Point]) {
-  @world.add_river(line) catch RiverRefusal(refusal) {
+pub fn add_river(line: [Point]) { act(:river(line)) }
+
+// A coast that's only passing by, on the way to the chosen moment, can't be changed.
+fn act(deed: Deed) {
+  if not @history.is_at_goal() { return }
+
+  is_in_past = @history.goal() != @history.diary.latest()
+  @history.act(deed) catch RiverRefusal(refusal) {
     match refusal {
       :all_at_sea => toasts.show("A river has to start on land.")
       :too_many => toasts.show("This coast has room for only {most_rivers} rivers.")
     }
+
+    return
+  }
+
+  if is_in_past {
+    toasts.show(
+      "Everything after this moment in the {weather.date(@world.season())} has been dropped."
+    )
   }
 }
 
 pub fn pass_time(seconds: F64) {
+  if not @history.is_at_goal() { return }
+
   @ticks_due += seconds * ticks_per_second * @speed.factor
+  var acts = 0
   while @ticks_due >= 1.0 {
-    @world.tick()
-    @ticks_due -= 1.0
+    if @history.is_act_due() { acts += 1 } else { @ticks_due -= 1.0 }
+    @history.step()
+    if acts == most_acts_per_frame { @ticks_due %= 1.0 }
   }
 }

@@ -42,6 +42,14 @@ pub fn Scene.new(world: World) -> Scene {
   }
 }
 
+// Forgets the last world, for one that hasn't simply grown from it. The birds and the clouds fly
+// on.
+pub fn Scene.jump_to(edit self, world: World) {
+  (@chart, @channels, @swell) = (Chart(), Channels(world.rivers), Swell(world.waves))
+  @surveys_seen = world.surveys
+  @gloom = if weather.has_gales(world.season()) { 1 } else { 0 }
+}
+
 // Catches up with the world, `seconds` after the last frame. With a `past_season`, the ridges are
 // shown as they were at its end.
 pub fn Scene.update(edit self, world: World, seconds: F32, past_season: Int?) {

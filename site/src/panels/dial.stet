@@ -14,6 +14,13 @@ pub view Dial() {
     }
   }
 
+  // A key that's held down is one change, as a drag is.
+  fn press_key(event: KeyEvent) {
+    turn = turn_for(event.key) else return
+    if not event.repeat { play.begin_change() }
+    play.turn_swell(F64(@bearing + turn))
+  }
+
   <div class="panel dial">
     <div
       role="slider"
@@ -24,12 +31,13 @@ pub view Dial() {
       aria-valuenow={@bearing}
       on.pointerdown={
         @is_held = event.button == 0
+        if @is_held { play.begin_change() }
         aim(event)
       }
       on.pointermove={aim(event)}
       on.pointerup={@is_held = false}
       on.pointercancel={@is_held = false}
-      on.keydown={if turn_for(event.key) is some(turn) { play.turn_swell(F64(@bearing + turn)) }}
+      on.keydown={press_key(event)}
     >
       <Compass
         swell={play.world.swell}

@@ -1,0 +1,71 @@
+// The slider that turns back the years, with its marks for the gales and the walker's changes.
+import ../play
+import ../rules/weather
+import ../rules/world { ticks_per_season }
+
+pub view Timeline() {
+  live stop = play.history.stop()
+  live last_stop = play.history.last_stop()
+
+  // The browser would ignore a key that leads to the stop that the slider is on, though a replay
+  // may have gone on from it.
+  fn press_key(event: KeyEvent) {
+    if event.ctrl or event.alt or event.meta { return }
+
+    is_past_stop = @stop < @last_stop and play.history.goal().ticks % ticks_per_season > 0
+    play.go_to(match event.key {
+      "Home" => 0
+      "End" => @last_stop
+      "ArrowLeft" | "ArrowDown" => if is_past_stop { @stop } else { @stop - 1 }
+      "ArrowRight" | "ArrowUp" => @stop + 1
+      else => return
+    })
+
+    event.prevent_default()
+  }
+
+  <div class="panel buttons timeline" role="group" aria-label="History">
+    <div class="track">
+      <Marks last_stop={@last_stop}/>
+      <input
+        type="range"
+        aria-label="Timeline"
+        aria-valuetext={if @stop == @last_stop { "latest moment" } else { weather.date(@stop) }}
+        min="0"
+        max={@last_stop}
+        value={@stop}
+        on.input={play.go_to(value)}
+        on.pointerdown={if event.button == 0 { play.go_to(@stop) }}
+        on.keydown={press_key(event)}
+      />
+    </div>
+  </div>
+}
+
+// These are measured in seasons.
+view Marks(last_stop: Int) {
+  live seasons = play.history.furthest_season() + 1
+  live changes = play.history.diary.first_acts().map(act => F64(act.ticks) / F64(ticks_per_season))
+
+  <svg viewBox="0 0 {last_stop} 24" preserveAspectRatio="none" aria-hidden="true">
+    <rect class="years" y="10" width={last_stop} height="4"/>
+    for season in 0..@seasons if weather.has_gales(season) {
+      <rect class="gale" x={season} y="8" width="1" height="8"/>
+    }
+    for k, season in @changes key k {
+      <line class="change" x1={season} x2={season} y1="1" y2="23"/>
+    }
+  </svg>
+}
+
+// Says what the page is busy with.
+pub view CatchingUp() {
+  <div class="catching-up" role="status">
+    if not play.history.is_at_goal() {
+      goal = weather.date(play.history.goal().ticks / ticks_per_season)
+      <p class="hint">"Catching up to the {goal}. You can draw again then."</p>
+    } else if play.history.is_behind() {
+      <p class="hint">"Catching up…"</p>
+    }
+  </div>
+}
