@@ -97,7 +97,9 @@ canvas { position: fixed; inset: 0; width: 100%; height: 100%; cursor: crosshair
 .years { fill: #fff5; }
 .gale { fill: #9fe0e8; }
 .change { stroke: #ffc83d; stroke-width: 2; vector-effect: non-scaling-stroke; }
+/* A short wait isn't worth a flash of words. */
 .catching-up { grid-area: map; place-self: center; }
+.catching-up p { transition: opacity 0.1s 0.15s; @starting-style { opacity: 0; } }
 
 /* In a small window the timeline goes along the top, where it hides no coast's first ridges. */
 @media (max-height: 500px) {

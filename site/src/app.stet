@@ -51,7 +51,7 @@ task animate {
 }
 
 view Page() {
-  <main class="dark">
+  <main class="dark" on.keydown={hand.press_shortcut(event)}>
     <canvas
       role="application"
       tabindex="0"

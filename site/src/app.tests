@@ -603,6 +603,7 @@ test "the timeline goes back to bare rock, and a replay goes on past the latest 
   set_time_limit(32m)
   tab = open_map()
   expect tab.count(css(".gale")) == 4 and tab.count(css(".change")) == 0
+  expect tab.is_disabled("Take back")
   for season in [10, 11, 22, 23] { expect tab.count(css(`.gale[x="` + "{season}" + `"]`)) == 1 }
 
   tab.press_in("Timeline", "home")
@@ -718,4 +719,108 @@ test "a click on the timeline chooses a stop, and keeps the zoom and the tool" {
   tab.press("end")
   for _ in 0..2 { tab.press("left") }
   expect shows_date(tab, "winter of year 6")
+}
+
+fn draw_line(tab: BrowserTab, tool: Str, line: [(F64, F64)]) {
+  tab.click(tool)
+  for k, (x, y) in line {
+    point_at(tab, x, y)
+    if k == 0 { tab.pointer_down() }
+  }
+
+  tab.pointer_up()
+}
+
+fn swell_bearing(tab: BrowserTab) -> Text? {
+  tab.attribute("Bearing of the swell", "aria-valuenow")
+}
+
+fn catch_up(tab: BrowserTab) {
+  expect becomes_true(2s, () => tab.count(css(".catching-up p")) == 0)
+}
+
+test "a change in the past drops the later years and says so, and Take back restores them" {
+  set_time_limit(8m)
+  tab = open_controls(960, 600)
+  wait(head_start)
+  as_left = figures(tab)
+  choose_stop(tab, spring(3))
+  then = figures(tab)
+  draw_line(tab, "River", [(120.0, 40.0), (130.0, 40.0)])
+  use_keys(tab, "Jetty", "enter shift+up escape")
+  expect ends_in(tab, spring(7)) and tab.is_disabled("Take back")
+  expect tab.count(css(".toast")) == 1
+
+  use_keys(tab, "Jetty", "shift+left*7 shift+up enter shift+right*7 shift+down*6 enter")
+  expect ends_in(tab, spring(3)) and tab.is_visible("1 lagoon")
+  expect tab.is_visible(
+    "Everything after this moment in the spring of year 3 is dropped. Take back restores it."
+  )
+  choose_stop(tab, spring(3))
+  expect not tab.is_visible("1 lagoon")
+  tab.press_in("Timeline", "end")
+  expect tab.is_visible("1 lagoon")
+
+  tab.click("Play")
+  tab.click("Take back")
+  expect is_paused(tab) and figures(tab) == then and not tab.is_visible("1 lagoon")
+  expect ends_in(tab, spring(7)) and tab.is_disabled("Take back")
+  tab.press_in("Timeline", "end")
+  expect figures(tab) == as_left
+}
+
+test "each use of a tool or the compass is one change to take back" {
+  set_time_limit(8m)
+  tab = open_controls(960, 600)
+  dial = "Bearing of the swell"
+  draw_line(tab, "Headland", [(130.0, 40.0)])
+  draw_line(tab, "Swell", [(140.0, 40.0), (140.0, 50.0), (150.0, 30.0), (110.0, 40.0)])
+  for _ in 0..2 { tab.press_in(dial, "right") }
+  tab.point_at(dial, 90.0, 90.0)
+  tab.pointer_down()
+  tab.point_at(dial, 56.0, 100.0)
+  tab.pointer_up()
+  use_keys(tab, "Swell", "enter shift+up shift+right enter")
+  expect tab.count(css(".change")) == 6 and tab.count(css(".toast")) == 0
+
+  for (key, bearing) in [("ctrl+z", "0"), ("meta+z", "100"), ("ctrl+z", "95"), ("ctrl+z", "90")] {
+    tab.press(key)
+    catch_up(tab)
+    expect swell_bearing(tab) == bearing
+  }
+
+  tab.click("Take back")
+  catch_up(tab)
+  expect swell_bearing(tab) == "281" and tab.count(css(".change")) == 1
+  tab.click("Take back")
+  expect tab.is_disabled("Take back") and tab.count(css(".change")) == 0
+}
+
+test "a drag that's taken back partway leaves nothing behind" {
+  set_time_limit(8m)
+  tab = open_controls(960, 600)
+  use_keys(tab, "Headland", "enter shift+up")
+  expect tab.is_enabled("Take back")
+  tab.press("ctrl+z")
+  expect tab.count(css(".sketch line")) == 0
+  tab.press("shift+up")
+  expect tab.is_disabled("Take back")
+}
+
+test "years that were dropped long ago grow again, and the page says so meanwhile" {
+  set_time_limit(8m)
+  tab = open_controls(960, 600)
+  wait(head_start)
+  as_left = figures(tab)
+  choose_stop(tab, spring(5))
+  for _ in 0..2 { tab.press_in("Bearing of the swell", "right") }
+  for _ in 0..2 { tab.click("Take back") }
+  expect shows_date(tab, "spring of year 5") and tab.is_visible("Catching up…")
+
+  tab.press_in("Timeline", "end")
+  expect tab.is_visible("Catching up to the spring of year 7. You can draw again then.")
+  tab.press_in("Bearing of the swell", "right")
+  expect tab.is_disabled("Take back")
+  catch_up(tab)
+  expect figures(tab) == as_left
 }

@@ -1,6 +1,7 @@
 // The part of the map that's shown, and what the pointer and the keys do there.
 import vectors { vec2 }
 import extra/gestures
+import widgets/shortcuts
 import widgets/toasts
 import ./play
 import ./rules/coasts { Coast }
@@ -54,6 +55,20 @@ pub action start_coast(coast: Coast) {
     _ = play.switch_to(earlier)
     @shown.go_to(earlier_view)
   }
+}
+
+// A line that's under way is given up, or its end would be a new change.
+pub fn take_back() {
+  @line = []
+  play.take_back()
+}
+
+// A key that's held down takes back only one change, since there's no way to have it again.
+pub fn press_shortcut(event: KeyEvent) {
+  if shortcuts.keys_of(event) != "mod+z" or not play.has_changes { return }
+
+  event.prevent_default()
+  if not event.repeat { take_back() }
 }
 
 task fit_window {

@@ -68,6 +68,13 @@ pub fn go_to(stop: Int) {
   (@speed, @jumps) = (:paused, @jumps + 1)
 }
 
+pub live has_changes = not @history.diary.changes.is_empty()
+
+pub fn take_back() {
+  @history.take_back()
+  (@speed, @jumps) = (:paused, @jumps + 1)
+}
+
 // Whatever is done from now until the next call is one change.
 pub fn begin_change() { @history.end_change() }
 
@@ -97,9 +104,8 @@ fn act(deed: Deed) {
   }
 
   if is_in_past {
-    toasts.show(
-      "Everything after this moment in the {weather.date(@world.season())} has been dropped."
-    )
+    date = weather.date(@world.season())
+    toasts.show("Everything after this moment in the {date} is dropped. Take back restores it.")
   }
 }
 

@@ -1,4 +1,6 @@
 // The slider that turns back the years, with its marks for the gales and the walker's changes.
+import icons { Icon }
+import ../hand
 import ../play
 import ../rules/weather
 import ../rules/world { ticks_per_season }
@@ -39,6 +41,15 @@ pub view Timeline() {
         on.keydown={press_key(event)}
       />
     </div>
+    <button
+      class="ghost"
+      aria-keyshortcuts="Control+Z Meta+Z"
+      disabled={not play.has_changes}
+      on.click={hand.take_back()}
+    >
+      <Icon name={icons.undo_2}/>
+      "Take back"
+    </button>
   </div>
 }
 
