@@ -56,17 +56,24 @@ canvas { position: fixed; inset: 0; width: 100%; height: 100%; cursor: crosshair
 .news span { padding: 2px 10px; border-radius: 12px; background: #0d2b3ea6; }
 
 .ledger { grid-area: ledger; place-self: start end; width: 280px; font-size: 13px; }
-.ledger dl { display: block; margin: 0; }
-.ledger dl > div { display: flex; align-items: center; gap: 7px; white-space: nowrap; }
-.ledger dl > div + div::before { content: ""; width: 8px; height: 8px; border-radius: 50%; background: var(--key); }
-.ledger :is(dt, dd) { margin: 0; color: inherit; font: inherit; }
-.ledger dd:last-child { margin-left: auto; font-variant-numeric: tabular-nums; }
+.panel dl { display: block; margin: 0; }
+.panel dl > div { display: flex; align-items: center; gap: 7px; white-space: nowrap; }
+.ledger dl > div + div::before, .key dl > div::before { content: ""; width: 8px; height: 8px; border-radius: 50%; background: var(--key); }
+.panel :is(dt, dd) { margin: 0; color: inherit; font: inherit; }
+.panel dd:last-child { margin-left: auto; font-variant-numeric: tabular-nums; }
 .supplied { font-weight: 600; color: var(--sand); }
 .in-ridges { --key: #a9c46a; }
 .in-transit { --key: #ffc83d; }
 .lost { --key: #5b9bd5; }
 .shares { display: flex; height: 6px; margin-top: 6px; overflow: hidden; border-radius: 3px; }
 .shares span { background: var(--key); }
+
+.key { grid-area: map; place-self: start end; font-size: 13px; white-space: nowrap; }
+.key p { margin: 0; }
+.key p:first-child { font-weight: 600; color: var(--sand); }
+.gained { --key: #ff8a1e; }
+.forgone { --key: #e05cff; }
+.waterline::before { content: ""; display: inline-block; width: 10px; margin-right: 5px; border-top: 2px dashed; vertical-align: middle; }
 
 .no-gpu { position: fixed; inset: 45% 0 auto; color: white; font-size: 20px; text-align: center; }
 
@@ -94,6 +101,8 @@ canvas { position: fixed; inset: 0; width: 100%; height: 100%; cursor: crosshair
 .track input { width: 100%; height: 100%; margin: 0; padding: 0; appearance: none; background: none; cursor: pointer; touch-action: none; }
 .track input::-webkit-slider-thumb { appearance: none; box-sizing: border-box; width: var(--thumb); height: var(--thumb); border: 3px solid white; border-radius: 50%; background: #0d2b3e80; }
 .track input::-moz-range-thumb { box-sizing: border-box; width: var(--thumb); height: var(--thumb); border: 3px solid white; border-radius: 50%; background: #0d2b3e80; }
+.compare { display: flex; align-items: center; gap: 6px; padding-inline: 6px; white-space: nowrap; }
+.compare:has(:disabled) { color: #fff8; }
 .years { fill: #fff5; }
 .gale { fill: #9fe0e8; }
 .change { stroke: #ffc83d; stroke-width: 2; vector-effect: non-scaling-stroke; }
@@ -106,7 +115,7 @@ canvas { position: fixed; inset: 0; width: 100%; height: 100%; cursor: crosshair
   .overlay {
     grid-template:
       "timeline timeline ledger" auto
-      "almanac  almanac  ledger" auto
+      "almanac  key      ledger" auto
       "map      map      map   " 1fr
       "dial     tools    pace  " auto / 1fr auto 1fr;
   }
@@ -142,23 +151,29 @@ canvas { position: fixed; inset: 0; width: 100%; height: 100%; cursor: crosshair
   .overlay {
     grid-template:
       "timeline timeline ledger" auto
-      "almanac  almanac  ledger" auto
+      "almanac  key      ledger" auto
       "map      map      map   " 1fr
       "dial     dial     pace  " auto
       "tools    tools    tools " auto / 1fr auto auto;
   }
 }
 
+@media (min-width: 560px) and (max-height: 500px) {
+  .key { grid-area: key; }
+}
+
 @media (max-width: 860px), (max-height: 500px) {
   .almanac h1 { font-size: 18px; line-height: 1.1; }
   .almanac p, .hint { font-size: 12px; }
   .ledger { width: 222px; padding: 6px 10px; font-size: 11px; }
+  .key { padding: 6px 10px; font-size: 11px; }
   .dial { width: 104px; }
   .dial p { font-size: 11px; }
 }
 
 @media (max-width: 480px) {
   .tools .buttons > button { flex-direction: column; gap: 2px; height: auto; padding: 6px 10px; font-size: 12px; }
+  .timeline > button, .compare { flex-direction: column; gap: 2px; height: auto; padding: 2px 6px; font-size: 12px; line-height: 1.2; }
   .toasts { --toasts-inset: auto 8px 224px auto; }
 }
 

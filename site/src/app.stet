@@ -7,6 +7,7 @@ import widgets/tooltips { Tooltips }
 import ./hand
 import ./paint/scene { Scene }
 import ./panels/almanac { Almanac }
+import ./panels/comparison { Comparison }
 import ./panels/dial { Dial }
 import ./panels/ledger { Ledger }
 import ./panels/pace { Pace }
@@ -71,6 +72,7 @@ view Page() {
     <div class="overlay">
       <Almanac/>
       <Ledger/>
+      if play.history.is_comparing { <Comparison/> }
       <Dial/>
       <Toolbar/>
       <Timeline/>

@@ -603,7 +603,7 @@ test "the timeline goes back to bare rock, and a replay goes on past the latest 
   set_time_limit(32m)
   tab = open_map()
   expect tab.count(css(".gale")) == 4 and tab.count(css(".change")) == 0
-  expect tab.is_disabled("Take back")
+  expect tab.is_disabled("Take back") and tab.is_disabled("Compare")
   for season in [10, 11, 22, 23] { expect tab.count(css(`.gale[x="` + "{season}" + `"]`)) == 1 }
 
   tab.press_in("Timeline", "home")
@@ -823,4 +823,27 @@ test "years that were dropped long ago grow again, and the page says so meanwhil
   expect tab.is_disabled("Take back")
   catch_up(tab)
   expect figures(tab) == as_left
+}
+
+fn areas(tab: BrowserTab) -> List<Text> { tab.texts(css(".key dl > div")) }
+
+test "Compare names the latest change, and goes off when there's none left" {
+  set_time_limit(8m)
+  tab = open_controls(960, 600)
+  wait(head_start)
+  expect tab.is_disabled("Compare")
+  draw_line(tab, "Headland", [(130.0, 40.0)])
+  choose_stop(tab, 6)
+  tab.press_in("Bearing of the swell", "right")
+  expect areas(tab) == []
+  tab.click("Compare")
+  expect tab.is_visible("Your swell, autumn of year 2")
+
+  tab.click("Take back")
+  catch_up(tab)
+  tab.press_in("Timeline", "end")
+  expect tab.is_visible("Your headland, spring of year 7")
+  expect areas(tab) == ["Gained 0.0 ha", "Forgone 0.0 ha"]
+  tab.click("Take back")
+  expect areas(tab) == [] and tab.is_disabled("Compare") and not tab.is_checked("Compare")
 }

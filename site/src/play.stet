@@ -75,6 +75,8 @@ pub fn take_back() {
   (@speed, @jumps) = (:paused, @jumps + 1)
 }
 
+pub fn set_comparing(is_on: Bool) { @history.set_comparing(is_on) }
+
 // Whatever is done from now until the next call is one change.
 pub fn begin_change() { @history.end_change() }
 

@@ -50,6 +50,16 @@ pub view Timeline() {
       <Icon name={icons.undo_2}/>
       "Take back"
     </button>
+    <label class="compare">
+      <input
+        type="checkbox"
+        role="switch"
+        disabled={not play.has_changes}
+        checked={play.history.is_comparing}
+        on.change={play.set_comparing(checked)}
+      />
+      "Compare"
+    </label>
   </div>
 }
 

@@ -3,12 +3,17 @@ import ./diary { Deed, Diary, Instant }
 import ./replay { Replay }
 import ./world { World, ticks_per_season }
 
+// The other coast may take this many steps for each of hers, since it has acts that hers has
+// dropped.
+const other_pace = 3
+
 // `chosen` is the instant to show, or none for the latest. `mine` grows the diary's coast, and
 // `other` the one that Take back would bring back. Those two only save work, and may lag behind.
 // `is_changing` is true while the next act would belong to the latest change.
 pub type History {
   pub readonly diary: Diary,
   pub readonly chosen: Instant? = none,
+  pub readonly is_comparing: Bool = false,
   mine: Replay,
   other: Replay? = none,
   is_changing: Bool = false,
@@ -30,13 +35,29 @@ pub fn History.furthest_season(self) -> Int { @mine.furthest().ticks / ticks_per
 
 // ## Catching up
 
-pub fn History.is_behind(self) -> Bool { not @is_at_goal() or @mine.furthest() != @diary.latest() }
+pub fn History.is_behind(self) -> Bool {
+  not @is_at_goal() or @is_other_behind() or @mine.furthest() != @diary.latest()
+}
 
 // Works for about as long as `effort` ticks take. What's to be shown comes first.
 pub fn History.catch_up(edit self, effort: Int) {
   var left = effort
   while left > 0 and @is_behind() {
-    left -= if @is_at_goal() { @mine.step_ahead() } else { @mine.step_toward(@goal()) }
+    left -= if not @is_at_goal() {
+      @mine.step_toward(@goal())
+    } else if @is_other_behind() {
+      @step_other()
+    } else {
+      @mine.step_ahead()
+    }
+  }
+}
+
+// This is enough for a stop, or the next instant of a replay.
+fn History.follow_goal(edit self) {
+  @mine.step_toward(@goal())
+  for _ in 0..other_pace {
+    if @is_at_goal() and @is_other_behind() { _ = @step_other() }
   }
 }
 
@@ -59,7 +80,7 @@ pub fn History.go_to(edit self, stop: Int) {
     none
   }
 
-  @mine.step_toward(@goal())
+  @follow_goal()
 }
 
 pub fn History.is_act_due(self) -> Bool { diary.act_due(@diary.script, @goal()) is not none }
@@ -79,7 +100,7 @@ pub fn History.step(edit self) {
 
 fn History.choose(edit self, instant: Instant) {
   @chosen = if instant == @diary.latest() { none } else { instant }
-  @mine.step_toward(instant)
+  @follow_goal()
 }
 
 // ## Changes
@@ -113,6 +134,7 @@ pub fn History.take_back(edit self) {
   from = change.from
   @mine = @take_other(from)
   (@diary, @is_changing) = (@diary.taken_back(), false)
+  if @diary.changes.is_empty() { @is_comparing = false }
 
   // Compare may have grown it further than it had ever been.
   @mine.branch(@diary.latest(), @diary.script)
@@ -126,4 +148,36 @@ fn History.take_other(edit self, fork: Instant) -> Replay {
   var other = @mine
   other.branch(fork, @diary.taken_back().script)
   other
+}
+
+// ## Compare
+
+pub fn History.set_comparing(edit self, is_on: Bool) {
+  @is_comparing = is_on and not @diary.changes.is_empty()
+  @follow_goal()
+}
+
+// The coast that Take back would bring back, at the moment that's shown, once Compare has grown it.
+pub fn History.other_world(self) -> read World? {
+  (other, change) = (try @other, try @diary.changes.last())
+  is_ready = @is_comparing and @is_at_goal() and other.instant() == @match_goal(other, change.from)
+  if is_ready { other.world() } else { none }
+}
+
+fn History.is_other_behind(self) -> Bool { @is_comparing and @other_world() is none }
+
+// The instant of the other coast that's as old as hers. In its last tick, it has had only the acts
+// that both coasts have.
+fn History.match_goal(self, other: Replay, fork: Instant) -> Instant {
+  (goal, start) = (@goal(), diary.start_of(other.script, @goal().ticks))
+  Instant { ..start, acts: max(start.acts, min(goal.acts, fork.acts)) }
+}
+
+// Returns the effort.
+fn History.step_other(edit self) -> Int {
+  fork = @diary.changes.last()?.from else panic("there's no change to compare")
+  var other = @take_other(fork)
+  effort = other.step_toward(@match_goal(other, fork))
+  @other = other
+  effort
 }

@@ -1,5 +1,7 @@
 import vectors { vec2 }
 import ./coasts { Coast }
+import ./grid
+import ./effect { Effect, hectares }
 import ./weather
 import ./world { RiverRefusal, are_same }
 
@@ -92,6 +94,54 @@ test "once every change is taken back, the coast grows as if she'd touched nothi
   expect figures(history)[..2] == [1_672_200, 1_540_427]
 }
 
+fn compared_at(edit history: History, stop: Int) -> (Text, Text) {
+  history.go_to(stop)
+  settle(edit history)
+  other = history.other_world() else panic("Compare is off")
+  effect = Effect.between(history.world().shore.ground, other.shore.ground)
+  (hectares(effect.gained), hectares(effect.forgone))
+}
+
+test "a jetty gains land to its west, and forgoes about as much to its east" {
+  set_time_limit(240s)
+  var history = left_alone(:strand, spring(12))
+  history.go_to(spring(5))
+  change(edit history, jetty)
+  play_to(edit history, spring(11) + 1)
+  if each(false, true) { history = History(history.diary) }
+
+  history.set_comparing(true)
+  expect compared_at(edit history, spring(4)) == ("0.0 ha", "0.0 ha")
+  expect compared_at(edit history, spring(7)) == ("8.8 ha", "7.8 ha")
+  expect compared_at(edit history, spring(11)) == ("15.6 ha", "15.3 ha")
+
+  other = history.other_world() else panic("Compare is off")
+  var west = 0, east = 0
+  for cell in 0..grid.cell_count {
+    (is_mine, is_other) =
+      (history.world().shore.ground.is_land(cell), other.shore.ground.is_land(cell))
+    if is_mine and not is_other and cell % grid.width < 78 { west += 1 }
+    if is_other and not is_mine and cell % grid.width > 80 { east += 1 }
+  }
+
+  expect west > 250 and east > 360
+}
+
+test "rock on either coast is neither gained nor forgone" {
+  var history = left_alone(:strand, 2)
+  change(edit history, :headland(vec2(100.0, 40.0), vec2(100.0, 40.0)))
+  history.go_to(1)
+  change(edit history, :headland(vec2(140.0, 40.0), vec2(140.0, 40.0)))
+  history.set_comparing(true)
+  play_to(edit history, 3)
+
+  // The other coast has the island that hers has dropped.
+  other = history.other_world() else panic("Compare hasn't kept up")
+  expect other.shore.ground.is_rock(grid.cell_at(100, 40))
+  expect Effect.between(history.world().shore.ground, other.shore.ground)
+    is Effect { gained: 0..=20, forgone: 0..=20 }
+}
+
 // ## A plain model
 
 // It keeps every event, with none for a tick, and a whole copy of itself from before each change.
@@ -132,12 +182,33 @@ fn Model.act(edit self, deed: Deed) {
   @tape.shown += 1
 }
 
+// The tape that Take back would bring back, played to the moment that's shown.
+fn Model.other(self) -> Tape {
+  var other = @earlier.last() else panic("there's no change")
+  other.shown = min(other.shown, @tape.shown)
+  while ticks_in(other.events[..other.shown]) < ticks_in(@tape.events[..@tape.shown]) {
+    if other.shown == other.events.size { other.events.push(none) }
+    other.shown += 1
+  }
+
+  other
+}
+
 fn Model.take_back(edit self) {
   @tape = @earlier.pop() else return
   @is_changing = false
 }
 
-type Move = play(Steps) | go_to(Stop) | begin(Tool) | drag_on(Tool) | take_back | reload | idle
+type Move =
+  | play(Steps)
+  | go_to(Stop)
+  | begin(Tool)
+  | drag_on(Tool)
+  | take_back
+  | compare
+  | reload
+  | idle
+
 type Steps = u8 where it <= 100
 type Stop = u8 where it <= 3
 type Tool = turn(u8) | wall(u8) | island(u8) | river(u8) | refused_river
@@ -176,6 +247,7 @@ fn make_move(edit history: History, edit model: Model, move: Move) {
       history.take_back()
       model.take_back()
     }
+    :compare => history.set_comparing(not history.is_comparing)
     :reload => {
       history = History(history.diary)
       (model.tape.shown, model.is_changing) = (model.tape.events.size, false)
@@ -188,10 +260,11 @@ fn check_against_model(moves: [Move]) {
   var history = History(Diary(:strand)), model = Model {}
   for move in moves {
     make_move(edit history, edit model, move)
-    while not history.is_at_goal() { history.catch_up(1) }
+    while not history.is_at_goal() or history.is_other_behind() { history.catch_up(1) }
     expect are_same(history.world(), model.tape.world())
     expect history.diary.end == ticks_in(model.tape.events)
     expect history.diary.changes.size == model.earlier.size
+    if history.other_world() is some(other) { expect are_same(other, model.other().world()) }
   }
 
   settle(edit history)
@@ -209,7 +282,7 @@ test "whatever she does, the coast that's shown is the one that a plain model gr
 test "changes that drop one another are taken back in turn, even after a reload" {
   set_time_limit(240s)
   drag: List<Move> = [:play(80), :begin(:turn(2)), :play(20), :drag_on(:turn(20)), :play(95)]
-  inside_it: List<Move> = [:go_to(1), :play(3), :begin(:wall(9)), :play(100)]
+  inside_it: List<Move> = [:compare, :go_to(1), :play(3), :begin(:wall(9)), :play(100), :play(100)]
   before_it: List<Move> = [:go_to(0), :begin(:island(40)), :go_to(0), :begin(:river(60))]
   back: List<Move> = [:take_back, :take_back, :idle, :take_back, :play(100), :take_back]
   check_against_model(drag + inside_it + before_it + [each(Move.idle, Move.reload)] + back)
