@@ -73,7 +73,7 @@ canvas { position: fixed; inset: 0; width: 100%; height: 100%; cursor: crosshair
 .key p:first-child { font-weight: 600; color: var(--sand); }
 .gained { --key: #ff8a1e; }
 .forgone { --key: #e05cff; }
-.waterline::before { content: ""; display: inline-block; width: 10px; margin-right: 5px; border-top: 2px dashed; vertical-align: middle; }
+.waterline::before { content: ""; display: inline-block; width: 11px; height: 2px; margin-right: 4px; border-inline: 4px solid; vertical-align: middle; }
 
 .no-gpu { position: fixed; inset: 45% 0 auto; color: white; font-size: 20px; text-align: center; }
 

@@ -47,6 +47,7 @@ task animate {
     graphics.resize_to_display(canvas)
     if replace(edit jumps_seen, play.jumps) != play.jumps { scene.jump_to(play.world) }
     scene.update(play.world, F32(seconds), hand.season_underfoot)
+    scene.compare_with(play.history.other_world())
     scene.draw(play.world, canvas, hand.shown.camera())
   }
 }

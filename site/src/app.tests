@@ -847,3 +847,57 @@ test "Compare names the latest change, and goes off when there's none left" {
   tab.click("Take back")
   expect areas(tab) == [] and tab.is_disabled("Compare") and not tab.is_checked("Compare")
 }
+
+fn Color.is_orange(self) -> Bool { @r > @g + 20 and @g > @b + 30 }
+fn Color.is_violet(self) -> Bool { @b > @g + 40 and @r > @g - 15 }
+
+// How many times a line passes from light to dark.
+fn dark_bands(line: [Color]) -> Int {
+  var bands = 0, is_light = false
+  for pixel in line {
+    if pixel.g < 135 and replace(edit is_light, false) { bands += 1 }
+    if pixel.g > 160 { is_light = true }
+  }
+
+  bands
+}
+
+test "Compare tints the land that a jetty gained and forwent, and dashes the other waterline" {
+  set_time_limit(32m)
+  tab = open_undrawn("Long Strand")
+  hurry_to(tab, spring(5))
+  choose_stop(tab, spring(5))
+  draw_line(tab, "Jetty", [(80.0, 88.0), (80.0, 68.0)])
+
+  // It keeps up with Fast.
+  tab.click("Compare")
+  hurry_to(tab, spring(11))
+  expect tab.count(css(".catching-up p")) == 0 and tab.is_visible("Your jetty, spring of year 5")
+  choose_stop(tab, spring(4))
+  expect areas(tab) == ["Gained 0.0 ha", "Forgone 0.0 ha"]
+  choose_stop(tab, spring(7))
+  expect areas(tab) == ["Gained 8.8 ha", "Forgone 7.8 ha"]
+
+  tab.set_gpu_drawing(true)
+  choose_stop(tab, spring(11))
+  wait(300ms)
+  expect areas(tab) == ["Gained 15.6 ha", "Forgone 15.3 ha"]
+  (gained, account) = (colors(tab, 62, 77, 75.0), figures(tab))
+  expect gained.all(Color.is_orange) and dark_bands(gained) >= 3
+  expect color(tab, 158.0, 81.0).is_violet() and color(tab, 80.9, 75.0).is_gray()
+  expect color(tab, 175.0, 93.0).is_pine() and color(tab, 120.0, 60.0).is_sea()
+
+  // The other waterline runs over her dunes, and only some of these columns meet a dash.
+  dashes = List.filled_by(20, k => {
+    List
+      .filled_by(25, down => color(tab, 64.0 + F64(k) * 0.4, 77.0 + F64(down) / scale))
+      .any(Color.is_white)
+  })
+
+  expect dashes.count(is_dash => is_dash) is 8..=16
+
+  tab.click("Compare")
+  wait(300ms)
+  expect figures(tab) == account and not color(tab, 158.0, 81.0).is_violet()
+  expect not colors(tab, 62, 77, 75.0).all(Color.is_orange)
+}

@@ -17,11 +17,13 @@ import ./pines
 import ./sea
 import ./swell { Swell }
 import ./terrain { Terrain }
+import ./tints
 
 // `time` is in seconds, and `now` is the time that's shown, in seasons. `gloom` rises to 1.0 in a
-// gale.
+// gale. `other` is the coast that this one is being compared with.
 pub type Scene {
   terrain: Terrain,
+  other: Terrain,
   chart: Chart,
   channels: Channels,
   swell: Swell,
@@ -30,11 +32,13 @@ pub type Scene {
   now: F32 = 0,
   gloom: F32 = 0,
   is_looking_back: Bool = false,
+  is_comparing: Bool = false,
 }
 
 pub fn Scene.new(world: World) -> Scene {
   Scene {
     terrain: Terrain(),
+    other: Terrain(),
     chart: Chart(),
     channels: Channels(world.rivers),
     swell: Swell(world.waves),
@@ -68,6 +72,11 @@ pub fn Scene.update(edit self, world: World, seconds: F32, past_season: Int?) {
   @swell.pass_time(seconds)
 }
 
+pub fn Scene.compare_with(edit self, other: read World?) {
+  @is_comparing = other is not none
+  if other is some(world) { @other.update(world.shore.ground) }
+}
+
 pub fn Scene.draw(self, world: World, canvas: HTMLCanvasElement, camera: Camera2d) {
   frame = Frame.new(canvas)
   pixel_size = camera.size.y / F32(frame.height)
@@ -78,6 +87,13 @@ pub fn Scene.draw(self, world: World, canvas: HTMLCanvasElement, camera: Camera2
     birds.draw_swans(edit pass, @terrain, @swell, @time)
     jetties.draw(edit pass, world.jetties)
     pines.draw(edit pass, @terrain, @chart, @channels, @now, pixel_size)
+    if @is_comparing {
+      pass.fill_with_alpha(
+        :alpha,
+        pixel => tints.color(pixel.position_2d(), @terrain, @other, pixel_size),
+      )
+    }
+
     birds.draw_gulls(edit pass, @time)
     pass.fill_with_alpha(
       :multiply,

@@ -6,7 +6,8 @@ import ../rules/weather
 import ../rules/world { ticks_per_season }
 
 pub view Comparison() {
-  live effect = play.history.other_world().map(other => Effect.between(play.world.shore.ground, other.shore.ground))
+  live effect = play.history.other_world()
+    .map(other => Effect.between(play.world.shore.ground, other.shore.ground))
   act = play.history.diary.first_acts().last() else return
 
   <section class="panel key" aria-label="Comparison">
