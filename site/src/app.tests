@@ -1,5 +1,7 @@
 import test_tabs { BrowserTab, becomes_true, css, open_blank_tab, open_tab, wait }
+import ./keeper { storage_key }
 import ./rules/coasts { Coast }
+import ./rules/diary { Diary }
 import ./rules/grid { Point }
 import ./rules/weather
 import ./rules/world { World, pass_seasons }
@@ -306,6 +308,7 @@ test "a new coast ends the head start" {
 // The page before its head start, with no GPU. That's quick, and the controls all work.
 fn open_controls(width: Int, height: Int) -> BrowserTab {
   tab = open_blank_tab()
+  tab.store(:local, storage_key, none)
   tab.resize(width, height)
   tab.visit("/")
   tab
@@ -900,4 +903,115 @@ test "Compare tints the land that a jetty gained and forwent, and dashes the oth
   wait(300ms)
   expect figures(tab) == account and not color(tab, 158.0, 81.0).is_violet()
   expect not colors(tab, 62, 77, 75.0).all(Color.is_orange)
+
+  // After a reload, it's all there to compare again.
+  tab.press_in("Timeline", "end")
+  tab.set_gpu_drawing(false)
+  latest = figures(tab)
+  tab.reload()
+  tab.set_gpu_drawing(false)
+  catch_up(tab)
+  expect figures(tab) == latest and is_paused(tab)
+  choose_stop(tab, spring(11))
+  tab.click("Compare")
+  catch_up(tab)
+  expect figures(tab) == account and areas(tab) == ["Gained 15.6 ha", "Forgone 15.3 ha"]
+}
+
+// ## Reloading
+
+fn reload(tab: BrowserTab) {
+  tab.reload()
+  catch_up(tab)
+}
+
+test "a reload brings back the coast, paused, with its changes and the years that they dropped" {
+  set_time_limit(8m)
+  tab = open_controls(960, 600)
+  wait(head_start)
+  as_left = figures(tab)
+  choose_stop(tab, spring(2))
+  draw_line(tab, "Swell", [(140.0, 40.0), (140.0, 50.0), (110.0, 40.0)])
+  then = figures(tab)
+  tab.click("Play")
+
+  tab.reload()
+  expect tab.is_visible("Catching up to the spring of year 2. You can draw again then.")
+  catch_up(tab)
+  expect figures(tab) == then and is_paused(tab) and swell_bearing(tab) == "90"
+  expect ends_in(tab, spring(2)) and tab.count(css(".change")) == 1
+
+  tab.click("Take back")
+  tab.press_in("Timeline", "end")
+  catch_up(tab)
+  expect figures(tab) == as_left and swell_bearing(tab) == "281"
+}
+
+test "a new coast has a fresh history, and Undo brings back the earlier one for good" {
+  set_time_limit(8m)
+  tab = open_controls(390, 780)
+  start_coast(tab, "Long Strand")
+  corner = view_box(tab)
+  tab.press_in("Bearing of the swell", "right")
+  start_coast(tab, "The Skerries")
+  expect ends_in(tab, 0) and tab.is_disabled("Take back") and tab.count(css(".change")) == 0
+
+  tab.click(css(".toast:first-child button", text: "Undo"))
+  reload(tab)
+  expect swell_bearing(tab) == "320" and tab.is_enabled("Take back") and view_box(tab) == corner
+}
+
+test "if what was kept is nonsense, the page opens as it does on a first visit" {
+  set_time_limit(8m)
+  tab = open_controls(960, 600)
+  start_coast(tab, "Long Strand")
+  tab.store(:local, storage_key, "nonsense")
+  tab.reload()
+  wait(head_start)
+  expect shows_date(tab, "spring of year 7") and swell_bearing(tab) == "281" and not is_paused(tab)
+  expect tab.stored(:local, storage_key) != "nonsense"
+}
+
+test "a reload during the head start begins it again" {
+  set_time_limit(8m)
+  tab = open_controls(960, 600)
+  wait(3ms)
+  expect figures(tab)[0] > 0 and not shows_date(tab, "spring of year 7")
+  tab.reload()
+  expect not is_paused(tab) and tab.stored(:local, storage_key) is none
+}
+
+test "if the browser won't keep the history, the page says so once and plays on" {
+  set_time_limit(8m)
+  tab = open_controls(960, 600)
+  start_coast(tab, "Long Strand")
+  warning = "This browser won't keep your coast's history, so a reload will lose it."
+  expect not tab.is_visible(warning)
+  tab.set_storage_full(true)
+  for _ in 0..3 { tab.press_in("Bearing of the swell", "right") }
+  expect tab.count(css(".toast", showing: warning)) == 1 and swell_bearing(tab) == "330"
+
+  wait(11s)
+  tab.click("Take back")
+  expect not tab.is_visible(warning) and swell_bearing(tab) == "325"
+}
+
+fn kept_diary(tab: BrowserTab) -> Diary {
+  Diary.read(tab.stored(:local, storage_key) else "") else panic("no diary was kept")
+}
+
+test "while two tabs play, the history that's kept is that of the one last used" {
+  set_time_limit(32m)
+  first = open_undrawn("Long Strand")
+  second = open_undrawn("The Skerries")
+  for tab in [first, second] { tab.click("Play") }
+  first.press_in("Bearing of the swell", "right")
+  wait(3500ms)
+  expect shows_date(first, "summer of year 1") and shows_date(second, "summer of year 1")
+  expect kept_diary(first) is Diary { coast: :strand, end: 90..=180, changes: [_], .. }
+
+  second.click("Fast")
+  first.close()
+  wait(1s)
+  expect kept_diary(second) is Diary { coast: :skerries, end: 180..=270, changes: [], .. }
 }

@@ -25,7 +25,12 @@ pub table Tool | label: Str | hint: Str {
 }
 
 pub var tool = Tool.swell
-pub var shown = Viewport()
+
+// After a reload, the coast may not be the one that a first visit has.
+pub var shown = match play.history.diary.coast {
+  :bay => Viewport()
+  coast => Viewport.around(coast.first_ridges)
+}
 
 // The line that's being drawn, which is empty between drags.
 pub var line: List<Point> = []

@@ -1,5 +1,6 @@
 // The history that's on the page, and the passing of its time.
 import widgets/toasts
+import ./keeper
 import ./rules/diary { Deed, Diary }
 import ./rules/grid { Point }
 import ./rules/history { History }
@@ -21,19 +22,21 @@ pub table Speed | label: Str | factor: F64 {
   fast          | "Fast"     | 5.0
 }
 
-pub var speed = Speed.normal
+var kept = keeper.kept_diary()
+
+pub var speed = if @kept is none { Speed.normal } else { Speed.paused }
 
 // This counts the times that the coast has been swapped for another, or for itself at another time,
 // so that the page can tell when to draw it afresh.
 pub var jumps = 0
 
-pub var history = History(Diary(:bay))
+pub var history = History(@kept else Diary(:bay))
 var ticks_due = 0.0
 
 pub live world = @history.world()
 
-// Only the first world has a head start, and it isn't drawn until that's over.
-pub live is_ready = @jumps > 0 or @world.season() >= head_start_seasons
+// Only a first visit's world has a head start, and it isn't drawn or kept until that's over.
+pub live is_ready = @kept is not none or @jumps > 0 or @world.season() >= head_start_seasons
 
 // This goes a season at a time. All at once, it would hold up the page's load on a busy machine.
 task take_head_start {
@@ -55,11 +58,45 @@ task catch_up {
   }
 }
 
-pub fn set_speed(chosen: Speed) { @speed = chosen }
+// Whatever the walker does to her history makes this the tab whose history is kept.
+fn keep() {
+  if @is_ready { keeper.keep(@history.diary) }
+}
+
+task keep_each_season {
+  run while @is_ready
+  restart on @history.last_stop(), @speed
+
+  keeper.keep_up(@history.diary)
+}
+
+// A drag has too many acts to keep each one as it comes.
+task keep_after_drag {
+  run while @is_ready
+  restart on @history.diary.script.size
+
+  await sleep(300ms)
+  keeper.keep_up(@history.diary)
+}
+
+task keep_on_leaving {
+  run while @is_ready
+
+  loop {
+    await Window.wait_for(["pagehide", "visibilitychange"])
+    keeper.keep_up(@history.diary)
+  }
+}
+
+pub fn set_speed(chosen: Speed) {
+  @speed = chosen
+  if chosen != :paused { keep() }
+}
 
 // Returns the history that was on the page.
 pub fn switch_to(take next: History) -> History {
   @jumps += 1
+  keeper.keep(next.diary)
   replace(edit @history, next)
 }
 
@@ -73,6 +110,7 @@ pub live has_changes = not @history.diary.changes.is_empty()
 pub fn take_back() {
   @history.take_back()
   (@speed, @jumps) = (:paused, @jumps + 1)
+  keep()
 }
 
 pub fn set_comparing(is_on: Bool) { @history.set_comparing(is_on) }
@@ -96,6 +134,7 @@ fn act(deed: Deed) {
   if not @history.is_at_goal() { return }
 
   is_in_past = @history.goal() != @history.diary.latest()
+  is_first = not @history.is_changing
   @history.act(deed) catch RiverRefusal(refusal) {
     match refusal {
       :all_at_sea => toasts.show("A river has to start on land.")
@@ -105,6 +144,7 @@ fn act(deed: Deed) {
     return
   }
 
+  if is_first { keep() }
   if is_in_past {
     date = weather.date(@world.season())
     toasts.show("Everything after this moment in the {date} is dropped. Take back restores it.")

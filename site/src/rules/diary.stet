@@ -1,8 +1,12 @@
 // All that the walker has done to a coast, and when. The world has no luck of its own, so this is
 // enough to grow it again.
+import json { Json }
 import ./coasts { Coast }
 import ./grid { Point }
 import ./world { World }
+
+// A drag can leave the map, but not by this many cells.
+const beyond_reach = 100_000.0
 
 pub type Deed = turn(F64) | headland(Point, Point) | jetty(Point, Point) | river(List<Point>)
 
@@ -29,6 +33,8 @@ pub type Diary {
   claim every k in 1..@changes.size {
     @changes[k - 1].from.acts < @changes[k].from.acts + @changes[k].dropped.size
   }
+
+pub Diary is Json { is_saved = true }
 
 pub fn Deed.apply(self, edit world: World) {
   match self {
@@ -112,3 +118,46 @@ pub fn Diary.add_tick(edit self) {
 
   @end += 1
 }
+
+// ## Reading one that was kept
+
+// There's none if the text isn't a diary that could have been made here.
+pub fn Diary.read(text: Str) -> Diary? {
+  diary = try json.try_decode<Diary>(text)
+  if diary.is_sound() { diary } else { none }
+}
+
+// Every act belongs to a change, and each timeline that Take back can bring back is in order.
+fn Diary.is_sound(self) -> Bool {
+  if not are_in_order(@script, 0, @end) { return false }
+
+  var script = copy @script
+  for change in reverse @changes {
+    if script[change.from.acts].ticks != change.from.ticks { return false }
+    if not are_in_order(change.dropped, change.from.ticks, change.earlier_end) { return false }
+    script.truncate(change.from.acts)
+    script.extend(change.dropped)
+  }
+
+  script.is_empty()
+}
+
+fn are_in_order(acts: [Act], from: Size, to: Size) -> Bool {
+  var ticks = from
+  for act in acts {
+    if act.ticks < ticks or not act.deed.is_possible() { return false }
+    ticks = act.ticks
+  }
+
+  ticks <= to
+}
+
+fn Deed.is_possible(self) -> Bool {
+  match self {
+    :turn(bearing) => 0.0 <= bearing <= 360.0
+    :headland(from, to) | :jetty(from, to) => is_in_reach(from) and is_in_reach(to)
+    :river(line) => line.all(is_in_reach)
+  }
+}
+
+fn is_in_reach(point: Point) -> Bool { point.max_abs_component() < beyond_reach }

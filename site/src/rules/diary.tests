@@ -1,3 +1,5 @@
+import vectors { vec2 }
+
 fn pass_ticks(edit diary: Diary, ticks: Int) {
   for _ in 0..ticks { diary.add_tick() }
 }
@@ -44,4 +46,35 @@ test "changes are taken back in the order that they were made, each with the yea
   }
 
   expect diary.changes.is_empty() and diary.taken_back() == diary
+}
+
+test "a diary reads back to the last digit" {
+  var diary = two_changes()
+  (from, to) = (vec2(0.1 + 0.2, 1.0 / 3.0), vec2(-1e-9, 191.99999999999997))
+  diary.begin_change(start_of(diary.script, 15), :jetty(from, to))
+  diary.continue_change(:river([to, from]))
+  diary.continue_change(:turn(360.0 / 7.0))
+  expect Diary.read(json.encode(diary)) == diary
+}
+
+test "a text that has been spoiled isn't read" {
+  var diary = two_changes()
+  diary.begin_change(start_of(diary.script, 15), :river([vec2(7.0, 8.0)]))
+  text = json.encode(diary)
+  expect Diary.read(text) is not none and Diary.read(text[..text.size - 1]) is none
+
+  (good, bad) = each(
+    (`"bay"`, `"cove"`),
+    (`"end":15`, `"end":14`),
+    (`"earlier_end":90`, `"earlier_end":49`),
+    (`"ticks":20`, `"ticks":60`),
+    (`"ticks":20`, `"ticks":14`),
+    (`"ticks":15,"acts":1`, `"ticks":15,"acts":2`),
+    (`"ticks":15,"acts":1`, `"ticks":12,"acts":1`),
+    (`"ticks":50,"acts":2`, `"ticks":50,"acts":9`),
+    (`"changes"`, `"unknown"`),
+    (`"x":7`, `"x":7e9`),
+    (`"turn":3`, `"turn":3e99`),
+  )
+  expect text.contains(good) and Diary.read(text.replace(good, bad)) is none
 }

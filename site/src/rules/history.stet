@@ -13,10 +13,10 @@ const other_pace = 3
 pub type History {
   pub readonly diary: Diary,
   pub readonly chosen: Instant? = none,
+  pub readonly is_changing: Bool = false,
   pub readonly is_comparing: Bool = false,
   mine: Replay,
   other: Replay? = none,
-  is_changing: Bool = false,
 }
 
 // It has still to catch up with whatever is in the diary.

@@ -1,3 +1,4 @@
+import json
 import vectors { vec2 }
 import ./coasts { Coast }
 import ./grid
@@ -27,6 +28,10 @@ fn left_alone(coast: Coast, seasons: Int) -> History {
 fn change(edit history: History, deed: Deed) {
   history.end_change()
   history.act(deed)
+}
+
+fn reloaded(history: History) -> History {
+  History(Diary.read(json.encode(history.diary)) else panic("the diary can't be read"))
 }
 
 fn figures(history: History) -> [Int; 4] {
@@ -108,7 +113,7 @@ test "a jetty gains land to its west, and forgoes about as much to its east" {
   history.go_to(spring(5))
   change(edit history, jetty)
   play_to(edit history, spring(11) + 1)
-  if each(false, true) { history = History(history.diary) }
+  if each(false, true) { history = reloaded(history) }
 
   history.set_comparing(true)
   expect compared_at(edit history, spring(4)) == ("0.0 ha", "0.0 ha")
@@ -249,7 +254,7 @@ fn make_move(edit history: History, edit model: Model, move: Move) {
     }
     :compare => history.set_comparing(not history.is_comparing)
     :reload => {
-      history = History(history.diary)
+      history = reloaded(history)
       (model.tape.shown, model.is_changing) = (model.tape.events.size, false)
     }
     :idle => history.catch_up(50)

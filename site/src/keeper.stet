@@ -1,0 +1,30 @@
+// Keeps the diary in the browser. It's one text, so what's kept is always one tab's whole history.
+import json
+import widgets/toasts
+import ./rules/diary { Diary }
+
+pub const storage_key = "history"
+
+// What this tab last read or wrote. Anything else there is another tab's.
+var last_seen = Storage.get(:local, storage_key)
+var has_warned = false
+
+pub fn kept_diary() -> Diary? { Diary.read(try @last_seen) }
+
+// Takes the place of whatever was kept.
+pub fn keep(diary: Diary) {
+  text = json.encode(diary)
+  if Storage.set(:local, storage_key, text) {
+    @last_seen = text
+  } else if not replace(edit @has_warned, true) {
+    toasts.show(
+      "This browser won't keep your coast's history, so a reload will lose it.",
+      duration: 10s,
+    )
+  }
+}
+
+// The same, unless another tab has kept its own since.
+pub fn keep_up(diary: Diary) {
+  if Storage.get(:local, storage_key) == @last_seen { keep(diary) }
+}
