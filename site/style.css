@@ -22,10 +22,10 @@ canvas { position: fixed; inset: 0; width: 100%; height: 100%; cursor: crosshair
   inset: 14px;
   display: grid;
   grid-template:
-    "almanac almanac  ledger" auto
-    "map     map      map   " 1fr
-    "dial    tools    tools " auto
-    "dial    timeline pace  " auto / auto 1fr auto;
+    "almanac almanac  ledger   ledger" auto
+    "map     map      map      map   " 1fr
+    "dial    tools    tools    tools " auto
+    "dial    timeline timeline pace  " auto / auto 1fr 50px auto;
   gap: 8px;
   color: white;
   pointer-events: none;
@@ -115,8 +115,8 @@ canvas { position: fixed; inset: 0; width: 100%; height: 100%; cursor: crosshair
   .overlay {
     grid-template:
       "timeline timeline ledger" auto
-      "almanac  key      ledger" auto
-      "map      map      map   " 1fr
+      "almanac  key      ledger" minmax(0, 1fr)
+      "map      map      map   " auto
       "dial     tools    pace  " auto / 1fr auto 1fr;
   }
 
@@ -139,7 +139,8 @@ canvas { position: fixed; inset: 0; width: 100%; height: 100%; cursor: crosshair
     grid-template:
       "timeline timeline" auto
       "almanac  ledger  " auto
-      "map      map     " 1fr
+      "almanac  key     " minmax(0, 1fr)
+      "map      map     " auto
       "dial     pace    " auto
       "tools    tools   " auto / 1fr auto;
   }
@@ -151,34 +152,36 @@ canvas { position: fixed; inset: 0; width: 100%; height: 100%; cursor: crosshair
   .overlay {
     grid-template:
       "timeline timeline ledger" auto
-      "almanac  key      ledger" auto
-      "map      map      map   " 1fr
+      "almanac  key      ledger" minmax(0, 1fr)
+      "map      map      map   " auto
       "dial     dial     pace  " auto
       "tools    tools    tools " auto / 1fr auto auto;
   }
-}
-
-@media (min-width: 560px) and (max-height: 500px) {
-  .key { grid-area: key; }
 }
 
 @media (max-width: 860px), (max-height: 500px) {
   .almanac h1 { font-size: 18px; line-height: 1.1; }
   .almanac p, .hint { font-size: 12px; }
   .ledger { width: 222px; padding: 6px 10px; font-size: 11px; }
-  .key { padding: 6px 10px; font-size: 11px; }
+  .key { grid-area: key; max-width: 222px; padding: 6px 10px; font-size: 11px; }
+  .key dl { display: flex; flex-wrap: wrap; column-gap: 8px; }
+  .key dl > div { gap: 4px; }
+  .key .waterline { display: none; }
   .dial { width: 104px; }
   .dial p { font-size: 11px; }
 }
 
+@media (max-width: 480px), (max-width: 720px) and (max-height: 500px) {
+  .timeline > button, .compare { flex-direction: column; gap: 2px; height: auto; padding: 0 6px; font-size: 12px; line-height: 1.2; }
+}
+
 @media (max-width: 480px) {
   .tools .buttons > button { flex-direction: column; gap: 2px; height: auto; padding: 6px 10px; font-size: 12px; }
-  .timeline > button, .compare { flex-direction: column; gap: 2px; height: auto; padding: 2px 6px; font-size: 12px; line-height: 1.2; }
   .toasts { --toasts-inset: auto 8px 224px auto; }
 }
 
 @media (max-width: 350px) {
-  .ledger { width: 192px; padding: 6px; font-size: 10px; }
+  .ledger, .key { width: 192px; padding: 6px; font-size: 10px; }
   .pace > button:not(.icon) { padding: 0 4px; font-size: 12px; }
   .pace > button:not(.icon) svg { display: none; }
 }
@@ -186,4 +189,5 @@ canvas { position: fixed; inset: 0; width: 100%; height: 100%; cursor: crosshair
 @media (max-height: 350px) {
   .dial { padding: 4px 20px; }
   .dial p { margin-inline: -16px; }
+  .key { grid-area: pace; }
 }

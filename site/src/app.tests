@@ -1,4 +1,4 @@
-import test_tabs { BrowserTab, becomes_true, css, open_blank_tab, open_tab, wait }
+import test_tabs { BoundingBox, BrowserTab, becomes_true, css, open_blank_tab, open_tab, wait }
 import ./keeper { storage_key }
 import ./rules/coasts { Coast }
 import ./rules/diary { Diary }
@@ -1014,4 +1014,67 @@ test "while two tabs play, the history that's kept is that of the one last used"
   first.close()
   wait(1s)
   expect kept_diary(second) is Diary { coast: :skerries, end: 180..=270, changes: [], .. }
+}
+
+// ## On a phone
+
+// The longest name of a change is a headland's.
+fn compare_an_island(tab: BrowserTab) {
+  use_keys(tab, "Headland", "shift+up*7 enter enter")
+  tab.click("Compare")
+}
+
+test "with Compare on, the controls fit any window, and each can be reached on a phone" {
+  set_time_limit(8m)
+  tab = open_controls(960, 600)
+  wait(head_start)
+  compare_an_island(tab)
+
+  // This has news of a gale.
+  choose_stop(tab, 22)
+  for width in 320..=1000 by 20 {
+    for height in [if width < 560 { 480 } else { 320 }, 740] { check_fit(tab, width, height) }
+  }
+
+  for (width, height) in [(390, 780), (844, 390)] {
+    check_fit(tab, width, height)
+    controls = tab.bounding_boxes(css(".overlay :is(button, input, [role=slider])"))
+    expect controls.size == 13 and tab.bounding_box("Timeline").width > 200.0
+    for k, box in controls { expect not controls[..k].any(other => other.overlaps(box)) }
+
+    // This fails if anything lies over the control.
+    for name in ["Timeline", "Take back", "Compare", "Pause", "New coast", "Walk"] {
+      tab.point_at(name, 8.0, 8.0)
+    }
+  }
+}
+
+// How many of these places are in the window, and under none of the panels.
+fn count_uncovered(tab: BrowserTab, points: [Point], panels: Str) -> Int {
+  [west, north, width, _] = view_box(tab) else panic("a view has four figures")
+  pixels_per_cell = tab.bounding_box(css("canvas")).width / width
+  boxes = tab.bounding_boxes(css(panels))
+  count_in_sight(tab, points.filter(point => {
+    (x, y) = ((point.x - west) * pixels_per_cell, (point.y - north) * pixels_per_cell)
+    not boxes.any(box => box.overlaps(BoundingBox { x, y, width: 0.1, height: 0.1 }))
+  }))
+}
+
+test "on a phone, the timeline and Compare's key hide none of a coast's first ridges" {
+  set_time_limit(8m)
+  tab = open_controls(390, 780)
+  for coast in Coast.all {
+    ridges = first_ridges(coast, 8)
+    for (width, height) in [(390, 780), (844, 390)] {
+      tab.resize(width, height)
+      start_coast(tab, coast.title)
+      tab.press_in("Bearing of the swell", "right")
+      tab.press_in("Compare", "space")
+      expect tab.is_visible("Gained")
+      expect count_uncovered(tab, ridges, ".timeline, .key") == count_in_sight(tab, ridges)
+      if width == 390 {
+        expect count_uncovered(tab, ridges, ".panel") * 2 > ridges.size
+      }
+    }
+  }
 }
