@@ -4,7 +4,7 @@ import ../rules/weather
 
 pub view Almanac() {
   live season = play.world.season()
-  live lagoons = play.world.waters.lagoons
+  live lagoons = play.world.waves.waters.lagoons
   live is_starved = not play.world.rivers.any(river => river.is_supplying(play.world.waves))
 
   <header class="almanac">

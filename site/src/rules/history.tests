@@ -46,9 +46,9 @@ test "Hook Bay's earlier years come back, and its lagoon closes in the summer of
   (as_left, diary_as_left) = (copy history.world(), copy history.diary)
 
   history.go_to(season_of(12, :summer))
-  expect history.world().waters.lagoons == 0
+  expect history.world().waves.waters.lagoons == 0
   history.go_to(history.stop() + 1)
-  expect history.world().waters.lagoons == 1
+  expect history.world().waves.waters.lagoons == 1
 
   history.go_to(spring(4))
   expect figures(history) == [504_000, 427_848, 65_633, 10_519]

@@ -8,7 +8,6 @@ import ./parcel { spares_still_water }
 import ./river { River }
 import ./shore { PackedShore, Shore }
 import ./squares { Place }
-import ./waters { Waters }
 import ./waves { Waves }
 import ./weather
 
@@ -29,7 +28,6 @@ pub type RiverRefusal = all_at_sea | too_many
 pub type World {
   pub readonly shore: Shore,
   pub readonly waves: Waves,
-  pub readonly waters: Waters,
   pub readonly swell: F64,
   pub readonly rivers: List<River>,
   pub readonly jetties: List<Stroke> = [],
@@ -45,7 +43,6 @@ pub type World {
   claim if @ticks % (ticks_per_season / 3) == 0 {
     identical(@waves, waves_on(@shore, @swell, @ticks))
   }
-  claim @waters == @waves.waters
   claim every method {
     identical(@waves, old @waves) or (@waves.ground == @shore.ground and @surveys > old @surveys)
   }
@@ -75,9 +72,9 @@ pub fn World.new(coast: Coast) -> World {
 
   shore = Shore(coast.rocks())
   waves = waves_on(shore, coast.swell, 0)
-  waters = waves.waters
-  river = River.along(coast.river(), shore.ground, waters) else panic("a coast's river is at sea")
-  World { shore, waves, waters, swell: coast.swell, rivers: [river], rng: random.new(1) }
+  river =
+    River.along(coast.river(), shore.ground, waves.waters) else panic("a coast's river is at sea")
+  World { shore, waves, swell: coast.swell, rivers: [river], rng: random.new(1) }
 }
 
 pub fn World.season(self) -> Int { @ticks / ticks_per_season }
@@ -135,7 +132,7 @@ pub fn World.add_jetty(edit self, from: Point, to: Point) {
 
 pub fn World.add_river(edit self, line: [Point]) {
   if @rivers.size >= most_rivers { fail RiverRefusal.too_many }
-  @rivers.push(River.along(line, @shore.ground, @waters) else fail RiverRefusal.all_at_sea)
+  @rivers.push(River.along(line, @shore.ground, @waves.waters) else fail RiverRefusal.all_at_sea)
   @waves = waves_on(@shore, @swell, @ticks)
   @finish_survey()
 }
@@ -163,10 +160,9 @@ fn waves_on(shore: Shore, swell: F64, ticks: Size) -> Waves {
   Waves(shore.ground, weather.bearing(swell, ticks / ticks_per_season))
 }
 
-// Brings the waters and the rivers up to date with new waves.
+// Brings the rivers up to date with new waves.
 fn World.finish_survey(edit self) {
-  @waters = @waves.waters
-  for edit river in @rivers { river.find_sea(@waters, @waves.swell) }
+  for edit river in @rivers { river.find_sea(@waves.waters, @waves.swell) }
   @surveys += 1
 }
 
@@ -233,11 +229,9 @@ pub fn Snapshot.world(self) -> World {
 
   shore = @shore.unpack()
   waves = waves_on(shore, @swell, @ticks)
-  waters = waves.waters
   World {
     shore,
     waves,
-    waters,
     swell: @swell,
     rivers: @rivers,
     jetties: @jetties,

@@ -70,11 +70,11 @@ test "a hook's inner shore stops growing once no sand reaches it, while the bay 
   before = copy world.shore.ground
   crook = grid.cells_around(vec2(53.0, 69.0), 10)
   expect crook.any(cell => world.season_at(grid.center(cell)) == 11)
-  expect crook.any(cell => world.waters.is_open[cell])
+  expect crook.any(cell => world.waves.waters.is_open[cell])
 
   pass_seasons(edit world, 36)
   expect crook.all(cell => world.shore.ground.sand[cell] == before.sand[cell])
-  expect world.waters.lagoons > 0
+  expect world.waves.waters.lagoons > 0
 }
 
 test "a spit that's left alone keeps nearly all of its sand, and most of that settles" {
@@ -127,9 +127,9 @@ test "the spit closes off a lagoon, whose shores then stand still while the oute
   set_time_limit(120s)
   var world = World(:bay)
   pass_seasons(edit world, 24)
-  expect world.waters.lagoons == 0
+  expect world.waves.waters.lagoons == 0
   pass_seasons(edit world, 26)
-  expect world.waters.lagoons == 1
+  expect world.waves.waters.lagoons == 1
 
   before = copy world
   lagoon = closed_water(world)
@@ -147,7 +147,7 @@ test "a lagoon's shore stands still behind a thin bar that the waves run up" {
   pass_seasons(edit world, 2)
   world.add_river([vec2(13.0, 55.0), vec2(21.0, 30.0)])
   while world.season() < 19 { pass_survey_with_still_lagoons(edit world) }
-  expect world.waters.lagoons > 0
+  expect world.waves.waters.lagoons > 0
 }
 
 fn pass_survey_with_still_lagoons(edit world: World) {
@@ -161,7 +161,7 @@ fn pass_survey_with_still_lagoons(edit world: World) {
 fn grown_around(water: [grid.Cell], before: World, world: World) -> List<(Int, Int)> {
   water
     .flat_map(cell => grid.cells_around(grid.center(cell), 2))
-    .filter(cell => not before.waters.is_open[cell])
+    .filter(cell => not before.waves.waters.is_open[cell])
     .filter(cell => world.shore.ground.sand[cell] != before.shore.ground.sand[cell])
     .map(cell => (cell % grid.width, cell / grid.width))
 }
@@ -169,7 +169,9 @@ fn grown_around(water: [grid.Cell], before: World, world: World) -> List<(Int, I
 fn closed_water(world: World) -> List<grid.Cell> {
   var cells = List<grid.Cell>()
   for cell in 0..cell_count {
-    if not world.waters.is_open[cell] and not world.shore.ground.is_land(cell) { cells.push(cell) }
+    if not world.waves.waters.is_open[cell] and not world.shore.ground.is_land(cell) {
+      cells.push(cell)
+    }
   }
 
   cells
@@ -304,7 +306,8 @@ pub fn are_same(one: World, other: World) -> Bool {
     and one.shore.parcels == other.shore.parcels
     and one.shore.budget() == other.shore.budget()
     and one.waves.cells == other.waves.cells
-    and (one.waters, one.rivers, one.jetties) == (other.waters, other.rivers, other.jetties)
+    and (one.waves.waters, one.rivers, one.jetties)
+      == (other.waves.waters, other.rivers, other.jetties)
     and (one.swell, one.ticks, one.surveys) == (other.swell, other.ticks, other.surveys)
     and next_random(one.rng) == next_random(other.rng)
 }
