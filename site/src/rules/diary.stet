@@ -78,6 +78,8 @@ pub fn Diary.first_acts(self) -> List<Act> {
 
 // The diary as it was just before the latest change, if there's been one.
 pub fn Diary.taken_back(self) -> Diary {
+  claim result.coast == @coast and identical(result.script, @earlier_script())
+
   change = @changes.last() else return self
   Diary {
     coast: @coast,
@@ -85,6 +87,11 @@ pub fn Diary.taken_back(self) -> Diary {
     end: change.earlier_end,
     changes: @changes[..@changes.size - 1].list(),
   }
+}
+
+pub spec fn Diary.earlier_script(self) -> [Act] {
+  change = @changes.last() else return @script
+  @script[..change.from.acts] + change.dropped
 }
 
 pub fn Diary.begin_change(edit self, from: Instant, take deed: Deed) {

@@ -1,6 +1,6 @@
 // A coast with its history: the instant that's shown, and what the walker can do from there.
-import ./diary { Deed, Diary, Instant }
-import ./replay { Replay }
+import ./diary { Act, Deed, Diary, Instant }
+import ./replay { Replay, is_grown }
 import ./world { World, ticks_per_season }
 
 // The other coast may take this many steps for each of hers, since it has acts that hers has
@@ -18,13 +18,27 @@ pub type History {
   mine: Replay,
   other: Replay? = none,
 }
+  claim @mine.follows(@diary.coast, @diary.script)
+  claim if @other is some(other) {
+    not @diary.changes.is_empty() and other.follows(@diary.coast, @diary.earlier_script())
+  }
+  claim if @is_changing { @chosen is none and not @diary.changes.is_empty() }
+  // Looking back and comparing never alter the history. `step` says that a replay doesn't.
+  claim every pub method except [step, act, take_back] { identical(@diary, old @diary) }
 
 // It has still to catch up with whatever is in the diary.
 pub fn History.new(take diary: Diary) -> History {
   History { diary, mine: Replay(diary.coast, diary.script) }
 }
 
-pub fn History.world(self) -> read World { @mine.world() }
+pub fn History.world(self) -> read World {
+  // However it was reached, it's the very world that the diary grows by that instant.
+  claim if @is_at_goal() {
+    result.ticks == @goal().ticks and is_grown(result, @diary.coast, @diary.script, @goal().acts)
+  }
+
+  @mine.world()
+}
 
 pub fn History.goal(self) -> Instant { @chosen else @diary.latest() }
 
@@ -87,6 +101,10 @@ pub fn History.is_act_due(self) -> Bool { diary.act_due(@diary.script, @goal()) 
 
 // Replays the next act if that's due, and otherwise lets a tick pass.
 pub fn History.step(edit self) {
+  claim if old @goal() != old @diary.latest() { identical(@diary, old @diary) }
+  claim identical(@diary.script, old @diary.script)
+    and identical(@diary.changes, old @diary.changes)
+
   now = @goal()
   if now == @diary.latest() { @diary.add_tick() }
   @choose(
@@ -99,6 +117,8 @@ pub fn History.step(edit self) {
 }
 
 fn History.choose(edit self, instant: Instant) {
+  proved require not @is_changing or instant == @diary.latest()
+
   @chosen = if instant == @diary.latest() { none } else { instant }
   @follow_goal()
 }
@@ -111,6 +131,22 @@ pub fn History.end_change(edit self) { @is_changing = false }
 // Fails if it's a river that's refused.
 pub fn History.act(edit self, deed: Deed) {
   require @is_at_goal()
+  spec made = Act { ticks: old @goal().ticks, deed }
+  claim if fails { identical(self, old self) }
+  claim if succeeds {
+    identical(@diary.script, (old @diary.script)[..old @goal().acts] + [made])
+      and @diary.end == made.ticks
+  }
+
+  // Take back then gives the history that there was before the change's first act.
+  claim if succeeds {
+    identical(
+      @diary.taken_back(),
+      if old @is_changing { old @diary.taken_back() } else { old @diary },
+    )
+  }
+
+  claim if succeeds and not old @is_changing { @diary.changes.last()?.from == old @goal() }
 
   if deed is :river(_) {
     var trial = copy @world()
@@ -126,10 +162,14 @@ pub fn History.act(edit self, deed: Deed) {
   }
 
   @mine.branch(now, @diary.script)
-  @choose(@diary.latest())
+  @chosen = none
+  @follow_goal()
 }
 
 pub fn History.take_back(edit self) {
+  claim identical(@diary, old @diary.taken_back())
+  claim if old @diary.changes.last() is some(change) { @goal() == change.from }
+
   change = @diary.changes.last() else return
   from = change.from
   @mine = @take_other(from)
@@ -143,6 +183,9 @@ pub fn History.take_back(edit self) {
 
 // The two coasts are the same up to the `fork`, where the latest change began.
 fn History.take_other(edit self, fork: Instant) -> Replay {
+  proved require @diary.changes.last()?.from == fork
+  claim result.follows(@diary.coast, @diary.earlier_script())
+
   if @other.take() is some(other) { return other }
 
   var other = @mine
@@ -159,6 +202,12 @@ pub fn History.set_comparing(edit self, is_on: Bool) {
 
 // The coast that Take back would bring back, at the moment that's shown, once Compare has grown it.
 pub fn History.other_world(self) -> read World? {
+  claim if result is some(world) {
+    world.ticks == @goal().ticks and any acts in 0..=@diary.earlier_script().size {
+      is_grown(world, @diary.coast, @diary.earlier_script(), acts)
+    }
+  }
+
   (other, change) = (try @other, try @diary.changes.last())
   is_ready = @is_comparing and @is_at_goal() and other.instant() == @match_goal(other, change.from)
   if is_ready { other.world() } else { none }

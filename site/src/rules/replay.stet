@@ -1,7 +1,7 @@
 // Grows a coast by a script, and finds the world at any instant of it. It works in small steps, so
 // that a page can go on answering meanwhile.
 import ./coasts { Coast }
-import ./diary { Act, Instant }
+import ./diary { Act, Deed, Instant }
 import ./world { RiverRefusal, Snapshot, World, ticks_per_season }
 
 // Working out the waves, as an act does, takes about as long as this many ticks.
@@ -17,12 +17,56 @@ data Stop { snapshot: Snapshot, acts: Size }
 // `past`. Each season has a stop until there are `most_stops`, and then every second or fourth, and
 // so on.
 pub type Replay {
+  pub readonly coast: Coast,
   pub readonly script: List<Act>,
   stops: List<Frozen<Stop>>,
   front: Playhead,
   past: Playhead? = none,
   most_stops: Size,
 } where stops.size > 0 and most_stops > 0
+  // However they were reached, these are all the worlds that the script grows.
+  claim is_grown(@front.world, @coast, @script, @front.acts)
+  claim if @past is some(past) { is_grown(past.world, @coast, @script, past.acts) }
+  claim every stop in @stops { is_grown(stop.snapshot.whole, @coast, @script, stop.acts) }
+  claim every method { @coast == old @coast }
+  claim every method except [branch] { identical(@script, old @script) }
+
+// The world that grows from bare rock in this many ticks, with each act done in its own tick.
+spec fn grown(coast: Coast, acts: [Act], ticks: Int) -> World? {
+  decreases acts.size + max(ticks, 0)
+
+  if acts.size > 0 and acts[acts.size - 1].ticks >= ticks {
+    after_deed(try grown(coast, acts[..acts.size - 1], ticks), acts[acts.size - 1].deed)
+  } else if ticks > 0 {
+    after_tick(try grown(coast, acts, ticks - 1))
+  } else {
+    bare(coast)
+  }
+}
+
+// Whether the world is the one that the script's first acts have grown, by its age.
+pub spec fn is_grown(world: World, coast: Coast, script: [Act], acts: Size) -> Bool {
+  acts <= script.size
+    and (acts == 0 or script[acts - 1].ticks <= world.ticks)
+    and identical(some(world), grown(coast, script[..acts], world.ticks))
+}
+
+pub spec fn Replay.follows(self, coast: Coast, script: [Act]) -> Bool {
+  @coast == coast and identical(@script, script)
+}
+
+// These three are for `grown`. A proof reads a call that doesn't return as none.
+fn bare(coast: Coast) -> World? { World(coast) }
+
+fn after_tick(take world: World) -> World? {
+  world.tick()
+  world
+}
+
+fn after_deed(take world: World, deed: Deed) -> World? {
+  deed.apply(edit world) catch RiverRefusal(_) {}
+  world
+}
 
 fn Playhead.instant(self) -> Instant { Instant { ticks: @world.ticks, acts: @acts } }
 
@@ -31,7 +75,11 @@ fn Stop.instant(self) -> Instant { Instant { ticks: @snapshot.ticks, acts: @acts
 fn Stop.playhead(self) -> Playhead { Playhead { world: @snapshot.world(), acts: @acts } }
 
 // Does the next act if that's due, or else a tick. Returns the effort that it took, in ticks.
-fn Playhead.step(edit self, script: [Act]) -> Int {
+fn Playhead.step(edit self, coast: Coast, script: [Act]) -> Int {
+  proved require is_grown(@world, coast, script, @acts)
+  claim is_grown(@world, coast, script, @acts)
+  claim old @world.ticks <= @world.ticks <= old @world.ticks + 1
+
   act = diary.act_due(script, @instant()) else {
     @world.tick()
     return 1
@@ -44,14 +92,26 @@ fn Playhead.step(edit self, script: [Act]) -> Int {
 }
 
 pub fn Replay.new(coast: Coast, take script: List<Act>, most_stops: Size = 800) -> Replay {
+  claim result.coast == coast and identical(result.script, script)
+
   world = World(coast)
   first = Stop { snapshot: world.snapshot(none), acts: 0 }
-  Replay { script, stops: [Frozen.of(first)], front: Playhead { world, acts: 0 }, most_stops }
+  Replay {
+    coast,
+    script,
+    stops: [Frozen.of(first)],
+    front: Playhead { world, acts: 0 },
+    most_stops,
+  }
 }
 
 fn Replay.shown(self) -> read Playhead { @past else @front }
 
-pub fn Replay.world(self) -> read World { @shown().world }
+pub fn Replay.world(self) -> read World {
+  claim is_grown(result, @coast, @script, @instant().acts) and result.ticks == @instant().ticks
+
+  @shown().world
+}
 
 pub fn Replay.instant(self) -> Instant { @shown().instant() }
 
@@ -68,7 +128,7 @@ pub fn Replay.step_toward(edit self, goal: Instant) -> ignorable Int {
   if edit @past is some(past)
       and stop.instant().is_by(past.instant())
       and past.instant().is_by(goal) {
-    return if past.instant() == goal { 0 } else { past.step(@script) }
+    return if past.instant() == goal { 0 } else { past.step(@coast, @script) }
   }
 
   @past = stop.playhead()
@@ -83,12 +143,14 @@ pub fn Replay.step_ahead(edit self) -> Int {
 
 fn Replay.step_front(edit self) -> Int {
   season = @front.world.season()
-  effort = @front.step(@script)
+  effort = @front.step(@coast, @script)
   if @front.world.season() > season { @add_stop() }
   effort
 }
 
 fn Replay.add_stop(edit self) {
+  proved require @front.world.ticks % ticks_per_season == 0
+
   var spacing = ticks_per_season
   while @front.world.ticks / spacing >= @most_stops { spacing *= 2 }
   if @front.world.ticks % spacing != 0 { return }
@@ -100,13 +162,19 @@ fn Replay.add_stop(edit self) {
 
 // Forgets all that came after `fork`, and goes on by a script that's the same up to there.
 pub fn Replay.branch(edit self, fork: Instant, take script: List<Act>) {
-  @script = script
-  @stops.retain(stop => stop.instant().is_by(fork))
-  if @furthest().is_by(fork) { return }
+  proved require fork.acts <= min(script.size, @script.size)
+  proved require identical(script[..fork.acts], @script[..fork.acts])
+  claim identical(@script, script)
 
-  last = @stops[@stops.size - 1]
-  @front = match @past.take() {
-    some(past) if last.instant().is_by(past.instant()) and past.instant().is_by(fork) => past
-    else => last.playhead()
+  @stops.retain(stop => stop.instant().is_by(fork))
+  if @past is some(past) and not past.instant().is_by(fork) { @past = none }
+  if not @furthest().is_by(fork) {
+    last = @stops[@stops.size - 1]
+    @front = match @past.take() {
+      some(past) if last.instant().is_by(past.instant()) => past
+      else => last.playhead()
+    }
   }
+
+  @script = script
 }
