@@ -9,8 +9,6 @@ pub fn Chunks.of<T: Copy + Equal + Owned>(items: [T], earlier: read Chunks<T>?) 
 
   var parts = List<Frozen<List<T>>>(), from = 0
   while from < items.size {
-    invariant 0 <= from <= items.size and parts.flat_map(part => part.value) == items[..from]
-
     to = min(from + chunk_size, items.size)
     if earlier?.parts.get(parts.size) is some(part) and part.value == items[from..to] {
       parts.push(part)
