@@ -623,7 +623,7 @@ test "the timeline goes back to bare rock, and a replay goes on past the latest 
   expect not colors(tab, 46, 53, 46.0).any(Color.is_pine)
 
   hurry_to(tab, spring(9))
-  expect ends_in(tab, spring(9))
+  expect ends_in(tab, spring(9)) and tab.value("Timeline") == "{spring(9) + 1}"
   tab.set_gpu_drawing(true)
   choose_stop(tab, spring(7))
   wait(300ms)
@@ -767,7 +767,8 @@ test "a change in the past drops the later years and says so, and Take back rest
   tab.click("Play")
   tab.click("Take back")
   expect is_paused(tab) and figures(tab) == then and not tab.is_visible("1 lagoon")
-  expect ends_in(tab, spring(7)) and tab.is_disabled("Take back")
+  expect ends_in(tab, spring(7)) and tab.value("Timeline") == "{spring(3)}"
+  expect tab.is_disabled("Take back")
   tab.press_in("Timeline", "end")
   expect figures(tab) == as_left
 }

@@ -32,6 +32,7 @@ pub view Timeline() {
       <input
         type="range"
         aria-label="Timeline"
+        title="Blue marks the gales, and gold your changes."
         aria-valuetext={if @stop == @last_stop { "latest moment" } else { weather.date(@stop) }}
         min="0"
         max={@last_stop}

@@ -60,6 +60,39 @@ test "Hook Bay's earlier years come back, and its lagoon closes in the summer of
   expect are_same(history.world(), as_left) and history.diary == diary_as_left
 }
 
+// The figures after each tick, up to the start of a season.
+fn figures_on_the_way(edit history: History, season: Int) -> List<[Int; 4]> {
+  var found = List<[Int; 4]>()
+  while history.world().season() < season {
+    is_tick = not history.is_act_due()
+    history.step()
+    if is_tick { found.push(figures(history)) }
+  }
+
+  found
+}
+
+test "a replay of ten years has the first time's figures at every tick" {
+  set_time_limit(240s)
+  var history = History(Diary(:strand))
+  var first_time = figures_on_the_way(edit history, 3)
+  for k in 0..2 * ticks_per_season {
+    if k % 7 == 0 { history.act(:turn(F64(k * 2))) }
+    history.step()
+    first_time.push(figures(history))
+  }
+
+  change(edit history, :headland(vec2(100.0, 70.0), vec2(104.0, 80.0)))
+  first_time += figures_on_the_way(edit history, 9)
+  change(edit history, :river([vec2(120.0, 115.0), vec2(120.0, 80.0)]))
+  first_time += figures_on_the_way(edit history, spring(10))
+  as_left = copy history.diary
+
+  history.go_to(0)
+  expect figures_on_the_way(edit history, spring(10)) == first_time
+  expect history.diary == as_left and as_left.first_acts().map(act => act.ticks) == [270, 450, 810]
+}
+
 test "a change in the past drops the later years, and Take back brings them back" {
   set_time_limit(240s)
   var history = left_alone(:strand, spring(12))
