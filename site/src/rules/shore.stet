@@ -1,5 +1,6 @@
 // All of the world's sand. Other modules can only change a Shore through these methods, so its
 // rules hold whatever they do.
+import ./barge { bank_level }
 import ./budget { Budget }
 import ./drift { Surf, goes_with_waves }
 import ./grid { Point, cell_count }
@@ -32,12 +33,11 @@ pub type Shore {
   claim every coast in @ridges.coasts { has_kept(coast, @ground) }
   // A ridge stays as it was recorded.
   claim every method { @ridges.continues(old @ridges) }
-  // Only the waves move sand, let it settle or lose it.
+  // Only the waves move sand or lose it, and only they and a barge lay any.
   claim every method except [wash] {
-    (old @parcels).is_prefix_of(@parcels)
-      and @ground.sand == old @ground.sand
-      and @lost == old @lost
+    (old @parcels).is_prefix_of(@parcels) and @lost == old @lost
   }
+  claim every method except [wash, tip_bank] { @ground.sand == old @ground.sand }
 
 // Each parcel of `earlier`, and each that was supplied since, has taken one step with these waves.
 // The parcels go in turn, so each one finds the sand that those before it have just dropped.
@@ -64,6 +64,20 @@ pub spec fn Shore.is_resupplied(self, earlier: Shore) -> Bool {
     and @shut_in == earlier.shut_in
     and earlier.parcels.is_prefix_of(@parcels)
     and (@parcels.size - earlier.parcels.size) * fresh_load == @supplied - earlier.supplied
+}
+
+// Nothing has happened to `earlier` but one bank, and every liter of that counts as supplied.
+pub spec fn Shore.has_bank_on(self, earlier: Shore, middle: Point, waves: Waves) -> Bool {
+  @supplied - earlier.supplied == @ground.sand.sum() - earlier.ground.sand.sum()
+    and @ground.rock == earlier.ground.rock
+    and @ridges == earlier.ridges
+    and @parcels == earlier.parcels
+    and @shut_in == earlier.shut_in
+    and @lost == earlier.lost
+    and every cell in 0..cell_count {
+      level = if waves.is_still[cell] { 0 } else { bank_level(middle, cell) }
+      @ground.sand[cell] == max(earlier.ground.sand[cell], level - Int(earlier.ground.rock[cell]))
+    }
 }
 
 spec fn is_built_by(steps: [Step], before: Ground, after: Ground, waves: Waves) -> Bool {
@@ -118,6 +132,18 @@ pub fn Shore.supply(edit self, point: Point) {
 
   @parcels.push(Parcel(point, u16.wrap(@supplied / fresh_load)))
   @supplied += fresh_load
+}
+
+// Tops each cell up to a bank's level, and supplies just the sand that this takes. A lagoon's
+// shores have stopped growing, so the bank leaves out still water and the land that touches it.
+pub fn Shore.tip_bank(edit self, middle: Point, waves: Waves) {
+  claim @has_bank_on(old self, middle, waves)
+  claim spares_still_water(old @ground, @ground, waves)
+
+  for cell in 0..cell_count {
+    lack = bank_level(middle, cell) - @ground.level(cell)
+    if lack > 0 and not waves.is_still[cell] { @supplied += @ground.lay_sand(cell, lack) }
+  }
 }
 
 // Lets the waves work for one tick. `vigor` is 1.0 in an ordinary season.

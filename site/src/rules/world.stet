@@ -2,10 +2,11 @@
 import random
 import ./coasts { Coast }
 import ./grid { Point, cell_count }
-import ./ground { Stroke, jetty_radius }
-import ./lagoon { lagoons_lie_still }
+import ./ground { Stroke, has_kept, jetty_radius }
+import ./lagoon { is_in_lagoon, lagoons_lie_still }
 import ./parcel { spares_still_water }
 import ./river { River }
+import ./seabed
 import ./shore { PackedShore, Shore }
 import ./squares { Place }
 import ./waves { Waves }
@@ -22,6 +23,7 @@ pub const headland_radius = 5.5
 pub const most_rivers = 4
 
 pub type RiverRefusal = all_at_sea | too_many
+pub type BargeRefusal = off_map | on_land | too_deep | in_lagoon
 
 // `swell` is the bearing that the waves come from, before the weather has its say. `surveys` counts
 // the times that the waves have been worked out.
@@ -59,13 +61,11 @@ pub type World {
         old @shore.ridges.coasts + [@shore.ground]
       }
   }
-  // Nothing that a person does moves any sand, or the calendar.
+  // Nothing that a person does moves any sand, or the calendar, and only a barge lays any.
   claim every pub method except [tick] {
-    @shore.parcels == old @shore.parcels
-      and @shore.ground.sand == old @shore.ground.sand
-      and @shore.lost == old @shore.lost
-      and @ticks == old @ticks
+    @shore.parcels == old @shore.parcels and @shore.lost == old @shore.lost and @ticks == old @ticks
   }
+  claim every pub method except [tick, tip_bank] { @shore.ground.sand == old @shore.ground.sand }
 
 pub fn World.new(coast: Coast) -> World {
   claim result.shore.ridges.coasts == [result.shore.ground]
@@ -133,6 +133,34 @@ pub fn World.add_jetty(edit self, from: Point, to: Point) {
 pub fn World.add_river(edit self, line: [Point]) {
   if @rivers.size >= most_rivers { fail RiverRefusal.too_many }
   @rivers.push(River.along(line, @shore.ground, @waves.waters) else fail RiverRefusal.all_at_sea)
+  @waves = waves_on(@shore, @swell, @ticks)
+  @finish_survey()
+}
+
+pub fn World.tip_bank(edit self, point: Point) {
+  spec tapped = grid.cell_under(point)
+  claim succeeds
+    == (grid.contains(point)
+      and not old @shore.ground.is_land(tapped)
+      and not seabed.is_beyond_shelf(tapped)
+      and not (old @waves).is_still[tapped])
+  claim if is_in_lagoon(tapped, old @waves.ground) { fails }
+  claim if fails { identical(self, old self) }
+  claim if succeeds { @shore.has_bank_on(old @shore, point, old @waves) }
+
+  // The waves meet it straight away.
+  claim if succeeds { @waves.ground == @shore.ground }
+
+  // It takes no sand away, and gives no old ridge another shape or date.
+  claim has_kept(old @shore.ground, @shore.ground) and @shore.ridges == old @shore.ridges
+
+  if not grid.contains(point) { fail BargeRefusal.off_map }
+  cell = grid.cell_under(point)
+  if @shore.ground.is_land(cell) { fail BargeRefusal.on_land }
+  if seabed.is_beyond_shelf(cell) { fail BargeRefusal.too_deep }
+  if @waves.is_still[cell] { fail BargeRefusal.in_lagoon }
+
+  @shore.tip_bank(point, @waves)
   @waves = waves_on(@shore, @swell, @ticks)
   @finish_survey()
 }

@@ -1,4 +1,6 @@
 import vectors { vec2 }
+import ./budget
+import ./barge
 
 pub fn pass_seasons(edit world: World, seasons: Int) {
   for _ in 0..seasons * ticks_per_season { world.tick() }
@@ -259,9 +261,134 @@ test "a river is refused at sea, and so is a fifth" {
   expect world.add_river([vec2(140.0, 115.0)]) fails RiverRefusal.too_many
 }
 
+// ## The barge
+
+// Tips a bank, and returns what it took, to the nearest cubic meter.
+fn tip(edit world: World, x: F64, y: F64) -> Int {
+  before = world.shore.budget()
+  world.tip_bank(vec2(x, y))
+  after = world.shore.budget()
+  liters = after.supplied - before.supplied
+  expect after
+    == budget.Budget { ..before, supplied: after.supplied, in_ridges: before.in_ridges + liters }
+  (liters + 500) / 1000
+}
+
+test "a barge makes a round island at once, and a second one only tops it up" {
+  set_time_limit(120s)
+  var world = World(:bay)
+  pass_seasons(edit world, 24)
+  lee = grid.cell_at(135, 40)
+  expect world.waves.strength(lee) > 0.95
+  expect tip(edit world, 130.0, 40.0) == 54_487
+  expect world.waves.strength(lee) < 0.8
+
+  island = grid.cells_around(vec2(130.0, 40.0), 9).filter(cell => world.shore.ground.is_land(cell))
+  expect island == grid.cells_around(vec2(130.0, 40.0), 4)
+  expect tip(edit world, 136.0, 40.0) == 42_126
+  expect every x in 126..140 { world.shore.ground.is_land(grid.cell_at(x, 40)) }
+
+  pass_seasons(edit world, 1)
+  expect [127.0, 130.0, 133.0, 139.0].all(x => world.season_at(vec2(x, 40.0)) == 24)
+}
+
+test "calm water takes a whole bank, and a beach takes less and keeps its older ridges" {
+  set_time_limit(120s)
+  var world = World(:bay)
+  pass_seasons(edit world, 24)
+  var calm = copy world
+  expect calm.waves.is_sheltered(grid.cell_at(30, 70)) and tip(edit calm, 30.0, 70.0) == 54_487
+
+  places = grid.cells_around(vec2(72.0, 56.0), 8).map(cell => grid.center(cell) + vec2(0.3, 0.4))
+  dates = places.map(place => world.season_at(place))
+  expect tip(edit world, 72.0, 56.0) == 29_350
+  pass_seasons(edit world, 1)
+  expect dates.count(date => date is not none) > 40 and world.season_at(vec2(74.0, 54.0)) == 24
+  for k, date in dates { expect date is none or world.season_at(places[k]) == date }
+}
+
+test "a bank counts the rock in a cell, and is cut off by the map's edge but not the shelf's" {
+  var world = World(:strand)
+  expect tip(edit world, 0.0, 40.0) == 27_244 and tip(edit world, 100.0, 23.0) == 54_487
+
+  world.add_jetty(vec2(60.5, 30.0), vec2(60.5, 50.0))
+  _ = tip(edit world, 63.5, 40.5)
+
+  // The jetty's rock fills these cells to 0.4, 0.65, 0.9, 0.65, 0.4 and 0.15.
+  sand =
+    [58, 59, 60, 61, 62, 63].map(x => (world.shore.ground.sand[grid.cell_at(x, 40)] + 1) / 1000)
+  expect sand == [0, 0, 0, 350, 600, 850]
+}
+
+test "a barge is refused on land, beyond the shelf's edge and off the map" {
+  var world = World(:bay)
+  _ = tip(edit world, 130.0, 40.0)
+  before = copy world
+
+  // At x = 110.5, the shelf's edge is at y = 22.55.
+  for (x, y, refusal) in [
+    (130.0, 40.0, BargeRefusal.on_land),
+    (28.0, 47.0, :on_land),
+    (110.0, 5.0, :too_deep),
+    (110.0, 22.9, :too_deep),
+    (192.0, 40.0, :off_map),
+    (100.0, -0.1, :off_map),
+    (100.0, 120.0, :off_map),
+    (-0.1, 24.0, :off_map),
+  ] {
+    var found: BargeRefusal? = none
+    world.tip_bank(vec2(x, y)) catch BargeRefusal(reason) { found = reason }
+    expect found == refusal and are_same(world, before)
+  }
+
+  expect tip(edit world, 110.0, 23.0) == 54_487
+}
+
+test "a barge can't get into a lagoon, or spill into one from outside" {
+  var world = World(:strand)
+  pen = [vec2(60.5, 100.0), vec2(60.5, 50.0), vec2(90.5, 50.0), vec2(90.5, 100.0)]
+  for k in 0..3 { world.add_jetty(pen[k], pen[k + 1]) }
+  (lagoon, before) = (closed_water(world), copy world)
+  expect world.tip_bank(vec2(75.0, 65.0)) fails BargeRefusal.in_lagoon
+
+  // A whole bank would reach the lagoon's first cell, at x = 62.
+  expect barge.bank_level(vec2(58.9, 65.5), grid.cell_at(62, 65)) > 500_000
+  _ = tip(edit world, 58.9, 65.5)
+  expect grown_around(lagoon, before, world) == [] and closed_water(world) == lagoon
+  expect every x in 55..62 { world.shore.ground.is_land(grid.cell_at(x, 65)) }
+}
+
+test "banks can close off a lagoon of their own" {
+  var world = World(:strand)
+  for k in 0..12 {
+    angle = (F64(k) * 30.0).to_radians()
+    _ = tip(edit world, 100.0 + angle.cos() * 11.0, 50.0 + angle.sin() * 11.0)
+  }
+
+  expect world.waves.waters.lagoons == 1
+  expect world.tip_bank(vec2(100.0, 50.0)) fails BargeRefusal.in_lagoon
+}
+
+test "a river cuts through a bank that's tipped on its mouth" {
+  var world = World(:strand)
+  mouth = world.rivers[0].mouth()
+  world.tip_bank(mouth)
+  expect (world.rivers[0].mouth() - mouth).length() > 3.0
+  expect world.waves.waters.is_open[grid.cell_under(world.rivers[0].mouth())]
+}
+
+// ## Whatever is drawn
+
 // A drag can leave the map, so these places can too.
 data Touch { x: u8, y: u8 }
-type Move = turn(u8) | headland(Touch, Touch) | jetty(Touch, Touch) | river(Touch, Touch)
+
+type Move =
+  | turn(u8)
+  | headland(Touch, Touch)
+  | jetty(Touch, Touch)
+  | river(Touch, Touch)
+  | barge(Touch)
+
 type Moves = List<Move> where it.size <= 6
 
 fn Touch.point(self) -> Point { vec2(F64(@x *% 83) - 30.0, F64(@y *% 83) * 0.6 - 15.0) }
@@ -272,6 +399,11 @@ fn make_move(edit world: World, move: Move) {
     :headland(from, to) => world.add_headland(from.point(), to.point())
     :jetty(from, to) => world.add_jetty(from.point(), to.point())
     :river(from, to) => world.add_river([from.point(), to.point()]) catch RiverRefusal(_) {}
+    :barge(at) => {
+      (closed, before) = (closed_water(world), copy world)
+      world.tip_bank(at.point()) catch BargeRefusal(_) {}
+      expect grown_around(closed, before, world) == []
+    }
   }
 }
 
