@@ -6,7 +6,7 @@ import ./rules/grid { Point }
 import ./rules/history { History }
 import ./rules/replay { survey_effort }
 import ./rules/weather
-import ./rules/world { RiverRefusal, most_rivers, ticks_per_season }
+import ./rules/world { BargeRefusal, RiverRefusal, most_rivers, ticks_per_season }
 
 const ticks_per_second = 30.0
 
@@ -135,11 +135,15 @@ fn act(deed: Deed) {
 
   is_in_past = @history.goal() != @history.diary.latest()
   is_first = not @history.is_changing
-  @history.act(deed) catch RiverRefusal(refusal) {
-    match refusal {
-      :all_at_sea => toasts.show("A river has to start on land.")
-      :too_many => toasts.show("This coast has room for only {most_rivers} rivers.")
-    }
+  @history.act(deed) catch refusal {
+    toasts.show(match refusal {
+      RiverRefusal(:all_at_sea) => "A river has to start on land."
+      RiverRefusal(:too_many) => "This coast has room for only {most_rivers} rivers."
+      BargeRefusal(:off_map) => "A barge can't tip its sand off the map."
+      BargeRefusal(:on_land) => "A barge can't tip its sand on land."
+      BargeRefusal(:too_deep) => "It's too deep for a bank beyond the shelf's edge."
+      BargeRefusal(:in_lagoon) => "A barge can't get into water that's closed off from the sea."
+    })
 
     return
   }

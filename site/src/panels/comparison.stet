@@ -29,4 +29,5 @@ table noun(deed: Deed) -> Str {
   :headland(_, _) => "headland"
   :jetty(_, _)    => "jetty"
   :river(_)       => "river"
+  :barge(_)       => "barge"
 }

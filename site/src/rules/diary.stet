@@ -8,7 +8,12 @@ import ./world { World }
 // A drag can leave the map, but not by this many cells.
 const beyond_reach = 100_000.0
 
-pub type Deed = turn(F64) | headland(Point, Point) | jetty(Point, Point) | river(List<Point>)
+pub type Deed =
+  | turn(F64)
+  | headland(Point, Point)
+  | jetty(Point, Point)
+  | river(List<Point>)
+  | barge(Point)
 
 // A deed that was done when the world was this many ticks old.
 pub data Act { ticks: Size, deed: Deed }
@@ -42,6 +47,7 @@ pub fn Deed.apply(self, edit world: World) {
     :headland(from, to) => world.add_headland(from, to)
     :jetty(from, to) => world.add_jetty(from, to)
     :river(line) => world.add_river(line)
+    :barge(point) => world.tip_bank(point)
   }
 }
 
@@ -164,6 +170,7 @@ fn Deed.is_possible(self) -> Bool {
     :turn(bearing) => 0.0 <= bearing <= 360.0
     :headland(from, to) | :jetty(from, to) => is_in_reach(from) and is_in_reach(to)
     :river(line) => line.all(is_in_reach)
+    :barge(point) => grid.contains(point)
   }
 }
 

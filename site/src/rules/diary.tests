@@ -54,7 +54,27 @@ test "a diary reads back to the last digit" {
   diary.begin_change(start_of(diary.script, 15), :jetty(from, to))
   diary.continue_change(:river([to, from]))
   diary.continue_change(:turn(360.0 / 7.0))
+  diary.begin_change(diary.latest(), :barge(from))
   expect Diary.read(json.encode(diary)) == diary
+}
+
+test "a diary that was kept before there were barges still opens" {
+  text = `{"coast":"bay","script":[{"ticks":10,"deed":{"turn":1}},`
+    + `{"ticks":15,"deed":{"jetty":[{"x":80,"y":88},{"x":80.5,"y":68}]}},`
+    + `{"ticks":15,"deed":{"river":[{"x":7,"y":8}]}},`
+    + `{"ticks":15,"deed":{"headland":[{"x":1,"y":2},{"x":3,"y":4}]}}],"end":15,"changes":[`
+    + `{"from":{"ticks":10,"acts":0},"dropped":[],"earlier_end":10},`
+    + `{"from":{"ticks":50,"acts":2},"dropped":[],"earlier_end":50},`
+    + `{"from":{"ticks":15,"acts":1},"dropped":[{"ticks":20,"deed":{"turn":2}},`
+    + `{"ticks":50,"deed":{"turn":3}}],"earlier_end":90}]}`
+  diary = Diary.read(text) else panic("the diary can't be read")
+  expect json.encode(diary) == text and marks(diary) == [10, 15]
+}
+
+test "a diary with a barge off the map isn't read" {
+  var diary = two_changes()
+  diary.begin_change(diary.latest(), :barge(vec2(192.0, 40.0)))
+  expect Diary.read(json.encode(diary)) is none
 }
 
 test "a text that has been spoiled isn't read" {

@@ -128,7 +128,7 @@ fn History.choose(edit self, instant: Instant) {
 // The next act will begin a new change.
 pub fn History.end_change(edit self) { @is_changing = false }
 
-// Fails if it's a river that's refused.
+// Fails if it's a river or a barge that's refused.
 pub fn History.act(edit self, deed: Deed) {
   require @is_at_goal()
   spec made = Act { ticks: old @goal().ticks, deed }
@@ -148,7 +148,7 @@ pub fn History.act(edit self, deed: Deed) {
 
   claim if succeeds and not old @is_changing { @diary.changes.last()?.from == old @goal() }
 
-  if deed is :river(_) {
+  if deed is :river(_) | :barge(_) {
     var trial = copy @world()
     deed.apply(edit trial)
   }

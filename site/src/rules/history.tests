@@ -4,7 +4,7 @@ import ./coasts { Coast }
 import ./grid
 import ./effect { Effect, hectares }
 import ./weather
-import ./world { RiverRefusal, are_same }
+import ./world { BargeRefusal, RiverRefusal, are_same }
 
 const jetty = Deed.jetty(vec2(80.0, 88.0), vec2(80.0, 68.0))
 const river_at_sea = Deed.river([vec2(60.0, 30.0), vec2(90.0, 30.0)])
@@ -180,6 +180,53 @@ test "rock on either coast is neither gained nor forgone" {
     is Effect { gained: 0..=20, forgone: 0..=20 }
 }
 
+test "two barges are two changes, which last through a reload and can be taken back" {
+  set_time_limit(240s)
+  var history = left_alone(:bay, spring(8))
+  history.go_to(spring(7))
+  expect history.act(:barge(vec2(28.0, 47.0))) fails BargeRefusal.on_land
+  expect history.last_stop() == spring(8) + 1 and history.diary.changes.is_empty()
+
+  change(edit history, :barge(vec2(130.0, 40.0)))
+
+  // The supply is 1,066,087.488 m³, which is rounded up.
+  expect figures(history) == [1_066_088, 963_520, 76_922, 25_646]
+  history.set_comparing(true)
+  expect compared_at(edit history, history.last_stop()) == ("2.1 ha", "0.0 ha")
+  history.set_comparing(false)
+  change(edit history, :barge(vec2(136.0, 40.0)))
+  play_to(edit history, spring(12))
+  expect history.world().season_at(vec2(130.0, 40.0)) == spring(7)
+
+  as_left = copy history.world()
+  history = reloaded(history)
+  settle(edit history)
+  expect are_same(history.world(), as_left)
+  for (stop, fullness) in [(spring(7), 0.0), (spring(7) + 1, 1.0)] {
+    history.go_to(stop)
+    ground = history.world().shore.ground
+    expect [130.0, 136.0].all(x => ground.fullness(vec2(x, 40.0)) == fullness)
+  }
+
+  for _ in 0..2 { history.take_back() }
+  settle(edit history)
+  expect history.world().season() == spring(7) and figures(history)[0] == 1_011_600
+}
+
+test "a bank off Long Strand joins the beach, and gains more land than it forgoes" {
+  set_time_limit(240s)
+  var history = left_alone(:strand, spring(6))
+  history.go_to(spring(5))
+  liters = history.world().shore.supplied
+  change(edit history, :barge(vec2(80.0, 80.0)))
+  expect (history.world().shore.supplied - liters + 500) / 1000 == 48_278
+
+  play_to(edit history, spring(7) + 1)
+  history.set_comparing(true)
+  expect compared_at(edit history, spring(7)) == ("5.4 ha", "2.8 ha")
+  expect every y in 78..100 { history.world().shore.ground.is_land(grid.cell_at(80, y)) }
+}
+
 // ## A plain model
 
 // It keeps every event, with none for a tick, and a whole copy of itself from before each change.
@@ -191,7 +238,7 @@ fn Tape.world(self) -> World {
   var world = World(:strand)
   for event in @events[..@shown] {
     match event {
-      some(deed) => deed.apply(edit world) catch RiverRefusal(_) { panic("it was allowed before") }
+      some(deed) => deed.apply(edit world) catch _ { panic("it was allowed before") }
       none => world.tick()
     }
   }
@@ -249,7 +296,7 @@ type Move =
 
 type Steps = u8 where it <= 100
 type Stop = u8 where it <= 3
-type Tool = turn(u8) | wall(u8) | island(u8) | river(u8) | refused_river
+type Tool = turn(u8) | wall(u8) | island(u8) | river(u8) | refused_river | barge(u8)
 type Moves = List<Move> where it.size <= 8
 
 fn Tool.deed(self) -> Deed {
@@ -259,6 +306,7 @@ fn Tool.deed(self) -> Deed {
     :island(x) => :headland(vec2(F64(x), 66.0), vec2(F64(x), 66.0))
     :river(x) => :river([vec2(F64(x % 190), 118.0)])
     :refused_river => river_at_sea
+    :barge(x) => :barge(vec2(F64(x), 80.0))
   }
 }
 
@@ -278,7 +326,7 @@ fn make_move(edit history: History, edit model: Model, move: Move) {
         model.is_changing = false
       }
 
-      history.act(tool.deed()) catch RiverRefusal(_) { return }
+      history.act(tool.deed()) catch _ { return }
       model.act(tool.deed())
     }
     :take_back => {

@@ -2,7 +2,7 @@
 // that a page can go on answering meanwhile.
 import ./coasts { Coast }
 import ./diary { Act, Deed, Instant }
-import ./world { RiverRefusal, Snapshot, World, ticks_per_season }
+import ./world { Snapshot, World, ticks_per_season }
 
 // Working out the waves, as an act does, takes about as long as this many ticks.
 pub const survey_effort = 30
@@ -64,7 +64,7 @@ fn after_tick(take world: World) -> World? {
 }
 
 fn after_deed(take world: World, deed: Deed) -> World? {
-  deed.apply(edit world) catch RiverRefusal(_) {}
+  deed.apply(edit world) catch _ {}
   world
 }
 
@@ -85,8 +85,8 @@ fn Playhead.step(edit self, coast: Coast, script: [Act]) -> Int {
     return 1
   }
 
-  // A river that's refused changes nothing. Only a script that was written by hand has one.
-  act.deed.apply(edit @world) catch RiverRefusal(_) {}
+  // A deed that's refused changes nothing. Only a script that was written by hand has one.
+  act.deed.apply(edit @world) catch _ {}
   @acts += 1
   survey_effort
 }

@@ -14,7 +14,7 @@ fn grown_afresh(coast: Coast, script: [Act], to: Instant) -> World {
   var world = World(coast)
   for act in script[..to.acts] {
     while world.ticks < act.ticks { world.tick() }
-    act.deed.apply(edit world) catch RiverRefusal(_) { panic("a refused river is in the script") }
+    act.deed.apply(edit world) catch _ { panic("a refused deed is in the script") }
   }
 
   while world.ticks < to.ticks { world.tick() }

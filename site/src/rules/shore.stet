@@ -34,9 +34,7 @@ pub type Shore {
   // A ridge stays as it was recorded.
   claim every method { @ridges.continues(old @ridges) }
   // Only the waves move sand or lose it, and only they and a barge lay any.
-  claim every method except [wash] {
-    (old @parcels).is_prefix_of(@parcels) and @lost == old @lost
-  }
+  claim every method except [wash] { (old @parcels).is_prefix_of(@parcels) and @lost == old @lost }
   claim every method except [wash, tip_bank] { @ground.sand == old @ground.sand }
 
 // Each parcel of `earlier`, and each that was supplied since, has taken one step with these waves.
