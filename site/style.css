@@ -128,7 +128,7 @@ canvas { position: fixed; inset: 0; width: 100%; height: 100%; cursor: crosshair
 
 .sketch { position: fixed; inset: 0; width: 100%; height: 100%; opacity: 0.75; stroke-linecap: round; pointer-events: none; }
 .sketch.walk { opacity: 1; }
-.sketch.swell { stroke: white; stroke-width: 0.4; stroke-dasharray: 0.1 1; }
+.sketch.swell, .sketch.barge { stroke: white; stroke-width: 0.4; stroke-dasharray: 0.1 1; }
 .sketch.jetty { stroke: #d5d5d5; stroke-width: 3.2; }
 .sketch .cursor { stroke: white; stroke-width: 0.4; stroke-dasharray: none; filter: drop-shadow(0 0 0.3px black); }
 .sketch.river { stroke: #8fe0ee; stroke-width: 1.4; }
@@ -175,9 +175,17 @@ canvas { position: fixed; inset: 0; width: 100%; height: 100%; cursor: crosshair
   .timeline > button, .compare { flex-direction: column; gap: 2px; height: auto; padding: 0 6px; font-size: 12px; line-height: 1.2; }
 }
 
-@media (max-width: 480px) {
+/* Six tools with their labels beside them need a wide row. */
+@media (max-width: 560px), (min-width: 861px) and (max-width: 920px) and (max-height: 500px) {
   .tools .buttons > button { flex-direction: column; gap: 2px; height: auto; padding: 6px 10px; font-size: 12px; }
+}
+
+@media (max-width: 480px) {
   .toasts { --toasts-inset: auto 8px 224px auto; }
+}
+
+@media (max-width: 370px) {
+  .tools .buttons > button { padding-inline: 5px; }
 }
 
 @media (max-width: 350px) {

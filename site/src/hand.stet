@@ -21,6 +21,7 @@ pub table Tool | label: Str | hint: Str {
   headland     | "Headland" | "Draw a headland or an island, and see what grows in its lee."
   jetty        | "Jetty"    | "Drag out from a beach to catch the drifting sand."
   river        | "River"    | "Draw a river from the land to the sea, to bring more sand."
+  barge        | "Barge"    | "Tap the sea to tip a bank of sand there."
   walk         | "Walk"     | "Point at a ridge, to see the coast that it once was."
 }
 
@@ -111,7 +112,7 @@ pub fn move(event: PointerEvent) {
 
 pub fn lift(event: PointerEvent) {
   @pointers.lift(event)
-  finish_line()
+  finish_line(@shown.point_under(event.x, event.y))
 }
 
 pub fn cancel(event: PointerEvent) {
@@ -165,7 +166,7 @@ fn put_cursor(point: Point) {
 }
 
 fn start_or_finish_line(point: Point) {
-  if @line.is_empty() { start_line(point) } else { finish_line() }
+  if @line.is_empty() { start_line(point) } else { finish_line(point) }
 }
 
 fn start_line(point: Point) {
@@ -175,7 +176,7 @@ fn start_line(point: Point) {
 
 fn extend_line(last: Point, point: Point) {
   first = @line[0]
-  if @tool is :swell | :jetty { @line = [first, point] } else { @line.push(point) }
+  if @tool is :swell | :jetty | :barge { @line = [first, point] } else { @line.push(point) }
   match @tool {
     :swell => if (point - first).length() >= least_drag { play.send_swell(point - first) }
     :headland => play.add_headland(last, point)
@@ -183,13 +184,15 @@ fn extend_line(last: Point, point: Point) {
   }
 }
 
-fn finish_line() {
+// A pointer's line may stop up to a cell short of its `end`.
+fn finish_line(end: Point) {
   last = @line.last() else return
   first = @line[0]
   match @tool {
     :headland => play.add_headland(last, last)  // So a tap makes an island.
     :jetty => if (last - first).length() >= least_drag { play.add_jetty(first, last) }
     :river => play.add_river(@line)
+    :barge => play.tip_bank(end)
     else => {}
   }
 

@@ -129,6 +129,13 @@ pub fn add_jetty(from: Point, to: Point) { act(:jetty(from, to)) }
 
 pub fn add_river(line: [Point]) { act(:river(line)) }
 
+// A barge is a change of its own, even while another finger is turning the compass.
+pub fn tip_bank(point: Point) {
+  begin_change()
+  act(:barge(point))
+  begin_change()
+}
+
 // A coast that's only passing by, on the way to the chosen moment, can't be changed.
 fn act(deed: Deed) {
   if not @history.is_at_goal() { return }

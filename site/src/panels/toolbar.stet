@@ -59,5 +59,6 @@ table icon(tool: Tool) -> icons.Drawing {
   :headland => icons.mountain
   :jetty    => icons.brick_wall
   :river    => icons.spline
+  :barge    => icons.ship
   :walk     => icons.footprints
 }
