@@ -23,8 +23,8 @@ canvas { position: fixed; inset: 0; width: 100%; height: 100%; cursor: crosshair
   display: grid;
   grid-template:
     "almanac almanac  ledger   ledger" auto
-    "map     map      map      map   " 1fr
-    "dial    tools    tools    tools " auto
+    "tools   map      map      map   " 1fr
+    "dial    hints    hints    hints " 106px
     "dial    timeline timeline pace  " auto / auto 1fr 50px auto;
   gap: 8px;
   color: white;
@@ -109,6 +109,20 @@ canvas { position: fixed; inset: 0; width: 100%; height: 100%; cursor: crosshair
 /* A short wait isn't worth a flash of words. */
 .catching-up { grid-area: map; place-self: center; }
 .catching-up p { transition: opacity 0.1s 0.15s; @starting-style { opacity: 0; } }
+
+/* In a large window the tools stand over the compass, and their hints beside it. The middle is kept
+   clear, since that's where Hook Bay's spit closes the bay. */
+@media (width > 860px) and (height > 500px) {
+  .tools { display: contents; }
+  .tools .buttons { grid-area: tools; place-self: end start; flex-direction: column; }
+  .tools .buttons > button { justify-content: start; }
+  .tools .hint, .hint.keys { grid-area: hints; place-self: end start; }
+  .hint.keys { margin-bottom: 34px; }
+}
+
+@media (width > 860px) and (500px < height < 630px) {
+  .tools .buttons > button { height: min((100vh - 354px) / 6, 32px); min-height: 0; padding-block: 0; }
+}
 
 /* In a small window the timeline goes along the top, where it hides no coast's first ridges. */
 @media (max-height: 500px) {

@@ -1,4 +1,5 @@
 import test_tabs { BoundingBox, BrowserTab, becomes_true, css, open_blank_tab, open_tab, wait }
+import vectors { vec2 }
 import ./keeper { storage_key }
 import ./rules/coasts { Coast }
 import ./rules/diary { Diary }
@@ -306,8 +307,10 @@ test "a new coast ends the head start" {
 }
 
 // The page before its head start, with no GPU. That's quick, and the controls all work.
-fn open_controls(width: Int, height: Int) -> BrowserTab {
+// A touch screen has larger buttons.
+fn open_controls(width: Int, height: Int, has_touch: Bool = false) -> BrowserTab {
   tab = open_blank_tab()
+  if has_touch { tab.add_touch_screen() }
   tab.store(:local, storage_key, none)
   tab.resize(width, height)
   tab.visit("/")
@@ -316,8 +319,8 @@ fn open_controls(width: Int, height: Int) -> BrowserTab {
 
 fn check_fit(tab: BrowserTab, width: Int, height: Int) {
   tab.resize(width, height)
-  boxes = tab.bounding_boxes(css(".almanac, .tools, .overlay > .panel"))
-  expect boxes.size >= 6
+  boxes = tab.bounding_boxes(css(".almanac, .tools > *, .overlay > .panel"))
+  expect boxes.size >= 7
   for k, box in boxes {
     expect box.x >= 0.0 and box.x + box.width <= F64(width) and box.y + box.height <= F64(height)
     expect not boxes[..k].any(other => other.overlaps(box))
@@ -1216,5 +1219,39 @@ test "on a phone, the timeline and Compare's key hide none of a coast's first ri
         expect count_uncovered(tab, ridges, ".panel") * 2 > ridges.size
       }
     }
+  }
+}
+
+// ## On a laptop
+
+test "on a laptop, no control or hint hides the tip of Hook Bay's spit from year 10 to year 12" {
+  set_time_limit(16m)
+  tips = [vec2(101.0, 80.0), vec2(104.0, 84.0), vec2(110.0, 88.0)]
+  tab = open_controls(1366, 650)
+  wait(head_start)
+  for (width, height) in [(1366, 650), (1093, 530), (1280, 550), (1440, 790), (1920, 950)] {
+    tab.resize(width, height)
+    for tool in hand.Tool.all {
+      use_keys(tab, tool.label, "")
+      tab.press("enter")
+      tab.press("escape")
+      expect tab.count(css(".hint")) == 2
+      expect count_uncovered(tab, tips, ".panel, .hint, .almanac") == tips.size
+      check_fit(tab, width, height)
+    }
+  }
+}
+
+test "the column of tools fits the shortest window that has it, even under the news" {
+  set_time_limit(8m)
+  tab = open_controls(960, 600, has_touch: each(false, true))
+  wait(head_start)
+  choose_stop(tab, 22)
+  use_keys(tab, "Jetty", "shift+left*7 shift+up enter shift+right*7 shift+down*6 enter")
+  use_keys(tab, "Swell", "enter shift+up enter")
+  tab.click("Compare")
+  expect tab.count(css(".news span")) == 3
+  for width in [861, 1000, 1366] {
+    for height in 501..=641 by 10 { check_fit(tab, width, height) }
   }
 }
