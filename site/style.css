@@ -189,8 +189,8 @@ canvas { position: fixed; inset: 0; width: 100%; height: 100%; cursor: crosshair
   .timeline > button, .compare { flex-direction: column; gap: 2px; height: auto; padding: 0 6px; font-size: 12px; line-height: 1.2; }
 }
 
-/* Six tools with their labels beside them need a wide row. */
-@media (max-width: 560px), (min-width: 861px) and (max-width: 920px) and (max-height: 500px) {
+/* Six tools with their labels beside them need a wide row, and a touch screen's are wider still. */
+@media (max-width: 600px), (min-width: 861px) and (max-width: 1020px) and (max-height: 500px) {
   .tools .buttons > button { flex-direction: column; gap: 2px; height: auto; padding: 6px 10px; font-size: 12px; }
 }
 
@@ -204,6 +204,10 @@ canvas { position: fixed; inset: 0; width: 100%; height: 100%; cursor: crosshair
 
 @media (max-width: 350px) {
   .ledger, .key { width: 192px; padding: 6px; font-size: 10px; }
+  .pace > button.icon { width: 32px; min-width: 0; }
+}
+
+@media (max-width: 350px), (max-width: 410px) and (pointer: coarse) {
   .pace > button:not(.icon) { padding: 0 4px; font-size: 12px; }
   .pace > button:not(.icon) svg { display: none; }
 }
@@ -212,4 +216,9 @@ canvas { position: fixed; inset: 0; width: 100%; height: 100%; cursor: crosshair
   .dial { padding: 4px 20px; }
   .dial p { margin-inline: -16px; }
   .key { grid-area: pace; }
+}
+
+@media (pointer: coarse) and ((max-width: 350px) or (max-height: 350px)) {
+  .pace, .timeline { padding-block: 1px; }
+  .almanac .date { margin-block: 0; }
 }

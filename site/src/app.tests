@@ -1167,7 +1167,7 @@ fn compare_an_island(tab: BrowserTab) {
 
 test "with Compare on, the controls fit any window, and each can be reached on a phone" {
   set_time_limit(8m)
-  tab = open_controls(960, 600)
+  tab = open_controls(960, 600, has_touch: each(false, true))
   wait(head_start)
   compare_an_island(tab)
 
