@@ -1,6 +1,6 @@
 // The round bank of sand that a barge tips.
 import ./grid { Cell, Point }
-import ./ground { Level, full }
+import ./ground { Level, full, sea_level }
 
 // A bank is full out to the edge of its top, and falls evenly from there to its foot.
 const top_radius = 2.0
@@ -8,6 +8,11 @@ const foot_radius = 6.0
 
 // How full the bank around `middle` makes a cell.
 pub fn bank_level(middle: Point, cell: Cell) -> Level {
+  spec cells_off = (grid.center(cell) - middle).length()
+  claim if cells_off <= 2.0 { result == full }
+  claim if cells_off <= 4.0 { result >= sea_level }
+  claim if cells_off >= 6.0 { result == 0 }
+
   distance = (grid.center(cell) - middle).length()
   ((foot_radius - distance) / (foot_radius - top_radius) * F64(full)).to_int_clamped(0, full)
 }

@@ -106,3 +106,29 @@ test "sand that drifts off the map is lost" {
   feed(edit shore, vec2(190.0, 80.0), 25)
   expect shore.parcels.size < 5 and shore.lost > 18_000_000
 }
+
+// The barge's rule in its ticket's own words, as a share of a full cell.
+fn plain_bank(tap: Point, cell: Int) -> F64 {
+  (across, down) = (F64(cell % 192) + 0.5 - tap.x, F64(cell / 192) + 0.5 - tap.y)
+  distance = (across * across + down * down).sqrt()
+  if distance <= 2.0 { 1.0 } else if distance >= 6.0 { 0.0 } else { 1.0 - (distance - 2.0) / 4.0 }
+}
+
+type Taps = List<(u8, u8)> where it.size <= 4
+
+test "banks top up a coast, a wall and each other as the plain rule says" (taps: Taps) {
+  set_time_limit(120s)
+  var shore = walled_shore()
+  waves = Waves(shore.ground, 315.0)
+  for (x, y) in taps {
+    tap = vec2(88.0 + F64(x *% 83) / 16.0, 66.0 + F64(y *% 83) / 16.0)
+    before = copy shore.ground
+    shore.tip_bank(tap, waves)
+    for cell in 0..cell_count {
+      wanted = max(F64(before.level(cell)), plain_bank(tap, cell) * 1e6)
+      expect (F64(shore.ground.level(cell)) - wanted).abs() <= 1.0
+    }
+  }
+
+  expect shore.supplied == shore.ground.sand.sum()
+}
