@@ -1,3 +1,4 @@
+import json
 import test_tabs { BoundingBox, BrowserTab, becomes_true, css, open_blank_tab, open_tab, wait }
 import vectors { vec2 }
 import ./keeper { storage_key }
@@ -5,7 +6,7 @@ import ./rules/coasts { Coast }
 import ./rules/diary { Diary }
 import ./rules/grid { Point }
 import ./rules/weather
-import ./rules/world { World, pass_seasons }
+import ./rules/world { World, pass_seasons, ticks_per_season }
 
 with test_tabs
 
@@ -1253,5 +1254,36 @@ test "the column of tools fits the shortest window that has it, even under the n
   expect tab.count(css(".news span")) == 3
   for width in [861, 1000, 1366] {
     for height in 501..=641 by 10 { check_fit(tab, width, height) }
+  }
+}
+
+// ## Keys that belong to the browser
+
+// Hook Bay as it was kept, untouched, at the start of a season. There's no GPU, so no time passes.
+fn open_kept(season: Int) -> BrowserTab {
+  var diary = Diary(:bay)
+  for _ in 0..season * ticks_per_season { diary.add_tick() }
+  tab = open_blank_tab()
+  tab.store(:local, storage_key, json.encode(diary))
+  tab.resize(960, 600)
+  tab.visit("/")
+  catch_up(tab)
+  tab
+}
+
+test "the compass leaves Left with Alt, Ctrl or Cmd alone, and turns by Left or Shift+Left" {
+  set_time_limit(8m)
+  tab = open_kept(spring(21))
+  choose_stop(tab, spring(7))
+  for key in ["alt+left", "ctrl+left", "meta+left"] {
+    tab.press_in("Bearing of the swell", key)
+    expect swell_bearing(tab) == "281" and changes(tab) == 0
+    expect tab.count(css(".toast")) == 0 and ends_in(tab, spring(21))
+  }
+
+  for key in ["left", "shift+left"] {
+    tab.press_in("Bearing of the swell", key)
+    expect swell_bearing(tab) == "276" and ends_in(tab, spring(7))
+    tab.click("Take back")
   }
 }
