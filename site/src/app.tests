@@ -1287,3 +1287,30 @@ test "the compass leaves Left with Alt, Ctrl or Cmd alone, and turns by Left or 
     tab.click("Take back")
   }
 }
+
+test "wherever the focus is, an arrow with Alt, Ctrl or Cmd changes nothing in the history" {
+  set_time_limit(8m)
+  tab = open_kept(2)
+
+  // With a change to take back, every control is enabled.
+  tab.press_in("Bearing of the swell", "right")
+  tab.click("Headland")
+  before = kept_diary(tab)
+  controls = tab.count(css("main :is(canvas, [role=slider], .buttons > button, input)"))
+  expect controls == 15
+  tab.focus(css("canvas"))
+  for _ in 0..controls {
+    for held in ["alt", "ctrl", "meta", "ctrl+shift"] {
+      for arrow in ["left", "right", "up", "down"] {
+        tab.press("{held}+{arrow}")
+        expect kept_diary(tab) == before
+      }
+    }
+
+    // The browser may have opened a menu.
+    tab.press("escape")
+    if not tab.is_focused("New coast") { tab.press("tab") }
+  }
+
+  expect tab.is_focused("New coast")
+}
