@@ -1314,3 +1314,13 @@ test "wherever the focus is, an arrow with Alt, Ctrl or Cmd changes nothing in t
 
   expect tab.is_focused("New coast")
 }
+
+test "an arrow that's still held once Alt is let go is a change of its own" {
+  set_time_limit(8m)
+  tab = open_kept(0)
+  tab.press_in("Bearing of the swell", "right")
+  for key in ["alt", "right"] { tab.key_down(key) }
+  tab.key_up("alt")
+  tab.key_repeat("right")
+  expect swell_bearing(tab) == "291" and changes(tab) == 2
+}

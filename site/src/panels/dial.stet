@@ -14,10 +14,13 @@ pub view Dial() {
     }
   }
 
-  // A key that's held down is one change, as a drag is.
+  // A key that's held down is one change, as a drag is. With Alt, Ctrl or Cmd it's the browser's,
+  // but she may let go of that and hold on to the arrow.
   fn press_key(event: KeyEvent) {
     turn = turn_for(event.key) else return
     if not event.repeat { play.begin_change() }
+    if event.ctrl or event.alt or event.meta { return }
+
     play.turn_swell(F64(@bearing + turn))
   }
 
