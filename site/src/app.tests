@@ -1324,3 +1324,51 @@ test "an arrow that's still held once Alt is let go is a change of its own" {
   tab.key_repeat("right")
   expect swell_bearing(tab) == "291" and changes(tab) == 2
 }
+
+// ## Undoing new coasts
+
+fn tip_her_barges(tab: BrowserTab) {
+  choose_stop(tab, spring(7))
+  for x in [110.0, 130.0, 150.0] { tap_barge(tab, x, 40.0) }
+}
+
+fn has_her_barges(tab: BrowserTab) -> Bool { figures(tab)[0] == 1_175_063 and changes(tab) == 3 }
+
+// The new coasts that still have a notice, from the oldest.
+fn undoable(tab: BrowserTab) -> List<Text> {
+  tab.texts(css(".toast"))
+    .filter_map(text => {
+      (title, rest) = text.cut_text(" has replaced your coast.")
+      if rest is none { none } else { Text(title) }
+    })
+    .reversed()
+}
+
+// The notices are counted from the oldest, which is 0.
+fn undo(tab: BrowserTab, notice: Int) {
+  tab.click(css(".toast:nth-last-child({notice + 1}) button", text: "Undo"))
+}
+
+test "after two new coasts, she gets her barges back by the first Undo, or by both in turn" {
+  set_time_limit(8m)
+  tab = open_kept(spring(7))
+  tip_her_barges(tab)
+  for title in ["Long Strand", "The Skerries"] { start_coast(tab, title) }
+  if each(false, true) {
+    undo(tab, 1)
+    expect kept_diary(tab).coast == :strand and undoable(tab) == ["Long Strand"]
+  }
+
+  undo(tab, 0)
+  expect has_her_barges(tab) and undoable(tab) == [] and not tab.is_visible("Undo")
+  reload(tab)
+  expect has_her_barges(tab)
+}
+
+test "of three new coasts, the middle one's Undo gives the first, and leaves only its notice" {
+  set_time_limit(8m)
+  tab = open_kept(0)
+  for title in ["Long Strand", "The Skerries", "Hook Bay"] { start_coast(tab, title) }
+  undo(tab, 1)
+  expect swell_bearing(tab) == "315" and undoable(tab) == ["Long Strand"]
+}
