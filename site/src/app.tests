@@ -1372,3 +1372,39 @@ test "of three new coasts, the middle one's Undo gives the first, and leaves onl
   undo(tab, 1)
   expect swell_bearing(tab) == "315" and undoable(tab) == ["Long Strand"]
 }
+
+type Notice = u8 where it <= 3
+type CoastMove = start(Coast) | turn | undo(Notice) | dismiss(Notice)
+type CoastMoves = List<CoastMove> where it.size <= 10
+
+// What a notice says, and the history that its new coast replaced.
+data Offer { title: Text, earlier: Diary }
+
+test "in any order, each Undo gives what its notice replaced, and only earlier notices stay" (
+  moves: CoastMoves,
+) {
+  set_time_limit(8m)
+  tab = open_kept(0)
+  var offers = List<Offer>()
+  for move in Coast.all.map(coast => CoastMove.start(coast)) + moves {
+    match move {
+      :start(coast) => {
+        offers.push(Offer { title: coast.title, earlier: kept_diary(tab) })
+        start_coast(tab, coast.title)
+      }
+      :turn => tab.press_in("Bearing of the swell", "right")
+      :undo(notice) => if notice < offers.size {
+        undo(tab, notice)
+        expect kept_diary(tab) == offers[notice].earlier
+        expect changes(tab) == offers[notice].earlier.changes.size
+        offers.truncate(notice)
+      }
+      :dismiss(notice) => if notice < offers.size {
+        tab.click(css(".toast:nth-last-child({notice + 1}) button", text: "×"))
+        offers.remove(notice)
+      }
+    }
+
+    expect undoable(tab) == offers.map(offer => offer.title)
+  }
+}
