@@ -51,16 +51,26 @@ var pointers = gestures.Pointers()
 
 pub fn choose(chosen: Tool) { (@tool, @line, @place) = (chosen, [], none) }
 
+// How many new coasts she has chosen and not undone.
+var new_coasts = 0
+
 // A new coast has a view of its own, and Undo brings back the earlier coast and view together.
+// That undoes every later new coast too, so their notices go.
 pub action start_coast(coast: Coast) {
   overlap if running
 
   (earlier, earlier_view) = (play.switch_to(History(Diary(coast))), @shown)
   @shown.go_to(Viewport.around(coast.first_ridges))
-  if await toasts.show_with_button("{coast.title} has replaced your coast.", "Undo") {
-    _ = play.switch_to(earlier)
-    @shown.go_to(earlier_view)
-  }
+  count_before = @new_coasts
+  @new_coasts += 1
+  await race(
+    () => if await toasts.show_with_button("{coast.title} has replaced your coast.", "Undo") {
+      _ = play.switch_to(earlier)
+      @shown.go_to(earlier_view)
+      @new_coasts = count_before
+    },
+    () => { await until @new_coasts <= count_before },
+  )
 }
 
 // A line that's under way is given up, or its end would be a new change.
