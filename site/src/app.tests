@@ -1259,16 +1259,23 @@ test "the column of tools fits the shortest window that has it, even under the n
 
 // ## Keys that belong to the browser
 
-// Hook Bay as it was kept, untouched, at the start of a season. There's no GPU, so no time passes.
-fn open_kept(season: Int) -> BrowserTab {
+// Hook Bay as it was kept, untouched, at the start of a season. Time only passes with a GPU.
+fn open_kept(season: Int, has_gpu: Bool = false) -> BrowserTab {
   var diary = Diary(:bay)
   for _ in 0..season * ticks_per_season { diary.add_tick() }
   tab = open_blank_tab()
   tab.store(:local, storage_key, json.encode(diary))
-  tab.resize(960, 600)
-  tab.visit("/")
-  catch_up(tab)
+  visit_undrawn(tab, has_gpu)
   tab
+}
+
+fn visit_undrawn(tab: BrowserTab, has_gpu: Bool) {
+  if has_gpu { tab.add_gpu() }
+  tab.resize(960, 600)
+  tab.set_frame_rate(4)
+  tab.visit("/")
+  if has_gpu { tab.set_gpu_drawing(false) }
+  catch_up(tab)
 }
 
 test "the compass leaves Left with Alt, Ctrl or Cmd alone, and turns by Left or Shift+Left" {
@@ -1407,4 +1414,50 @@ test "in any order, each Undo gives what its notice replaced, and only earlier n
 
     expect undoable(tab) == offers.map(offer => offer.title)
   }
+}
+
+// ## Two tabs
+
+fn open_another(has_gpu: Bool = false) -> BrowserTab {
+  tab = open_blank_tab()
+  visit_undrawn(tab, has_gpu)
+  tab
+}
+
+fn is_warned(tab: BrowserTab) -> Bool {
+  tab.is_visible(
+    "Another tab's history is the kept one. A reload opens it, and a change here replaces it."
+  )
+}
+
+test "Play and Fast in an old tab leave her newer barges kept, and the page warns her" {
+  set_time_limit(32m)
+  first = open_kept(spring(7))
+  second = open_another(has_gpu: true)
+  expect not is_warned(second)
+  tip_her_barges(first)
+  expect not is_warned(first)
+  first.close()
+
+  second.click("Play")
+  expect kept_diary(second).changes.size == 3 and is_warned(second)
+  hurry_to(second, spring(9))
+  expect is_warned(second)
+  second.reload()
+  second.set_gpu_drawing(false)
+  catch_up(second)
+  expect has_her_barges(second) and not is_warned(second)
+}
+
+test "a barge in an old tab ends its warning, and a reload gives that tab's history" {
+  set_time_limit(8m)
+  first = open_kept(spring(7))
+  second = open_another()
+  tip_her_barges(first)
+  first.close()
+  expect is_warned(second)
+  tap_barge(second, 130.0, 40.0)
+  expect not is_warned(second)
+  reload(second)
+  expect figures(second)[0] == 1_066_088 and changes(second) == 1 and not is_warned(second)
 }
