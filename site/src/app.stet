@@ -5,6 +5,7 @@ import graphics
 import widgets/toasts { ToastList }
 import widgets/tooltips { Tooltips }
 import ./hand
+import ./keeper
 import ./paint/scene { Scene }
 import ./panels/almanac { Almanac }
 import ./panels/comparison { Comparison }
@@ -14,6 +15,19 @@ import ./panels/pace { Pace }
 import ./panels/timeline { CatchingUp, Timeline }
 import ./panels/toolbar { Sketch, Toolbar }
 import ./play
+import ./rules/history { History }
+
+// Watching never costs her a kept history. Only a change, Take back, New coast or Undo may replace
+// one that another tab has kept.
+claim never uses Storage.set except [keeper.keep]
+
+claim before keeper.keep(_) {
+  History.act returned _
+    or History.take_back called
+    or play.switch_to called
+    or keeper.look returned :as_last_seen
+    or keeper.look returned :nothing
+}
 
 var screen: HTMLCanvasElement? = none
 var has_gpu: Bool? = none

@@ -11,6 +11,14 @@ var has_warned = false
 
 pub fn kept_diary() -> Diary? { Diary.read(try @last_seen) }
 
+// What's in the browser now. There's `nothing` once she has cleared its data.
+pub type Kept = as_last_seen | anothers | nothing
+
+pub fn look() -> Kept {
+  text = Storage.get(:local, storage_key)
+  if text == @last_seen { :as_last_seen } else if text is none { :nothing } else { :anothers }
+}
+
 // Takes the place of whatever was kept.
 pub fn keep(diary: Diary) {
   text = json.encode(diary)
@@ -26,5 +34,5 @@ pub fn keep(diary: Diary) {
 
 // The same, unless another tab has kept its own since.
 pub fn keep_up(diary: Diary) {
-  if Storage.get(:local, storage_key) == @last_seen { keep(diary) }
+  if look() == :as_last_seen { keep(diary) }
 }
