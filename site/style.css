@@ -109,6 +109,9 @@ canvas { position: fixed; inset: 0; width: 100%; height: 100%; cursor: crosshair
 /* A short wait isn't worth a flash of words. */
 .catching-up { grid-area: map; place-self: center; }
 .catching-up p { transition: opacity 0.1s 0.15s; @starting-style { opacity: 0; } }
+/* The margin leaves room for Compare's key. */
+.other-tab { grid-area: map; place-self: start center; max-width: 350px; margin-right: 240px; font-size: 14px; }
+.other-tab p { margin: 0; padding: 4px 12px; border-radius: 14px; color: var(--ink); background: #ffc83d; }
 
 /* In a large window the tools stand over the compass, and their hints beside it. The middle is kept
    clear, since that's where Hook Bay's spit closes the bay. */
@@ -175,7 +178,10 @@ canvas { position: fixed; inset: 0; width: 100%; height: 100%; cursor: crosshair
 
 @media (max-width: 860px), (max-height: 500px) {
   .almanac h1 { font-size: 18px; line-height: 1.1; }
-  .almanac p, .hint { font-size: 12px; }
+  .almanac p, .hint, .other-tab { font-size: 12px; }
+  .other-tab { max-width: none; margin: 0; }
+  /* Their row has room for only one of them. */
+  .overlay:has(.other-tab p) .hint.keys { display: none; }
   .ledger { width: 222px; padding: 6px 10px; font-size: 11px; }
   .key { grid-area: key; max-width: 222px; padding: 6px 10px; font-size: 11px; }
   .key dl { display: flex; flex-wrap: wrap; column-gap: 8px; }

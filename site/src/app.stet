@@ -12,22 +12,21 @@ import ./panels/comparison { Comparison }
 import ./panels/dial { Dial }
 import ./panels/ledger { Ledger }
 import ./panels/pace { Pace }
-import ./panels/timeline { CatchingUp, Timeline }
+import ./panels/timeline { CatchingUp, OtherTab, Timeline }
 import ./panels/toolbar { Sketch, Toolbar }
 import ./play
-import ./rules/history { History }
 
 // Watching never costs her a kept history. Only a change, Take back, New coast or Undo may replace
-// one that another tab has kept.
+// one that another tab has kept. The last two functions here claim that they look first.
 claim never uses Storage.set except [keeper.keep]
 
-claim before keeper.keep(_) {
-  History.act returned _
-    or History.take_back called
-    or play.switch_to called
-    or keeper.look returned :as_last_seen
-    or keeper.look returned :nothing
-}
+claim never uses keeper.keep except [
+  play.act,
+  play.take_back,
+  hand.start_coast,
+  play.set_speed,
+  keeper.keep_up,
+]
 
 var screen: HTMLCanvasElement? = none
 var has_gpu: Bool? = none
@@ -93,6 +92,7 @@ view Page() {
       <Timeline/>
       <Pace/>
       <CatchingUp/>
+      <OtherTab/>
     </div>
     <ToastList/>
     <Tooltips/>

@@ -1006,7 +1006,7 @@ fn kept_diary(tab: BrowserTab) -> Diary {
   Diary.read(tab.stored(:local, storage_key) else "") else panic("no diary was kept")
 }
 
-test "while two tabs play, the history that's kept is that of the one last used" {
+test "while two tabs play, the history that's kept is that of the one last changed" {
   set_time_limit(32m)
   first = open_undrawn("Long Strand")
   second = open_undrawn("The Skerries")
@@ -1017,9 +1017,12 @@ test "while two tabs play, the history that's kept is that of the one last used"
   expect kept_diary(first) is Diary { coast: :strand, end: 90..=180, changes: [_], .. }
 
   second.click("Fast")
+  expect kept_diary(second).coast == :strand and is_warned(second) and not is_warned(first)
+  second.press_in("Bearing of the swell", "right")
+  expect is_warned(first) and not is_warned(second)
   first.close()
   wait(1s)
-  expect kept_diary(second) is Diary { coast: :skerries, end: 180..=270, changes: [], .. }
+  expect kept_diary(second) is Diary { coast: :skerries, end: 180..=270, changes: [_], .. }
 }
 
 // ## The barge
@@ -1460,4 +1463,59 @@ test "a barge in an old tab ends its warning, and a reload gives that tab's hist
   expect not is_warned(second)
   reload(second)
   expect figures(second)[0] == 1_066_088 and changes(second) == 1 and not is_warned(second)
+}
+
+test "Take back, New coast and Undo each replace another tab's history, and a refusal doesn't" {
+  set_time_limit(8m)
+  tab = open_kept(0)
+  tab.press_in("Bearing of the swell", "right")
+  for steps in ["New coast,Long Strand", "Undo", "Take back"] {
+    tab.store(:local, storage_key, json.encode(Diary(:skerries)))
+    use_keys(tab, "River", "enter enter")
+    expect is_warned(tab) and kept_diary(tab).coast == :skerries
+    for control in steps.split(',') { tab.click(control) }
+    expect not is_warned(tab) and kept_diary(tab).coast != :skerries
+  }
+
+  // One that the browser won't keep replaces nothing.
+  tab.store(:local, storage_key, json.encode(Diary(:skerries)))
+  tab.set_storage_full(true)
+  tab.press_in("Bearing of the swell", "right")
+  expect is_warned(tab)
+}
+
+test "a tab that slept through another's change warns her as she comes back, while that's true" {
+  set_time_limit(8m)
+  tab = open_kept(0)
+  tab.hide()
+  tab.store(:local, storage_key, json.encode(Diary(:skerries)), is_heard: false)
+  tab.show()
+  expect is_warned(tab)
+
+  // Once the browser's data is cleared, there's nothing for Play to replace.
+  tab.store(:local, storage_key, none)
+  expect not is_warned(tab)
+  tab.click("Play")
+  expect kept_diary(tab).coast == :bay and not is_warned(tab)
+}
+
+test "the warning of another tab fits any window, and lies over no control or hint" {
+  set_time_limit(8m)
+  tab = open_controls(960, 600, has_touch: each(false, true))
+  wait(head_start)
+  compare_an_island(tab)
+  choose_stop(tab, 22)
+  use_keys(tab, "Headland", "left")
+  tab.store(:local, storage_key, json.encode(Diary(:skerries)))
+  for width in 320..=1000 by 40 {
+    for height in [if width < 560 { 480 } else { 320 }, 501, 740] {
+      tab.resize(width, height)
+      warning = tab.bounding_box(css(".other-tab p"))
+      expect warning.x >= 0.0 and warning.x + warning.width <= F64(width)
+
+      // The smallest windows have no room to spare for the news and Compare's key.
+      clear = if height > 501 { ".almanac, .panel, .hint" } else { ".panel:not(.key), .hint" }
+      expect not tab.bounding_boxes(css(clear)).any(box => box.overlaps(warning))
+    }
+  }
 }

@@ -58,7 +58,7 @@ task catch_up {
   }
 }
 
-// Whatever the walker does to her history makes this the tab whose history is kept.
+// Whatever changes the walker's history makes this the tab whose history is kept.
 fn keep() {
   if @is_ready { keeper.keep(@history.diary) }
 }
@@ -89,8 +89,10 @@ task keep_on_leaving {
 }
 
 pub fn set_speed(chosen: Speed) {
+  claim before keeper.keep(_) { last keeper.look returned found and found != :anothers }
+
   @speed = chosen
-  if chosen != :paused { keep() }
+  if chosen != :paused and keeper.look() != :anothers { keep() }
 }
 
 // Returns the history that was on the page.

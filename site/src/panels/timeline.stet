@@ -1,6 +1,7 @@
 // The slider that turns back the years, with its marks for the gales and the walker's changes.
 import icons { Icon }
 import ../hand
+import ../keeper
 import ../play
 import ../rules/weather
 import ../rules/world { ticks_per_season }
@@ -88,6 +89,17 @@ pub view CatchingUp() {
       <p class="hint">"Catching up to the {goal}. You can draw again then."</p>
     } else if play.history.is_behind() {
       <p class="hint">"Catching up…"</p>
+    }
+  </div>
+}
+
+// This isn't a toast, since it has to stay for as long as it's true.
+pub view OtherTab() {
+  <div class="other-tab" role="alert">
+    if keeper.is_anothers_kept {
+      <p>
+        "Another tab's history is the kept one. A reload opens it, and a change here replaces it."
+      </p>
     }
   </div>
 }
