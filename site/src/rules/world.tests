@@ -461,3 +461,35 @@ test "a snapshot gives back the very world, which then grows as it would have" {
   pass_seasons(edit restored, 1)
   expect are_same(restored, world)
 }
+
+// ## What sheds sand
+
+fn sand_near(world: World, from: Point, to: Point) -> Int {
+  var is_near = Set<grid.Cell>()
+  for k in 0..=40 {
+    for cell in grid.cells_around(from.mix(to, F64(k) / 40.0), 12) { is_near.add(cell) }
+  }
+
+  var liters = 0
+  for cell in is_near { liters += world.shore.ground.sand[cell] }
+  liters
+}
+
+test "a jetty that touches no shore makes no sand" {
+  set_time_limit(120s)
+  var world = World(:strand)
+  (from, to) = (vec2(120.0, 60.0), vec2(150.0, 40.0))
+  world.add_jetty(from, to)
+  pass_seasons(edit world, 20)
+  expect world.shore.supplied == 859_500_000 and sand_near(world, from, to) == 0
+}
+
+test "an island sheds sand, and grows a tail" {
+  set_time_limit(120s)
+  var world = World(:strand)
+  island = vec2(130.0, 50.0)
+  world.add_headland(island, island)
+  pass_seasons(edit world, 20)
+  expect world.shore.supplied == 871_200_000
+  expect grid.cells_around(island, 12).any(cell => world.season_at(grid.center(cell)) is not none)
+}
