@@ -493,3 +493,45 @@ test "an island sheds sand, and grows a tail" {
   expect world.shore.supplied == 871_200_000
   expect grid.cells_around(island, 12).any(cell => world.season_at(grid.center(cell)) is not none)
 }
+
+// The cells in which rock sheds sand, given time enough for every cell to have its turn.
+fn shedding_cells(take world: World) -> List<grid.Cell> {
+  for _ in 0..50_000 { world.supply_from_cliffs() }
+  var sheds = List.filled(cell_count, false)
+  for parcel in world.shore.parcels { sheds[grid.cell_under(parcel.spot.point())] = true }
+  cells_where(cell => sheds[cell])
+}
+
+fn cells_where(test: fn(grid.Cell) -> Bool) -> List<grid.Cell> {
+  var cells = List<grid.Cell>()
+  for cell in 0..cell_count {
+    if test(cell) { cells.push(cell) }
+  }
+
+  cells
+}
+
+fn check_shedding(coast: Coast, moves: [Move]) {
+  var world = World(coast), unwalled = World(coast)
+  for move in moves {
+    make_move(edit world, move)
+    if move is :headland(_, _) { make_move(edit unwalled, move) }
+  }
+
+  expected = cells_where(cell => {
+    not world.shore.ground.is_land(cell)
+      and world.waves.strength(cell) >= 0.8
+      and grid.neighbors(cell).any(near => unwalled.shore.ground.is_rock(near))
+  })
+
+  expect shedding_cells(world) == expected
+  expect shedding_cells(world.snapshot(none).world()) == expected
+}
+
+test "whatever is drawn, sand is shed in just the rough water by rock that no jetty made" (
+  coast: Coast,
+  moves: Moves,
+) {
+  set_time_limit(120s)
+  check_shedding(coast, moves)
+}
