@@ -890,7 +890,7 @@ test "Compare tints the land that a jetty gained and forwent, and dashes the oth
   tab.set_gpu_drawing(true)
   choose_stop(tab, spring(11))
   wait(300ms)
-  expect areas(tab) == ["Gained 15.6 ha", "Forgone 15.3 ha"]
+  expect areas(tab) == ["Gained 15.6 ha", "Forgone 15.4 ha"]
   (gained, account) = (colors(tab, 62, 77, 75.0), figures(tab))
   expect gained.all(Color.is_orange) and dark_bands(gained) >= 3
   expect color(tab, 158.0, 81.0).is_violet() and color(tab, 80.9, 75.0).is_gray()
@@ -921,7 +921,7 @@ test "Compare tints the land that a jetty gained and forwent, and dashes the oth
   choose_stop(tab, spring(11))
   tab.click("Compare")
   catch_up(tab)
-  expect figures(tab) == account and areas(tab) == ["Gained 15.6 ha", "Forgone 15.3 ha"]
+  expect figures(tab) == account and areas(tab) == ["Gained 15.6 ha", "Forgone 15.4 ha"]
 }
 
 // ## Reloading

@@ -151,7 +151,7 @@ test "a jetty gains land to its west, and forgoes about as much to its east" {
   history.set_comparing(true)
   expect compared_at(edit history, spring(4)) == ("0.0 ha", "0.0 ha")
   expect compared_at(edit history, spring(7)) == ("8.8 ha", "7.8 ha")
-  expect compared_at(edit history, spring(11)) == ("15.6 ha", "15.3 ha")
+  expect compared_at(edit history, spring(11)) == ("15.6 ha", "15.4 ha")
 
   other = history.other_world() else panic("Compare is off")
   var west = 0, east = 0

@@ -2,7 +2,7 @@
 import random
 import ./coasts { Coast }
 import ./grid { Point, cell_count }
-import ./ground { Stroke, has_kept, jetty_radius }
+import ./ground { Ground, PackedGround, Stroke, has_kept, jetty_radius }
 import ./lagoon { is_in_lagoon, lagoons_lie_still }
 import ./parcel { spares_still_water }
 import ./river { River }
@@ -26,7 +26,8 @@ pub type RiverRefusal = all_at_sea | too_many
 pub type BargeRefusal = off_map | on_land | too_deep | in_lagoon
 
 // `swell` is the bearing that the waves come from, before the weather has its say. `surveys` counts
-// the times that the waves have been worked out.
+// the times that the waves have been worked out. `cliffs` is the bare rock as it would be without
+// any jetty.
 pub type World {
   pub readonly shore: Shore,
   pub readonly waves: Waves,
@@ -35,6 +36,7 @@ pub type World {
   pub readonly jetties: List<Stroke> = [],
   pub readonly ticks: Size = 0,
   pub readonly surveys: Int = 0,
+  cliffs: Ground,
   rng: random.Rng,
 }
   // The waves are always those of the present swell, season and rock.
@@ -66,6 +68,9 @@ pub type World {
     @shore.parcels == old @shore.parcels and @shore.lost == old @shore.lost and @ticks == old @ticks
   }
   claim every pub method except [tick, tip_bank] { @shore.ground.sand == old @shore.ground.sand }
+  // A jetty neither makes a cliff nor takes one away, and all other rock is cliff.
+  claim every pub method except [add_headland] { @cliffs == old @cliffs }
+  claim if @jetties.is_empty() { @cliffs.rock == @shore.ground.rock }
 
 pub fn World.new(coast: Coast) -> World {
   claim result.shore.ridges.coasts == [result.shore.ground]
@@ -74,7 +79,8 @@ pub fn World.new(coast: Coast) -> World {
   waves = waves_on(shore, coast.swell, 0)
   river =
     River.along(coast.river(), shore.ground, waves.waters) else panic("a coast's river is at sea")
-  World { shore, waves, swell: coast.swell, rivers: [river], rng: random.new(1) }
+  cliffs = shore.ground
+  World { shore, waves, swell: coast.swell, rivers: [river], cliffs, rng: random.new(1) }
 }
 
 pub fn World.season(self) -> Int { @ticks / ticks_per_season }
@@ -117,7 +123,9 @@ pub fn World.turn_swell(edit self, bearing: F64) {
 }
 
 pub fn World.add_headland(edit self, from: Point, to: Point) {
-  @shore.raise_rock(Stroke { from, to, radius: headland_radius, roughness: 3.0 })
+  headland = Stroke { from, to, radius: headland_radius, roughness: 3.0 }
+  @shore.raise_rock(headland)
+  @cliffs.raise_rock(headland)
   @waves = waves_on(@shore, @swell, @ticks)
   @finish_survey()
 }
@@ -203,14 +211,14 @@ fn World.supply_from_rivers(edit self) {
   }
 }
 
-// Strong waves now and then break a little sand from bare rock, so even an island grows a tail.
+// Strong waves now and then break a little sand from a cliff, so even an island grows a tail.
 fn World.supply_from_cliffs(edit self) {
   claim @shore.is_resupplied(old @shore)
 
   for _ in 0..6 {
     cell = @rng.below(cell_count)
     if @shore.ground.is_land(cell) or @waves.strength(cell) < 0.8 { continue }
-    if grid.neighbors(cell).any(neighbor => @shore.ground.is_rock(neighbor)) {
+    if grid.neighbors(cell).any(neighbor => @cliffs.is_rock(neighbor)) {
       @shore.supply(grid.center(cell))
     }
   }
@@ -227,13 +235,14 @@ pub type Snapshot {
   jetties: List<Stroke>,
   pub readonly ticks: Size,
   surveys: Int,
+  cliffs: PackedGround,
   rng: random.Rng,
   pub readonly whole: ProofOnly<World>,
 }
   claim @ticks == @whole.ticks and @ticks % ticks_per_season == 0
   claim @shore.whole == @whole.shore and identical(@swell, @whole.swell)
   claim identical(@rivers, @whole.rivers) and identical(@jetties, @whole.jetties)
-  claim @surveys == @whole.surveys and @rng == @whole.rng
+  claim @surveys == @whole.surveys and @cliffs.whole == @whole.cliffs and @rng == @whole.rng
 
 // It shares whatever hasn't changed since the `earlier` one.
 pub fn World.snapshot(self, earlier: read Snapshot?) -> Snapshot {
@@ -247,6 +256,7 @@ pub fn World.snapshot(self, earlier: read Snapshot?) -> Snapshot {
     jetties: @jetties,
     ticks: @ticks,
     surveys: @surveys,
+    cliffs: @cliffs.pack(earlier?.cliffs),
     rng: @rng,
     whole: proof_only(self),
   }
@@ -265,6 +275,7 @@ pub fn Snapshot.world(self) -> World {
     jetties: @jetties,
     ticks: @ticks,
     surveys: @surveys,
+    cliffs: @cliffs.unpack(),
     rng: @rng,
   }
 }

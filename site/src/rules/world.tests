@@ -169,14 +169,7 @@ fn grown_around(water: [grid.Cell], before: World, world: World) -> List<(Int, I
 }
 
 fn closed_water(world: World) -> List<grid.Cell> {
-  var cells = List<grid.Cell>()
-  for cell in 0..cell_count {
-    if not world.waves.waters.is_open[cell] and not world.shore.ground.is_land(cell) {
-      cells.push(cell)
-    }
-  }
-
-  cells
+  cells_where(cell => not world.waves.waters.is_open[cell] and not world.shore.ground.is_land(cell))
 }
 
 fn sand_between(world: World, west: Int, east: Int) -> Int {
@@ -433,6 +426,7 @@ test "sand from a cliff doesn't settle on a jetty that has closed water behind i
 // A world holds values that only proofs can read, so `==` can't compare two.
 pub fn are_same(one: World, other: World) -> Bool {
   one.shore.ground == other.shore.ground
+    and one.cliffs == other.cliffs
     and one.shore.ridges.pieces == other.shore.ridges.pieces
     and one.shore.ridges.levels == other.shore.ridges.levels
     and one.shore.parcels == other.shore.parcels
@@ -534,4 +528,14 @@ test "whatever is drawn, sand is shed in just the rough water by rock that no je
 ) {
   set_time_limit(120s)
   check_shedding(coast, moves)
+}
+
+test "a headland sheds where a jetty crosses it, whichever came first" {
+  set_time_limit(120s)
+
+  // The headland runs from (100, 51) to (140, 51), and the jetty from (95, 51) to (140, 42).
+  headland = Move.headland(Touch { x: 54, y: 26 }, Touch { x: 110, y: 26 })
+  jetty = Move.jetty(Touch { x: 239, y: 26 }, Touch { x: 110, y: 69 })
+  moves: List<Move> = [headland, jetty]
+  check_shedding(:strand, if each(false, true) { moves.reversed() } else { moves })
 }
