@@ -1519,3 +1519,39 @@ test "the warning of another tab fits any window, and lies over no control or hi
     }
   }
 }
+
+// ## Long drags
+
+test "sixteen drags in a pause leave sixteen turns to grow again, and each is taken back" {
+  set_time_limit(16m)
+  tab = open_kept(spring(7))
+  for k in 0..15 {
+    point_at(tab, 130.0, 50.0)
+    tab.pointer_down()
+    for (x, y, bearing) in [(140.0, 50.0, "270"), (130.0, 60.0, "0"), (120.0, 50.0, "90")] {
+      point_at(tab, x, y)
+      expect swell_bearing(tab) == bearing
+    }
+
+    point_at(tab, 130.0 - F64(k), 30.0)
+    tab.pointer_up()
+  }
+
+  for k in 0..=32 {
+    tab.point_at("Bearing of the swell", 100.0, 24.0 + F64(k))
+    if k == 0 { tab.pointer_down() }
+  }
+
+  tab.pointer_up()
+  wait(1s)
+  expect changes(tab) == 16 and kept_diary(tab).script.size == 16
+
+  before = figures(tab)
+  for x in [110.0, 130.0] { tap_barge(tab, x, 40.0) }
+  for _ in 0..2 { tab.click("Take back") }
+  reload(tab)
+  expect swell_bearing(tab) == "270" and figures(tab) == before
+  for _ in 0..16 { tab.click("Take back") }
+  catch_up(tab)
+  expect swell_bearing(tab) == "281" and tab.is_disabled("Take back")
+}
