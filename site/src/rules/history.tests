@@ -373,3 +373,38 @@ test "changes that drop one another are taken back in turn, even after a reload"
   back: List<Move> = [:take_back, :take_back, :idle, :take_back, :play(100), :take_back]
   check_against_model(drag + inside_it + before_it + [each(Move.idle, Move.reload)] + back)
 }
+
+// ## Drags
+
+// How long she waits for the coast, in the time that a tick takes.
+fn wait_for(edit history: History) -> Int {
+  var effort = 0
+  while not history.is_at_goal() { effort += history.mine.step_toward(history.goal()) }
+  effort
+}
+
+type Bearings = List<u8> where 1 <= it.size <= 6
+
+test "after any history, a drag in a pause is followed at once, and costs later what one turn does" (
+  moves: Moves,
+  bearings: Bearings,
+) {
+  set_time_limit(240s)
+  var before = History(Diary(:strand)), model = Model {}
+  for move in moves {
+    make_move(edit before, edit model, move)
+    _ = wait_for(edit before)
+  }
+
+  before.end_change()
+  var dragged = copy before
+  for bearing in bearings {
+    dragged.act(:turn(F64(bearing)))
+    expect wait_for(edit dragged) == 0 and dragged.world().swell == F64(bearing)
+  }
+
+  change(edit before, :turn(dragged.world().swell))
+  var after_drag = reloaded(dragged), after_turn = reloaded(before)
+  expect wait_for(edit after_drag) == wait_for(edit after_turn)
+  expect are_same(after_drag.world(), dragged.world())
+}
