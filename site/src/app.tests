@@ -1555,3 +1555,18 @@ test "sixteen drags in a pause leave sixteen turns to grow again, and each is ta
   catch_up(tab)
   expect swell_bearing(tab) == "281" and tab.is_disabled("Take back")
 }
+
+test "in a pause, the picture's waves follow each move of a drag, and its last bearing is kept" {
+  set_time_limit(32m)
+  tab = open_map()
+  tab.click("Pause")
+  point_at(tab, 140.0, 40.0)
+  tab.pointer_down()
+  for (x, is_sheltered) in [(170.0, false), (110.0, true)] {
+    point_at(tab, x, 40.0)
+    skip(tab, 1s)
+    expect color(tab, 160.0, 92.0).is_still_water() == is_sheltered
+  }
+
+  expect kept_diary(tab).script.map(act => act.deed) is [:turn(bearing)] and bearing == 90.0
+}

@@ -13,7 +13,8 @@ const ticks_per_second = 30.0
 // The page opens on a spit that's already growing.
 const head_start_seasons = 24
 
-// A drag that was made in a pause is many acts in one tick. Its replay is spread over some frames.
+// A headland that was drawn in a pause is many acts in one tick. Its replay is spread over some
+// frames.
 const most_acts_per_frame = 4
 
 pub table Speed | label: Str | factor: F64 {
@@ -73,7 +74,7 @@ task keep_each_season {
 // A drag has too many acts to keep each one as it comes.
 task keep_after_drag {
   run while @is_ready
-  restart on @history.diary.script.size
+  restart on @history.diary.script.size, @history.diary.script.last()
 
   await sleep(300ms)
   keeper.keep_up(@history.diary)

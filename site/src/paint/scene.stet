@@ -27,7 +27,7 @@ pub type Scene {
   chart: Chart,
   channels: Channels,
   swell: Swell,
-  surveys_seen: Int,
+  survey_seen: (Int, F64),
   time: F32 = 0,
   now: F32 = 0,
   gloom: F32 = 0,
@@ -42,15 +42,18 @@ pub fn Scene.new(world: World) -> Scene {
     chart: Chart(),
     channels: Channels(world.rivers),
     swell: Swell(world.waves),
-    surveys_seen: world.surveys,
+    survey_seen: survey_of(world),
   }
 }
+
+// This changes whenever the waves do. A turn that replaces another adds no survey to the count.
+fn survey_of(world: World) -> (Int, F64) { (world.surveys, world.swell) }
 
 // Forgets the last world, for one that hasn't simply grown from it. The birds and the clouds fly
 // on.
 pub fn Scene.jump_to(edit self, world: World) {
   (@chart, @channels, @swell) = (Chart(), Channels(world.rivers), Swell(world.waves))
-  @surveys_seen = world.surveys
+  @survey_seen = survey_of(world)
   @gloom = if weather.has_gales(world.season()) { 1 } else { 0 }
 }
 
@@ -64,7 +67,7 @@ pub fn Scene.update(edit self, world: World, seconds: F32, past_season: Int?) {
   @is_looking_back = past_season is not none
   @terrain.update(world.shore.ground)
   @chart.update(world.shore.ridges, world.season())
-  if replace(edit @surveys_seen, world.surveys) != world.surveys {
+  if replace(edit @survey_seen, survey_of(world)) != survey_of(world) {
     @swell.change_to(world.waves)
     @channels = Channels(world.rivers)
   }

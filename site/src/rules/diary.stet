@@ -116,12 +116,27 @@ pub fn Diary.begin_change(edit self, from: Instant, take deed: Deed) {
   @end = from.ticks
 }
 
-// Adds an act to the latest change, at the latest instant.
+// How long ago the last act was made, if it's a turn of the swell.
+pub fn Diary.ticks_since_turn(self) -> Int? {
+  last = try @script.last()
+  if last.deed is :turn(_) { @end - last.ticks } else { none }
+}
+
+// The instant from which a deed would continue the latest change. A turn takes the place of one
+// that has had no time to move any sand, so a drag in a pause is only its last turn.
+pub fn Diary.continuing_from(self, deed: Deed) -> Instant {
+  is_replacing = deed is :turn(_) and @ticks_since_turn() == 0
+  Instant { ticks: @end, acts: if is_replacing { @script.size - 1 } else { @script.size } }
+}
+
+// Adds an act to the latest change, in the latest tick.
 pub fn Diary.continue_change(edit self, take deed: Deed) {
   require not @changes.is_empty()
-  claim identical(@script, old @script + [Act { ticks: @end, deed }]) and @end == old @end
+  spec kept = old @continuing_from(deed).acts
+  claim identical(@script, (old @script)[..kept] + [Act { ticks: @end, deed }]) and @end == old @end
   claim identical(@taken_back(), old @taken_back())
 
+  @script.truncate(@continuing_from(deed).acts)
   @script.push(Act { ticks: @end, deed })
 }
 

@@ -132,10 +132,18 @@ pub fn History.end_change(edit self) { @is_changing = false }
 pub fn History.act(edit self, deed: Deed) {
   require @is_at_goal()
   spec made = Act { ticks: old @goal().ticks, deed }
+
+  // All that came before it stays, but for a turn that this one replaces in the same change and
+  // tick.
+  spec replaces_turn = old @is_changing
+    and deed is :turn(_)
+    and (old @diary.script).last() is some(last)
+    and last.deed is :turn(_)
+    and last.ticks == made.ticks
+  spec kept = old @goal().acts - (if replaces_turn { 1 } else { 0 })
   claim if fails { identical(self, old self) }
   claim if succeeds {
-    identical(@diary.script, (old @diary.script)[..old @goal().acts] + [made])
-      and @diary.end == made.ticks
+    identical(@diary.script, (old @diary.script)[..kept] + [made]) and @diary.end == made.ticks
   }
 
   // Take back then gives the history that there was before the change's first act.
@@ -153,15 +161,18 @@ pub fn History.act(edit self, deed: Deed) {
     deed.apply(edit trial)
   }
 
-  now = @goal()
+  fork = if @is_changing { @diary.continuing_from(deed) } else { @goal() }
   if @is_changing {
     @diary.continue_change(deed)
   } else {
     (@other, @is_changing) = (@mine, true)
-    @diary.begin_change(now, deed)
+    @diary.begin_change(fork, deed)
   }
 
-  @mine.branch(now, @diary.script)
+  @mine.branch(fork, @diary.script)
+
+  // A turn may bend a river, so one that replaces it has to start from the world as it is now.
+  if deed is :turn(_) { @mine.set_bookmark() }
   @chosen = none
   @follow_goal()
 }

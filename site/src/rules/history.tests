@@ -261,7 +261,13 @@ fn Model.go_to(edit self, season: Int) {
 }
 
 fn Model.act(edit self, deed: Deed) {
-  if not replace(edit @is_changing, true) { @earlier.push(@tape) }
+  if not replace(edit @is_changing, true) {
+    @earlier.push(@tape)
+  } else if deed is :turn(_) and @tape.events[@tape.shown - 1] is some(:turn(_)) {
+    // While no time passes, a drag is one turn.
+    @tape.shown -= 1
+  }
+
   @tape.events.truncate(@tape.shown)
   @tape.events.push(deed)
   @tape.shown += 1
@@ -407,4 +413,22 @@ test "after any history, a drag in a pause is followed at once, and costs later 
   var after_drag = reloaded(dragged), after_turn = reloaded(before)
   expect wait_for(edit after_drag) == wait_for(edit after_turn)
   expect are_same(after_drag.world(), dragged.world())
+}
+
+// Between two surveys, sand may close a river's mouth. The next turn then decides where it cuts
+// out.
+test "a turn that's replaced leaves no bend in a river" {
+  var history = History(Diary(:strand))
+  loop {
+    history.step()
+    expect history.world().season() < 4
+    var east = copy history.world(), west = copy history.world()
+    east.turn_swell(270.0)
+    west.turn_swell(90.0)
+    if east.rivers == west.rivers { continue }
+
+    for bearing in [270.0, 90.0] { history.act(:turn(bearing)) }
+    expect are_same(history.world(), west)
+    return
+  }
 }

@@ -15,18 +15,20 @@ data Stop { snapshot: Snapshot, acts: Size }
 
 // `front` is as far as the coast has been grown. That's the one that's shown, unless there's a
 // `past`. Each season has a stop until there are `most_stops`, and then every second or fourth, and
-// so on.
+// so on. `bookmark` is where the next branch is likely to fork.
 pub type Replay {
   pub readonly coast: Coast,
   pub readonly script: List<Act>,
   stops: List<Frozen<Stop>>,
   front: Playhead,
   past: Playhead? = none,
+  bookmark: Playhead? = none,
   most_stops: Size,
 } where stops.size > 0 and most_stops > 0
   // However they were reached, these are all the worlds that the script grows.
   claim is_grown(@front.world, @coast, @script, @front.acts)
   claim if @past is some(past) { is_grown(past.world, @coast, @script, past.acts) }
+  claim if @bookmark is some(mark) { is_grown(mark.world, @coast, @script, mark.acts) }
   claim every stop in @stops { is_grown(stop.snapshot.whole, @coast, @script, stop.acts) }
   claim every method { @coast == old @coast }
   claim every method except [branch] { identical(@script, old @script) }
@@ -160,6 +162,9 @@ fn Replay.add_stop(edit self) {
   @stops.retain(stop => stop.snapshot.ticks % spacing == 0)
 }
 
+// If the next branch forks at the instant that's now shown, it will have nothing to grow again.
+pub fn Replay.set_bookmark(edit self) { @bookmark = @shown() }
+
 // Forgets all that came after `fork`, and goes on by a script that's the same up to there.
 pub fn Replay.branch(edit self, fork: Instant, take script: List<Act>) {
   proved require fork.acts <= min(script.size, @script.size)
@@ -167,6 +172,7 @@ pub fn Replay.branch(edit self, fork: Instant, take script: List<Act>) {
   claim identical(@script, script)
 
   @stops.retain(stop => stop.instant().is_by(fork))
+  if @bookmark.take() is some(mark) and mark.instant() == fork { @past = mark }
   if @past is some(past) and not past.instant().is_by(fork) { @past = none }
   if not @furthest().is_by(fork) {
     last = @stops[@stops.size - 1]
