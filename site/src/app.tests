@@ -914,9 +914,7 @@ test "Compare tints the land that a jetty gained and forwent, and dashes the oth
   tab.press_in("Timeline", "end")
   tab.set_gpu_drawing(false)
   latest = figures(tab)
-  tab.reload()
-  tab.set_gpu_drawing(false)
-  catch_up(tab)
+  reload_undrawn(tab)
   expect figures(tab) == latest and is_paused(tab)
   choose_stop(tab, spring(11))
   tab.click("Compare")
@@ -928,6 +926,12 @@ test "Compare tints the land that a jetty gained and forwent, and dashes the oth
 
 fn reload(tab: BrowserTab) {
   tab.reload()
+  catch_up(tab)
+}
+
+fn reload_undrawn(tab: BrowserTab) {
+  tab.reload()
+  tab.set_gpu_drawing(false)
   catch_up(tab)
 }
 
@@ -1074,9 +1078,7 @@ test "a barge tips an island at once, with surf on it, and in time it has pines"
   }
 
   tab.set_gpu_drawing(false)
-  tab.reload()
-  tab.set_gpu_drawing(false)
-  catch_up(tab)
+  reload_undrawn(tab)
   tab.press_in("Timeline", "end")
   expect figures(tab) == latest
   for _ in 0..2 { tab.click("Take back") }
@@ -1446,9 +1448,7 @@ test "Play and Fast in an old tab leave her newer barges kept, and the page warn
   expect kept_diary(second).changes.size == 3 and is_warned(second)
   hurry_to(second, spring(9))
   expect is_warned(second)
-  second.reload()
-  second.set_gpu_drawing(false)
-  catch_up(second)
+  reload_undrawn(second)
   expect has_her_barges(second) and not is_warned(second)
 }
 
@@ -1569,4 +1569,42 @@ test "in a pause, the picture's waves follow each move of a drag, and its last b
   }
 
   expect kept_diary(tab).script.map(act => act.deed) is [:turn(bearing)] and bearing == 90.0
+}
+
+// A turn takes about as long to grow again as 15 ticks of an untouched coast. So with one in every
+// ten ticks, a reload would take two and a half times as long.
+fn check_few_turns(diary: Diary) {
+  ticks = diary.end - diary.changes[0].from.ticks
+  expect diary.changes.size == 1 and diary.script.size <= ticks / 10 + 2
+}
+
+test "a drag during Play leaves few turns, and a stop within it has the coast that she saw" {
+  set_time_limit(32m)
+  tab = open_kept(2, has_gpu: true)
+  tab.set_frame_rate(60)
+  tab.click("Play")
+  point_at(tab, 130.0, 50.0)
+  tab.pointer_down()
+  var moves = 0
+  while not shows_date(tab, weather.date(3)) {
+    point_at(tab, 150.0, 30.0 + F64(moves % 20) * 2.0)
+    moves += 1
+    wait(16ms)
+  }
+
+  seen = (figures(tab), swell_bearing(tab))
+  wait(100ms)
+  point_at(tab, 130.0, 70.0)
+  tab.pointer_up()
+  expect swell_bearing(tab) == "0"
+  tab.click("Pause")
+  check_few_turns(kept_diary(tab))
+
+  latest = figures(tab)
+  for _ in 0..2 {
+    expect figures(tab) == latest and swell_bearing(tab) == "0"
+    choose_stop(tab, 3)
+    expect (figures(tab), swell_bearing(tab)) == seen
+    reload_undrawn(tab)
+  }
 }
