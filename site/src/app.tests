@@ -1608,3 +1608,57 @@ test "a drag during Play leaves few turns, and a stop within it has the coast th
     reload_undrawn(tab)
   }
 }
+
+type Steering = map_drag | compass_drag | map_keys | compass_key
+
+// Turns the swell to and fro for as many moves, one each frame, and lets go. Returns the bearing.
+fn steer(tab: BrowserTab, way: Steering, moves: Int) -> Int {
+  dial = "Bearing of the swell"
+  match way {
+    :map_drag => point_at(tab, 130.0, 50.0)
+    :compass_drag => tab.point_at(dial, 56.0, 10.0)
+    :map_keys => use_keys(tab, "Swell", "enter shift+left")
+    :compass_key => tab.focus(dial)
+  }
+
+  if way is :map_drag | :compass_drag { tab.pointer_down() }
+  if way == :compass_key { tab.key_down("left") }
+  for k in reverse 0..moves {
+    wait(50ms)
+    match way {
+      :map_drag => point_at(tab, 110.0, 50.0 + F64(k % 7) * 3.0)
+      :compass_drag => tab.point_at(dial, 10.0, 56.0 + F64(k % 7) * 5.0)
+      :map_keys => tab.press(if k >= moves / 2 { "up" } else { "down" })
+      :compass_key => tab.key_repeat("left")
+    }
+  }
+
+  match way {
+    :map_drag | :compass_drag => tab.pointer_up()
+    :map_keys => tab.press("enter")
+    :compass_key => tab.key_up("left")
+  }
+
+  if way == :compass_key { 281 - 5 * (moves + 1) } else { 90 }
+}
+
+test "however she steers, at any speed, few turns are kept, and the last is where she lets go" {
+  set_time_limit(32m)
+  tab = open_kept(0, has_gpu: true)
+  tab.set_frame_rate(20)
+  wait(300ms)
+  for speed in play.Speed.all {
+    for way in Steering.all {
+      tab.click(speed.label)
+      bearing = steer(tab, way, 14)
+      expect swell_bearing(tab) == "{bearing}"
+
+      tab.click("Pause")
+      wait(400ms)
+      diary = kept_diary(tab)
+      check_few_turns(diary)
+      expect diary.script.last()?.deed is some(:turn(last)) and last.round() == F64(bearing)
+      tab.click("Take back")
+    }
+  }
+}
