@@ -1662,3 +1662,51 @@ test "however she steers, at any speed, few turns are kept, and the last is wher
     }
   }
 }
+
+type Interruption = rest | pause | another_key | timeline | new_coast | leave | take_back
+
+test "a turn that the waves have yet to follow is neither lost nor made a change of its own" {
+  set_time_limit(32m)
+  tab = open_kept(0, has_gpu: true)
+  tab.set_frame_rate(20)
+  wait(300ms)
+  for interruption in Interruption.all {
+    tab.click("Play")
+    tab.focus("Bearing of the swell")
+    tab.key_down("right")
+    wait(100ms)
+    tab.key_repeat("right")
+    expect swell_bearing(tab) == "286"
+      and tab.attribute(css(".arrow"), "transform") == "rotate(291)"
+
+    match interruption {
+      :rest => wait(400ms)
+      :pause => tab.click("Pause")
+      :another_key => {
+        tab.press("left")
+        tab.click("Take back")
+      }
+      :timeline => for key in ["home", "end"] { tab.press_in("Timeline", key) }
+      :new_coast => {
+        start_coast(tab, "Long Strand")
+        tab.click("Undo")
+      }
+      :leave => {
+        tab.hide()
+        expect kept_diary(tab).script.last()?.deed == :turn(291.0)
+        tab.show()
+      }
+      :take_back => {}
+    }
+
+    if interruption != :take_back {
+      catch_up(tab)
+      expect swell_bearing(tab) == "291"
+    }
+
+    tab.click("Take back")
+    tab.key_up("right")
+    catch_up(tab)
+    expect swell_bearing(tab) == "281" and changes(tab) == 0
+  }
+}

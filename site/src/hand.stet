@@ -199,6 +199,7 @@ fn finish_line(end: Point) {
   last = @line.last() else return
   first = @line[0]
   match @tool {
+    :swell => play.follow_aim()
     :headland => play.add_headland(last, last)  // So a tap makes an island.
     :jetty => if (last - first).length() >= least_drag { play.add_jetty(first, last) }
     :river => play.add_river(@line)

@@ -17,6 +17,10 @@ const head_start_seasons = 24
 // frames.
 const most_acts_per_frame = 4
 
+// While time runs, the waves follow a drag only once in this many ticks, since a reload has to work
+// them out again for each turn.
+const ticks_per_turn = 12
+
 pub table Speed | label: Str | factor: F64 {
   paused        | "Pause"    | 0.0
   normal        | "Play"     | 1.0
@@ -35,6 +39,13 @@ pub var history = History(@kept else Diary(:bay))
 var ticks_due = 0.0
 
 pub live world = @history.world()
+
+// The bearing that she has turned the swell to, until the waves follow. It's never left to begin a
+// change by itself.
+var turn_due: F64? = none
+tested claim @turn_due is none or (@history.is_changing and @speed != :paused)
+
+pub live aim = @turn_due else @world.swell
 
 // Only a first visit's world has a head start, and it isn't drawn or kept until that's over.
 pub live is_ready = @kept is not none or @jumps > 0 or @world.season() >= head_start_seasons
@@ -85,6 +96,7 @@ task keep_on_leaving {
 
   loop {
     await Window.wait_for(["pagehide", "visibilitychange"])
+    follow_aim()
     keeper.keep_up(@history.diary)
   }
 }
@@ -92,18 +104,21 @@ task keep_on_leaving {
 pub fn set_speed(chosen: Speed) {
   claim before keeper.keep(_) { last keeper.look returned found and found != :anothers }
 
+  follow_aim()
   @speed = chosen
   if chosen != :paused and keeper.look() != :anothers { keep() }
 }
 
 // Returns the history that was on the page.
 pub fn switch_to(take next: History) -> History {
+  follow_aim()
   @jumps += 1
   keeper.keep(next.diary)
   replace(edit @history, next)
 }
 
 pub fn go_to(stop: Int) {
+  follow_aim()
   @history.go_to(stop)
   (@speed, @jumps) = (:paused, @jumps + 1)
 }
@@ -111,6 +126,7 @@ pub fn go_to(stop: Int) {
 pub live has_changes = not @history.diary.changes.is_empty()
 
 pub fn take_back() {
+  @turn_due = none
   @history.take_back()
   (@speed, @jumps) = (:paused, @jumps + 1)
   keep()
@@ -119,9 +135,32 @@ pub fn take_back() {
 pub fn set_comparing(is_on: Bool) { @history.set_comparing(is_on) }
 
 // Whatever is done from now until the next call is one change.
-pub fn begin_change() { @history.end_change() }
+pub fn begin_change() {
+  follow_aim()
+  @history.end_change()
+}
 
-pub fn turn_swell(bearing: F64) { act(:turn(bearing - (bearing / 360.0).floor() * 360.0)) }
+pub fn turn_swell(degrees: F64) {
+  bearing = degrees - (degrees / 360.0).floor() * 360.0
+  if @speed != :paused and is_too_soon_to_turn() {
+    @turn_due = bearing
+  } else {
+    @turn_due = none
+    act(:turn(bearing))
+  }
+}
+
+// A turn in the same tick as the last costs nothing, since it takes that one's place.
+fn is_too_soon_to_turn() -> Bool {
+  ticks = @history.diary.ticks_since_turn() else return false
+  @history.is_changing and 0 < ticks < ticks_per_turn
+}
+
+// Has the waves follow her at once, as when she lets go.
+pub fn follow_aim() {
+  bearing = @turn_due.take() else return
+  @history.act(:turn(bearing)) catch _ { panic("a turn is never refused") }
+}
 
 // Turns the swell so that it travels this way.
 pub fn send_swell(heading: Point) { turn_swell((-heading.x).atan2(heading.y).to_degrees()) }
@@ -173,6 +212,7 @@ pub fn pass_time(seconds: F64) {
   while @ticks_due >= 1.0 {
     if @history.is_act_due() { acts += 1 } else { @ticks_due -= 1.0 }
     @history.step()
+    if not is_too_soon_to_turn() { follow_aim() }
     if acts == most_acts_per_frame { @ticks_due %= 1.0 }
   }
 }

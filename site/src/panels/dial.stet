@@ -1,17 +1,22 @@
-// A compass whose arrow is the swell. The faint needle shows how this season's weather has turned
-// it.
+// A compass whose arrow is the swell, or where she's turning it to. The faint needle shows how this
+// season's weather has turned it.
 import vectors { vec2 }
 import ../play
 import ../rules/weather
 
 pub view Dial() {
   var is_held = false
-  live bearing = play.world.swell.round().to_int_clamped(0, 360) % 360
+  live bearing = whole_degrees(play.world.swell)
 
   fn aim(event: PointerEvent) {
     if @is_held {
       play.send_swell(vec2(event.x - event.width / 2.0, event.y - event.height / 2.0))
     }
+  }
+
+  fn let_go() {
+    @is_held = false
+    play.follow_aim()
   }
 
   // A key that's held down is one change, as a drag is. With Alt, Ctrl or Cmd it's the browser's,
@@ -21,7 +26,7 @@ pub view Dial() {
     if not event.repeat { play.begin_change() }
     if event.ctrl or event.alt or event.meta { return }
 
-    play.turn_swell(F64(@bearing + turn))
+    play.turn_swell(F64(whole_degrees(play.aim) + turn))
   }
 
   <div class="panel dial">
@@ -38,14 +43,12 @@ pub view Dial() {
         aim(event)
       }
       on.pointermove={aim(event)}
-      on.pointerup={@is_held = false}
-      on.pointercancel={@is_held = false}
+      on.pointerup={let_go()}
+      on.pointercancel={let_go()}
       on.keydown={press_key(event)}
+      on.keyup={play.follow_aim()}
     >
-      <Compass
-        swell={play.world.swell}
-        waves={weather.bearing(play.world.swell, play.world.season())}
-      />
+      <Compass swell={play.aim} waves={weather.bearing(play.world.swell, play.world.season())}/>
     </div>
     <p>"Swell from {compass_point(@bearing)}"</p>
   </div>
@@ -77,6 +80,8 @@ table turn_for(key: Str) -> Int? {
   "ArrowLeft" or "ArrowDown" => -5
   else                       => none
 }
+
+fn whole_degrees(bearing: F64) -> Int { bearing.round().to_int_clamped(0, 360) % 360 }
 
 fn compass_point(bearing: Int) -> Str {
   points = "N NNE NE ENE E ESE SE SSE S SSW SW WSW W WNW NW NNW".words().list()
