@@ -87,7 +87,8 @@ fn Playhead.step(edit self, coast: Coast, script: [Act]) -> Int {
     return 1
   }
 
-  // A deed that's refused changes nothing. Only a script that was written by hand has one.
+  // A deed that's refused changes nothing. A script only has one if it was written by hand, or by
+  // a version in which the coast grew differently.
   act.deed.apply(edit @world) catch _ {}
   @acts += 1
   survey_effort
