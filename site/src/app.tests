@@ -6,12 +6,19 @@ import ./rules/coasts { Coast }
 import ./rules/diary { Diary }
 import ./rules/grid { Point }
 import ./rules/weather
-import ./rules/world { World, pass_seasons, ticks_per_season }
+import ./rules/world { ticks_per_season }
+import ./tests/helpers/readings {
+  areas, changes, compass, count_in_sight, ends_in, figures, first_ridges, is_catching_up,
+  is_paused, kept_diary, news, notices, shows_date, sketched_lines, swell_bearing, view_box,
+  walker_stands_at,
+}
+import ./tests/helpers/steps {
+  across_bay, catch_up, choose_stop, click_at, drag, has_her_barges, hurry_to, keep_in_another_tab,
+  nudge_swell, point_at, press_in_notice, scale, spring, start_coast, tap_barge, tip_her_barges,
+  undo, use_keys, wall_off_bay,
+}
 
 with test_tabs
-
-// The window shows the whole map, at this many pixels to a cell. Places here are all in cells.
-const scale = 5.0
 
 // The page's first six years are over in this time, by its own clock.
 const head_start = 30ms
@@ -131,11 +138,6 @@ test "the spit has pines at its root, rows of grass further on and a bare tip, e
   }
 }
 
-// The four figures of the sand's account.
-fn figures(tab: BrowserTab) -> List<Int> {
-  tab.texts(css(".ledger dd")).filter_map(text => text.replace(",", "").replace(" m³", "").to_int())
-}
-
 // Lets time pass with nothing drawn, which is much quicker. A ridge is only painted once, so those
 // of the seasons that end meanwhile stay blank until `repaint`.
 fn skip(tab: BrowserTab, time: Duration) {
@@ -166,38 +168,23 @@ test "the sand's account adds up, and stands still while time is paused" {
 test "in time there are gales, and the spit grows across the bay and closes a lagoon" {
   set_time_limit(32m)
   tab = open_map()
-  expect tab.count(css(".news span")) == 0 and not color(tab, 101.0, 76.0).is_sand()
+  expect news(tab) == [] and not color(tab, 101.0, 76.0).is_sand()
   tab.click("Fast")
   skip(tab, 6s)
-  expect tab.texts(css(".news span")) == ["Gales swing the waves toward the north"]
+  expect news(tab) == ["Gales swing the waves toward the north"]
   skip(tab, 9s)
   repaint(tab)
-  expect tab.texts(css(".news span")) == ["1 lagoon"] and color(tab, 101.0, 76.0).is_sand()
+  expect news(tab) == ["1 lagoon"] and color(tab, 101.0, 76.0).is_sand()
 }
 
 test "a new coast starts bare, in its first spring" {
   set_time_limit(32m)
   tab = open_map()
   tab.click("Pause")
-  tab.click("New coast")
-  tab.click("The Skerries")
+  start_coast(tab, "The Skerries")
   wait(600ms)
   expect tab.texts(css(".date")) == ["Spring of year 1"] and figures(tab) == [0, 0, 0, 0]
   expect colors(tab, 46, 53, 46.0).all(Color.is_sea) and color(tab, 180.0, 42.0).is_green()
-}
-
-fn point_at(tab: BrowserTab, x: F64, y: F64) { tab.point_at(css("canvas"), x * scale, y * scale) }
-
-fn drag(tab: BrowserTab, line: [(F64, F64)]) {
-  tab.set_gpu_drawing(false)
-  for k, (x, y) in line {
-    point_at(tab, x, y)
-    if k == 0 { tab.pointer_down() }
-  }
-
-  tab.set_gpu_drawing(true)
-  tab.pointer_up()
-  wait(300ms)
 }
 
 test "a drag turns the swell, so that a cape's other side is sheltered, and so does the dial" {
@@ -206,15 +193,13 @@ test "a drag turns the swell, so that a cape's other side is sheltered, and so d
   tab.click("Pause")
   expect tab.is_visible("Swell from W") and color(tab, 160.0, 92.0).is_sea()
   drag(tab, [(140.0, 40.0), (110.0, 40.0)])
+  wait(300ms)
   skip(tab, 1s)
   expect tab.is_visible("Swell from E") and color(tab, 160.0, 92.0).is_still_water()
 
-  dial = "Bearing of the swell"
-  tab.point_at(dial, 90.0, 90.0)
-  tab.pointer_down()
-  tab.pointer_up()
-  tab.press_in(dial, "right")
-  expect tab.is_visible("Swell from NW") and tab.attribute(dial, "aria-valuenow") == "320"
+  click_at(tab, compass, 90.0, 90.0)
+  nudge_swell(tab)
+  expect tab.is_visible("Swell from NW") and swell_bearing(tab) == "320"
 }
 
 test "two fingers zoom in on the spit, and leave the swell alone" {
@@ -235,20 +220,24 @@ test "a headland, a jetty and a river each appear where they're drawn" {
   tab = open_map()
   tab.click("Headland")
   drag(tab, [(110.0, 40.0), (120.0, 40.0), (120.0, 55.0)])
+  wait(300ms)
   expect color(tab, 120.0, 50.0).is_land() and color(tab, 112.0, 40.0).is_land()
   expect not color(tab, 108.0, 55.0).is_land()
 
   tab.click("Jetty")
   expect tab.is_visible("Drag out from a beach to catch the drifting sand.")
   drag(tab, [(30.0, 85.0), (45.0, 70.0), (30.0, 70.0)])
+  wait(300ms)
   expect color(tab, 30.0, 80.5).is_gray() and color(tab, 31.0, 75.0).is_gray()
   expect color(tab, 40.0, 70.0).is_still_water()
 
   tab.click("River")
   expect color(tab, 183.0, 95.0).is_land()
   drag(tab, [(190.0, 95.0), (165.0, 95.0)])
+  wait(300ms)
   expect color(tab, 183.0, 95.0).is_sea()
   drag(tab, [(140.0, 60.0), (150.0, 60.0)])
+  wait(300ms)
   expect tab.is_visible("A river has to start on land.")
 }
 
@@ -259,7 +248,7 @@ test "the walker sees the coast as it was when her ridge was the beach" {
   point_at(tab, 56.0, 56.0)
   wait(300ms)
   expect tab.is_visible("This ridge was the beach in the spring of year 2.")
-  expect tab.attribute(css(".walker"), "transform") == "translate(56 56) scale(0.2)"
+  expect walker_stands_at(tab, 56, 56)
   expect color(tab, 72.0, 62.0).is_sea() and color(tab, 55.5, 55.5).is_sand()
   expect not colors(tab, 46, 53, 46.0).any(Color.is_pine)
 
@@ -295,14 +284,13 @@ test "the page loads first, and only then works out its head start" {
   tab = open_tab("/")
   expect figures(tab) == [0, 0, 0, 0]
   wait(1s)
-  expect tab.texts(css(".date"))[0].lower_ascii() == "spring of year 7"
+  expect shows_date(tab, "spring of year 7")
 }
 
 test "a new coast ends the head start" {
   set_time_limit(8m)
   tab = open_tab("/")
-  tab.click("New coast")
-  tab.click("Long Strand")
+  start_coast(tab, "Long Strand")
   wait(1s)
   expect figures(tab) == [0, 0, 0, 0]
 }
@@ -346,10 +334,6 @@ test "the controls fit any window from a small phone's up, with their longest hi
   }
 }
 
-fn walker_stands_at(tab: BrowserTab, x: Int, y: Int) -> Bool {
-  tab.attribute(css(".walker"), "transform") == "translate({x} {y}) scale(0.2)"
-}
-
 test "the pointer finds its place on the map before the first picture" {
   set_time_limit(8m)
   tab = open_controls(960, 600)
@@ -372,8 +356,8 @@ test "the map fills the window whenever that's resized, even if nothing is being
 test "a right click on the dial leaves the swell alone" {
   set_time_limit(8m)
   tab = open_controls(960, 600)
-  tab.point_at("Bearing of the swell", 56.0, 10.0)
-  tab.right_click("Bearing of the swell")
+  tab.point_at(compass, 56.0, 10.0)
+  tab.right_click(compass)
   expect tab.is_visible("Swell from W")
 }
 
@@ -381,7 +365,7 @@ test "only the main button changes the world, on the map or on the dial" {
   set_time_limit(8m)
   tab = open_controls(960, 600)
   tab.click("River")
-  for (target, x, y) in [(css("canvas"), 600.0, 100.0), ("Bearing of the swell", 100.0, 100.0)] {
+  for (target, x, y) in [(css("canvas"), 600.0, 100.0), (compass, 100.0, 100.0)] {
     before = tab.screen()
     tab.point_at(target, x, y)
     tab.right_click(target)
@@ -389,20 +373,6 @@ test "only the main button changes the world, on the map or on the dial" {
     tab.pointer_down()
     tab.pointer_up()
     expect tab.screen() != before
-  }
-}
-
-// Chooses a tool, tabs back to the map and presses keys there, where "up*3" is one of them three
-// times. They start in the middle of the map, at (96, 60).
-fn use_keys(tab: BrowserTab, tool: Str, keys: Str) {
-  tab.press_in(tool, "enter")
-  for _ in 0..7 {
-    if not tab.is_focused(css("canvas")) { tab.press("shift+tab") }
-  }
-
-  for word in keys.words() {
-    (key, times) = word.cut('*')
-    for _ in 0..(times?.to_int() else 1) { tab.press(key) }
   }
 }
 
@@ -418,8 +388,7 @@ test "the keyboard alone can walk a ridge" {
 test "the keyboard can do whatever a drag can, with each tool" {
   set_time_limit(8m)
   for tool in hand.Tool.all {
-    // This line crosses Hook Bay from cliff to cliff, and the river's stays at sea.
-    across_bay = "shift+left*7 shift+up enter shift+right*7 shift+down*6"
+    // The river's line stays at sea.
     (keys, outcome) = match tool {
       :swell => ("enter shift+left", "Swell from E")
       :headland | :jetty => (across_bay, "1 lagoon")
@@ -439,20 +408,15 @@ test "the keyboard can do whatever a drag can, with each tool" {
 test "the keyboard can give up a line, and zoom and pan the map" {
   set_time_limit(8m)
   tab = open_controls(960, 600)
-  use_keys(tab, "Jetty", "shift+left*7 shift+up enter shift+right*7 shift+down*6")
-  expect tab.count(css(".sketch line")) == 1
+  use_keys(tab, "Jetty", across_bay)
+  expect sketched_lines(tab) == 1
   tab.press("escape")
-  expect tab.count(css(".sketch line")) == 0 and not tab.is_visible("1 lagoon")
+  expect sketched_lines(tab) == 0 and not tab.is_visible("1 lagoon")
 
   // At four times the size, the keys go a quarter as far.
   use_keys(tab, "Walk", "+*12 shift+right*3")
   expect walker_stands_at(tab, 102, 60)
-  expect tab.attribute(css(".sketch"), "viewBox") == "78 45 48 30"
-}
-
-fn start_coast(tab: BrowserTab, title: Str) {
-  tab.click("New coast")
-  tab.click(title)
+  expect view_box(tab) == [78.0, 45.0, 48.0, 30.0]
 }
 
 test "in a narrow window, a click finds its button straight after the keys have been used" {
@@ -460,7 +424,7 @@ test "in a narrow window, a click finds its button straight after the keys have 
   tab = open_controls(390, 780)
   use_keys(tab, "Walk", "left")
   tab.click("Pause")
-  expect tab.attribute("Pause", "aria-pressed") == "true"
+  expect is_paused(tab)
 }
 
 fn button_heights(tab: BrowserTab) -> List<F64> {
@@ -499,7 +463,7 @@ test "each coast that's replaced can be had back as it was, even after another" 
   set_time_limit(8m)
   for coast in Coast.all {
     tab = open_controls(960, 600)
-    use_keys(tab, "Jetty", "shift+left*7 shift+up enter shift+right*7 shift+down*6 enter")
+    wall_off_bay(tab)
     use_keys(tab, "Swell", "enter shift+up enter")
     expect tab.is_visible("1 lagoon") and tab.is_visible("Swell from S")
 
@@ -507,31 +471,10 @@ test "each coast that's replaced can be had back as it was, even after another" 
     start_coast(tab, Coast.all[(Int(coast) + 1) % Coast.all.size].title)
     expect not tab.is_visible("1 lagoon") and not tab.is_visible("Swell from S")
 
-    // The oldest toast is the last.
-    tab.click(css(".toast:last-child button", text: "Undo"))
+    undo(tab, 0)
     expect tab.is_visible("1 lagoon") and tab.is_visible("Swell from S")
     tab.close()
   }
-}
-
-// The west, north, width and height of the part of the map that's in sight.
-fn view_box(tab: BrowserTab) -> List<F64> {
-  box = tab.attribute(css(".sketch"), "viewBox") else panic("there's no map")
-  box.words().list().filter_map(word => word.to_float())
-}
-
-fn count_in_sight(tab: BrowserTab, points: [Point]) -> Int {
-  [west, north, width, height] = view_box(tab) else panic("a view has four figures")
-  points.count(point => west <= point.x <= west + width and north <= point.y <= north + height)
-}
-
-// The middle of each cell that becomes a ridge in a coast's first seasons.
-fn first_ridges(coast: Coast, seasons: Int) -> List<Point> {
-  var grown = World(coast)
-  pass_seasons(edit grown, seasons)
-  List
-    .filled_by(grid.cell_count, cell => grid.center(cell))
-    .filter(point => grown.season_at(point) is not none)
 }
 
 test "on an upright phone, most of a new coast's ridges are in sight after two years" {
@@ -584,33 +527,10 @@ test "the page says so if there's no GPU" {
 
 // ## Turning back the years
 
-fn spring(year: Int) -> Int { (year - 1) * 4 }
-
-fn choose_stop(tab: BrowserTab, stop: Int) { tab.type("Timeline", "{stop}") }
-
-fn shows_date(tab: BrowserTab, date: Str) -> Bool {
-  tab.texts(css(".date"))[0].lower_ascii() == date
-}
-
-fn is_paused(tab: BrowserTab) -> Bool { tab.attribute("Pause", "aria-pressed") == "true" }
-
-// The timeline's last season is the one before its last stop.
-fn ends_in(tab: BrowserTab, season: Int) -> Bool {
-  tab.attribute("Timeline", "max") == "{season + 1}"
-}
-
-// Plays on Fast with nothing drawn, and pauses early in a season.
-fn hurry_to(tab: BrowserTab, season: Int) {
-  tab.set_gpu_drawing(false)
-  tab.click("Fast")
-  while not shows_date(tab, weather.date(season)) { wait(250ms) }
-  tab.click("Pause")
-}
-
 test "the timeline goes back to bare rock, and a replay goes on past the latest moment" {
   set_time_limit(32m)
   tab = open_map()
-  expect tab.count(css(".gale")) == 4 and tab.count(css(".change")) == 0
+  expect tab.count(css(".gale")) == 4 and changes(tab) == 0
   expect tab.is_disabled("Take back") and tab.is_disabled("Compare")
   for season in [10, 11, 22, 23] { expect tab.count(css(`.gale[x="` + "{season}" + `"]`)) == 1 }
 
@@ -657,18 +577,6 @@ fn open_undrawn(title: Str) -> BrowserTab {
   tab
 }
 
-// Each point takes a frame.
-fn drag_slowly(tab: BrowserTab, tool: Str, line: [(F64, F64)]) {
-  tab.click(tool)
-  for k, (x, y) in line {
-    point_at(tab, x, y)
-    if k == 0 { tab.pointer_down() }
-    wait(250ms)
-  }
-
-  tab.pointer_up()
-}
-
 fn figures_at_stops(tab: BrowserTab, seasons: Int) -> List<List<Int>> {
   tab.press_in("Timeline", "home")
   List.filled_by(seasons, _ => {
@@ -681,13 +589,18 @@ test "a replay brings each change when it first came, and alters nothing" {
   set_time_limit(32m)
   tab = open_undrawn("Long Strand")
   tab.click("Fast")
-  drag_slowly(tab, "Swell", [(90.0, 30.0), (99.0, 40.0), (92.0, 45.0), (80.0, 45.0), (99.0, 45.0)])
-  drag_slowly(tab, "Headland", [(60.0, 70.0), (64.0, 72.0), (66.0, 78.0)])
-  drag_slowly(tab, "River", [(50.0, 92.0), (50.0, 70.0)])
+  drag(
+    tab,
+    [(90.0, 30.0), (99.0, 40.0), (92.0, 45.0), (80.0, 45.0), (99.0, 45.0)],
+    tool: "Swell",
+    rest: 250ms,
+  )
+  drag(tab, [(60.0, 70.0), (64.0, 72.0), (66.0, 78.0)], tool: "Headland", rest: 250ms)
+  drag(tab, [(50.0, 92.0), (50.0, 70.0)], tool: "River", rest: 250ms)
   hurry_to(tab, 6)
   (as_left, swell) = (figures(tab), tab.texts(css(".dial p")))
   first_time = figures_at_stops(tab, 6)
-  expect tab.count(css(".change")) == 3
+  expect changes(tab) == 3
 
   tab.press("home")
   tab.click("Play")
@@ -703,7 +616,7 @@ test "a replay brings each change when it first came, and alters nothing" {
   tab.press_in("Timeline", "left")
   expect figures(tab) == first_time[3]
 
-  expect figures_at_stops(tab, 6) == first_time and tab.count(css(".change")) == 3
+  expect figures_at_stops(tab, 6) == first_time and changes(tab) == 3
   tab.press("end")
   expect figures(tab) == as_left
 }
@@ -714,37 +627,17 @@ test "a click on the timeline chooses a stop, and keeps the zoom and the tool" {
   wait(head_start)
   use_keys(tab, "Jetty", "+*12")
   zoomed = view_box(tab)
-  tab.point_at("Timeline", 8.0 + (tab.bounding_box("Timeline").width - 16.0) * 12.0 / 25.0, 16.0)
-  tab.pointer_down()
-  tab.pointer_up()
+  click_at(tab, "Timeline", 8.0 + (tab.bounding_box("Timeline").width - 16.0) * 12.0 / 25.0, 16.0)
   expect shows_date(tab, "spring of year 4") and is_paused(tab)
   expect view_box(tab) == zoomed and tab.attribute("Jetty", "aria-pressed") == "true"
 
   tab.press("left")
-  expect tab.texts(css(".news span")) == ["Gales swing the waves toward the north"]
+  expect news(tab) == ["Gales swing the waves toward the north"]
 
   // The latest moment is the first instant of its season, and each has a stop.
   tab.press("end")
   for _ in 0..2 { tab.press("left") }
   expect shows_date(tab, "winter of year 6")
-}
-
-fn draw_line(tab: BrowserTab, tool: Str, line: [(F64, F64)]) {
-  tab.click(tool)
-  for k, (x, y) in line {
-    point_at(tab, x, y)
-    if k == 0 { tab.pointer_down() }
-  }
-
-  tab.pointer_up()
-}
-
-fn swell_bearing(tab: BrowserTab) -> Text? {
-  tab.attribute("Bearing of the swell", "aria-valuenow")
-}
-
-fn catch_up(tab: BrowserTab) {
-  expect becomes_true(2s, () => tab.count(css(".catching-up p")) == 0)
 }
 
 test "a change in the past drops the later years and says so, and Take back restores them" {
@@ -754,12 +647,12 @@ test "a change in the past drops the later years and says so, and Take back rest
   as_left = figures(tab)
   choose_stop(tab, spring(3))
   then = figures(tab)
-  draw_line(tab, "River", [(120.0, 40.0), (130.0, 40.0)])
+  drag(tab, [(120.0, 40.0), (130.0, 40.0)], tool: "River")
   use_keys(tab, "Jetty", "enter shift+up escape")
   expect ends_in(tab, spring(7)) and tab.is_disabled("Take back")
-  expect tab.count(css(".toast")) == 1
+  expect notices(tab).size == 1
 
-  use_keys(tab, "Jetty", "shift+left*7 shift+up enter shift+right*7 shift+down*6 enter")
+  wall_off_bay(tab)
   expect ends_in(tab, spring(3)) and tab.is_visible("1 lagoon")
   expect tab.is_visible(
     "Everything after this moment in the spring of year 3 is dropped. Take back restores it."
@@ -781,16 +674,15 @@ test "a change in the past drops the later years and says so, and Take back rest
 test "each use of a tool or the compass is one change to take back" {
   set_time_limit(8m)
   tab = open_controls(960, 600)
-  dial = "Bearing of the swell"
-  draw_line(tab, "Headland", [(130.0, 40.0)])
-  draw_line(tab, "Swell", [(140.0, 40.0), (140.0, 50.0), (150.0, 30.0), (110.0, 40.0)])
-  for _ in 0..2 { tab.press_in(dial, "right") }
-  tab.point_at(dial, 90.0, 90.0)
+  drag(tab, [(130.0, 40.0)], tool: "Headland")
+  drag(tab, [(140.0, 40.0), (140.0, 50.0), (150.0, 30.0), (110.0, 40.0)], tool: "Swell")
+  for _ in 0..2 { nudge_swell(tab) }
+  tab.point_at(compass, 90.0, 90.0)
   tab.pointer_down()
-  tab.point_at(dial, 56.0, 100.0)
+  tab.point_at(compass, 56.0, 100.0)
   tab.pointer_up()
   use_keys(tab, "Swell", "enter shift+up shift+right enter")
-  expect tab.count(css(".change")) == 6 and tab.count(css(".toast")) == 0
+  expect changes(tab) == 6 and notices(tab) == []
 
   for (key, bearing) in [("ctrl+z", "0"), ("meta+z", "100"), ("ctrl+z", "95"), ("ctrl+z", "90")] {
     tab.press(key)
@@ -800,9 +692,9 @@ test "each use of a tool or the compass is one change to take back" {
 
   tab.click("Take back")
   catch_up(tab)
-  expect swell_bearing(tab) == "281" and tab.count(css(".change")) == 1
+  expect swell_bearing(tab) == "281" and changes(tab) == 1
   tab.click("Take back")
-  expect tab.is_disabled("Take back") and tab.count(css(".change")) == 0
+  expect tab.is_disabled("Take back") and changes(tab) == 0
 }
 
 test "a drag that's taken back partway leaves nothing behind" {
@@ -811,7 +703,7 @@ test "a drag that's taken back partway leaves nothing behind" {
   use_keys(tab, "Headland", "enter shift+up")
   expect tab.is_enabled("Take back")
   tab.press("ctrl+z")
-  expect tab.count(css(".sketch line")) == 0
+  expect sketched_lines(tab) == 0
   tab.press("shift+up")
   expect tab.is_disabled("Take back")
 }
@@ -822,28 +714,26 @@ test "years that were dropped long ago grow again, and the page says so meanwhil
   wait(head_start)
   as_left = figures(tab)
   choose_stop(tab, spring(5))
-  for _ in 0..2 { tab.press_in("Bearing of the swell", "right") }
+  for _ in 0..2 { nudge_swell(tab) }
   for _ in 0..2 { tab.click("Take back") }
   expect shows_date(tab, "spring of year 5") and tab.is_visible("Catching up…")
 
   tab.press_in("Timeline", "end")
   expect tab.is_visible("Catching up to the spring of year 7. You can draw again then.")
-  tab.press_in("Bearing of the swell", "right")
+  nudge_swell(tab)
   expect tab.is_disabled("Take back")
   catch_up(tab)
   expect figures(tab) == as_left
 }
-
-fn areas(tab: BrowserTab) -> List<Text> { tab.texts(css(".key dl > div")) }
 
 test "Compare names the latest change, and goes off when there's none left" {
   set_time_limit(8m)
   tab = open_controls(960, 600)
   wait(head_start)
   expect tab.is_disabled("Compare")
-  draw_line(tab, "Headland", [(130.0, 40.0)])
+  drag(tab, [(130.0, 40.0)], tool: "Headland")
   choose_stop(tab, 6)
-  tab.press_in("Bearing of the swell", "right")
+  nudge_swell(tab)
   expect areas(tab) == []
   tab.click("Compare")
   expect tab.is_visible("Your swell, autumn of year 2")
@@ -876,12 +766,12 @@ test "Compare tints the land that a jetty gained and forwent, and dashes the oth
   tab = open_undrawn("Long Strand")
   hurry_to(tab, spring(5))
   choose_stop(tab, spring(5))
-  draw_line(tab, "Jetty", [(80.0, 88.0), (80.0, 68.0)])
+  drag(tab, [(80.0, 88.0), (80.0, 68.0)], tool: "Jetty")
 
   // It keeps up with Fast.
   tab.click("Compare")
   hurry_to(tab, spring(11))
-  expect tab.count(css(".catching-up p")) == 0 and tab.is_visible("Your jetty, spring of year 5")
+  expect not is_catching_up(tab) and tab.is_visible("Your jetty, spring of year 5")
   choose_stop(tab, spring(4))
   expect areas(tab) == ["Gained 0.0 ha", "Forgone 0.0 ha"]
   choose_stop(tab, spring(7))
@@ -941,7 +831,7 @@ test "a reload brings back the coast, paused, with its changes and the years tha
   wait(head_start)
   as_left = figures(tab)
   choose_stop(tab, spring(2))
-  draw_line(tab, "Swell", [(140.0, 40.0), (140.0, 50.0), (110.0, 40.0)])
+  drag(tab, [(140.0, 40.0), (140.0, 50.0), (110.0, 40.0)], tool: "Swell")
   then = figures(tab)
   tab.click("Play")
 
@@ -949,7 +839,7 @@ test "a reload brings back the coast, paused, with its changes and the years tha
   expect tab.is_visible("Catching up to the spring of year 2. You can draw again then.")
   catch_up(tab)
   expect figures(tab) == then and is_paused(tab) and swell_bearing(tab) == "90"
-  expect ends_in(tab, spring(2)) and tab.count(css(".change")) == 1
+  expect ends_in(tab, spring(2)) and changes(tab) == 1
 
   tab.click("Take back")
   tab.press_in("Timeline", "end")
@@ -962,11 +852,11 @@ test "a new coast has a fresh history, and Undo brings back the earlier one for 
   tab = open_controls(390, 780)
   start_coast(tab, "Long Strand")
   corner = view_box(tab)
-  tab.press_in("Bearing of the swell", "right")
+  nudge_swell(tab)
   start_coast(tab, "The Skerries")
-  expect ends_in(tab, 0) and tab.is_disabled("Take back") and tab.count(css(".change")) == 0
+  expect ends_in(tab, 0) and tab.is_disabled("Take back") and changes(tab) == 0
 
-  tab.click(css(".toast:first-child button", text: "Undo"))
+  undo(tab, 1)
   reload(tab)
   expect swell_bearing(tab) == "320" and tab.is_enabled("Take back") and view_box(tab) == corner
 }
@@ -998,7 +888,7 @@ test "if the browser won't keep the history, the page says so once and plays on"
   warning = "This browser won't keep your coast's history, so a reload will lose it."
   expect not tab.is_visible(warning)
   tab.set_storage_full(true)
-  for _ in 0..3 { tab.press_in("Bearing of the swell", "right") }
+  for _ in 0..3 { nudge_swell(tab) }
   expect tab.count(css(".toast", showing: warning)) == 1 and swell_bearing(tab) == "330"
 
   wait(11s)
@@ -1006,23 +896,19 @@ test "if the browser won't keep the history, the page says so once and plays on"
   expect not tab.is_visible(warning) and swell_bearing(tab) == "325"
 }
 
-fn kept_diary(tab: BrowserTab) -> Diary {
-  Diary.read(tab.stored(:local, storage_key) else "") else panic("no diary was kept")
-}
-
 test "while two tabs play, the history that's kept is that of the one last changed" {
   set_time_limit(32m)
   first = open_undrawn("Long Strand")
   second = open_undrawn("The Skerries")
   for tab in [first, second] { tab.click("Play") }
-  first.press_in("Bearing of the swell", "right")
+  nudge_swell(first)
   wait(3500ms)
   expect shows_date(first, "summer of year 1") and shows_date(second, "summer of year 1")
   expect kept_diary(first) is Diary { coast: :strand, end: 90..=180, changes: [_], .. }
 
   second.click("Fast")
   expect kept_diary(second).coast == :strand and is_warned(second) and not is_warned(first)
-  second.press_in("Bearing of the swell", "right")
+  nudge_swell(second)
   expect is_warned(first) and not is_warned(second)
   first.close()
   wait(1s)
@@ -1030,10 +916,6 @@ test "while two tabs play, the history that's kept is that of the one last chang
 }
 
 // ## The barge
-
-fn tap_barge(tab: BrowserTab, x: F64, y: F64) { draw_line(tab, "Barge", [(x, y)]) }
-
-fn changes(tab: BrowserTab) -> Int { tab.count(css(".change")) }
 
 // Hook Bay at the first instant of year 7, with nothing more drawn.
 fn open_year_seven() -> BrowserTab {
@@ -1060,7 +942,7 @@ test "a barge tips an island at once, with surf on it, and in time it has pines"
   expect colors(tab, 128, 132, 40.0).all(Color.is_sand)
 
   tab.set_gpu_drawing(false)
-  draw_line(tab, "Barge", [(140.0, 60.0), (136.0, 40.0)])
+  drag(tab, [(140.0, 60.0), (136.0, 40.0)], tool: "Barge")
   hurry_to(tab, spring(12))
   latest = figures(tab)
   tab.click("Walk")
@@ -1106,7 +988,7 @@ test "a barge is one change, and one that's refused is none, and the page says w
   }
 
   // The drag's last move is less than a cell, and still counts.
-  draw_line(tab, "Barge", [(140.0, 60.0), (136.8, 40.0), (136.0, 40.0)])
+  drag(tab, [(140.0, 60.0), (136.8, 40.0), (136.0, 40.0)], tool: "Barge")
   expect figures(tab)[0] - with_island[0] == 42_126 and changes(tab) == 2
   expect figures(tab)[2..] == with_island[2..]
 }
@@ -1114,7 +996,7 @@ test "a barge is one change, and one that's refused is none, and the page says w
 test "a barge is refused in a lagoon, and at the end of a drag that leaves the map" {
   set_time_limit(8m)
   tab = open_controls(960, 600)
-  use_keys(tab, "Jetty", "shift+left*7 shift+up enter shift+right*7 shift+down*6 enter")
+  wall_off_bay(tab)
   tap_barge(tab, 60.0, 85.0)
   expect tab.is_visible("A barge can't get into water that's closed off from the sea.")
 
@@ -1152,13 +1034,12 @@ test "by keyboard, Enter twice tips one bank, and Enter and then Escape tips non
 test "a barge is a change of its own, even while another finger turns the compass" {
   set_time_limit(8m)
   tab = open_controls(960, 600)
-  dial = "Bearing of the swell"
   start_coast(tab, "Hook Bay")
   tab.click("Barge")
   tab.finger_down(css("canvas"), 650.0, 200.0)
-  tab.finger_down(dial, 90.0, 90.0, finger: 2)
+  tab.finger_down(compass, 90.0, 90.0, finger: 2)
   tab.finger_up()
-  tab.finger_move(dial, 56.0, 100.0, finger: 2)
+  tab.finger_move(compass, 56.0, 100.0, finger: 2)
   tab.finger_up(finger: 2)
   expect kept_diary(tab).first_acts().map(act => act.deed) is [:turn(_), :barge(_), :turn(_)]
 }
@@ -1217,7 +1098,7 @@ test "on a phone, the timeline and Compare's key hide none of a coast's first ri
     for (width, height) in [(390, 780), (844, 390)] {
       tab.resize(width, height)
       start_coast(tab, coast.title)
-      tab.press_in("Bearing of the swell", "right")
+      nudge_swell(tab)
       tab.press_in("Compare", "space")
       expect tab.is_visible("Gained")
       expect count_uncovered(tab, ridges, ".timeline, .key") == count_in_sight(tab, ridges)
@@ -1253,10 +1134,10 @@ test "the column of tools fits the shortest window that has it, even under the n
   tab = open_controls(960, 600, has_touch: each(false, true))
   wait(head_start)
   choose_stop(tab, 22)
-  use_keys(tab, "Jetty", "shift+left*7 shift+up enter shift+right*7 shift+down*6 enter")
+  wall_off_bay(tab)
   use_keys(tab, "Swell", "enter shift+up enter")
   tab.click("Compare")
-  expect tab.count(css(".news span")) == 3
+  expect news(tab).size == 3
   for width in [861, 1000, 1366] {
     for height in 501..=641 by 10 { check_fit(tab, width, height) }
   }
@@ -1288,13 +1169,13 @@ test "the compass leaves Left with Alt, Ctrl or Cmd alone, and turns by Left or 
   tab = open_kept(spring(21))
   choose_stop(tab, spring(7))
   for key in ["alt+left", "ctrl+left", "meta+left"] {
-    tab.press_in("Bearing of the swell", key)
+    tab.press_in(compass, key)
     expect swell_bearing(tab) == "281" and changes(tab) == 0
-    expect tab.count(css(".toast")) == 0 and ends_in(tab, spring(21))
+    expect notices(tab) == [] and ends_in(tab, spring(21))
   }
 
   for key in ["left", "shift+left"] {
-    tab.press_in("Bearing of the swell", key)
+    tab.press_in(compass, key)
     expect swell_bearing(tab) == "276" and ends_in(tab, spring(7))
     tab.click("Take back")
   }
@@ -1305,7 +1186,7 @@ test "wherever the focus is, an arrow with Alt, Ctrl or Cmd changes nothing in t
   tab = open_kept(2)
 
   // With a change to take back, every control is enabled.
-  tab.press_in("Bearing of the swell", "right")
+  nudge_swell(tab)
   tab.click("Headland")
   before = kept_diary(tab)
   controls = tab.count(css("main :is(canvas, [role=slider], .buttons > button, input)"))
@@ -1330,7 +1211,7 @@ test "wherever the focus is, an arrow with Alt, Ctrl or Cmd changes nothing in t
 test "an arrow that's still held once Alt is let go is a change of its own" {
   set_time_limit(8m)
   tab = open_kept(0)
-  tab.press_in("Bearing of the swell", "right")
+  nudge_swell(tab)
   for key in ["alt", "right"] { tab.key_down(key) }
   tab.key_up("alt")
   tab.key_repeat("right")
@@ -1339,26 +1220,14 @@ test "an arrow that's still held once Alt is let go is a change of its own" {
 
 // ## Undoing new coasts
 
-fn tip_her_barges(tab: BrowserTab) {
-  choose_stop(tab, spring(7))
-  for x in [110.0, 130.0, 150.0] { tap_barge(tab, x, 40.0) }
-}
-
-fn has_her_barges(tab: BrowserTab) -> Bool { figures(tab)[0] == 1_175_063 and changes(tab) == 3 }
-
 // The new coasts that still have a notice, from the oldest.
 fn undoable(tab: BrowserTab) -> List<Text> {
-  tab.texts(css(".toast"))
+  notices(tab)
     .filter_map(text => {
       (title, rest) = text.cut_text(" has replaced your coast.")
       if rest is none { none } else { Text(title) }
     })
     .reversed()
-}
-
-// The notices are counted from the oldest, which is 0.
-fn undo(tab: BrowserTab, notice: Int) {
-  tab.click(css(".toast:nth-last-child({notice + 1}) button", text: "Undo"))
 }
 
 test "after two new coasts, she gets her barges back by the first Undo, or by both in turn" {
@@ -1404,7 +1273,7 @@ test "in any order, each Undo gives what its notice replaced, and only earlier n
         offers.push(Offer { title: coast.title, earlier: kept_diary(tab) })
         start_coast(tab, coast.title)
       }
-      :turn => tab.press_in("Bearing of the swell", "right")
+      :turn => nudge_swell(tab)
       :undo(notice) => if notice < offers.size {
         undo(tab, notice)
         expect kept_diary(tab) == offers[notice].earlier
@@ -1412,7 +1281,7 @@ test "in any order, each Undo gives what its notice replaced, and only earlier n
         offers.truncate(notice)
       }
       :dismiss(notice) => if notice < offers.size {
-        tab.click(css(".toast:nth-last-child({notice + 1}) button", text: "×"))
+        press_in_notice(tab, notice, "×")
         offers.remove(notice)
       }
     }
@@ -1468,9 +1337,9 @@ test "a barge in an old tab ends its warning, and a reload gives that tab's hist
 test "Take back, New coast and Undo each replace another tab's history, and a refusal doesn't" {
   set_time_limit(8m)
   tab = open_kept(0)
-  tab.press_in("Bearing of the swell", "right")
+  nudge_swell(tab)
   for steps in ["New coast,Long Strand", "Undo", "Take back"] {
-    tab.store(:local, storage_key, json.encode(Diary(:skerries)))
+    keep_in_another_tab(tab)
     use_keys(tab, "River", "enter enter")
     expect is_warned(tab) and kept_diary(tab).coast == :skerries
     for control in steps.split(',') { tab.click(control) }
@@ -1478,9 +1347,9 @@ test "Take back, New coast and Undo each replace another tab's history, and a re
   }
 
   // One that the browser won't keep replaces nothing.
-  tab.store(:local, storage_key, json.encode(Diary(:skerries)))
+  keep_in_another_tab(tab)
   tab.set_storage_full(true)
-  tab.press_in("Bearing of the swell", "right")
+  nudge_swell(tab)
   expect is_warned(tab)
 }
 
@@ -1488,7 +1357,7 @@ test "a tab that slept through another's change warns her as she comes back, whi
   set_time_limit(8m)
   tab = open_kept(0)
   tab.hide()
-  tab.store(:local, storage_key, json.encode(Diary(:skerries)), is_heard: false)
+  keep_in_another_tab(tab, is_heard: false)
   tab.show()
   expect is_warned(tab)
 
@@ -1506,7 +1375,7 @@ test "the warning of another tab fits any window, and lies over no control or hi
   compare_an_island(tab)
   choose_stop(tab, 22)
   use_keys(tab, "Headland", "left")
-  tab.store(:local, storage_key, json.encode(Diary(:skerries)))
+  keep_in_another_tab(tab)
   for width in 320..=1000 by 40 {
     for height in [if width < 560 { 480 } else { 320 }, 501, 740] {
       tab.resize(width, height)
@@ -1538,7 +1407,7 @@ test "sixteen drags in a pause leave sixteen turns to grow again, and each is ta
   }
 
   for k in 0..=32 {
-    tab.point_at("Bearing of the swell", 100.0, 24.0 + F64(k))
+    tab.point_at(compass, 100.0, 24.0 + F64(k))
     if k == 0 { tab.pointer_down() }
   }
 
@@ -1613,12 +1482,11 @@ type Steering = map_drag | compass_drag | map_keys | compass_key
 
 // Turns the swell to and fro for as many moves, one each frame, and lets go. Returns the bearing.
 fn steer(tab: BrowserTab, way: Steering, moves: Int) -> Int {
-  dial = "Bearing of the swell"
   match way {
     :map_drag => point_at(tab, 130.0, 50.0)
-    :compass_drag => tab.point_at(dial, 56.0, 10.0)
+    :compass_drag => tab.point_at(compass, 56.0, 10.0)
     :map_keys => use_keys(tab, "Swell", "enter shift+left")
-    :compass_key => tab.focus(dial)
+    :compass_key => tab.focus(compass)
   }
 
   if way is :map_drag | :compass_drag { tab.pointer_down() }
@@ -1627,7 +1495,7 @@ fn steer(tab: BrowserTab, way: Steering, moves: Int) -> Int {
     wait(50ms)
     match way {
       :map_drag => point_at(tab, 110.0, 50.0 + F64(k % 7) * 3.0)
-      :compass_drag => tab.point_at(dial, 10.0, 56.0 + F64(k % 7) * 5.0)
+      :compass_drag => tab.point_at(compass, 10.0, 56.0 + F64(k % 7) * 5.0)
       :map_keys => tab.press(if k >= moves / 2 { "up" } else { "down" })
       :compass_key => tab.key_repeat("left")
     }
@@ -1672,7 +1540,7 @@ test "a turn that the waves have yet to follow is neither lost nor made a change
   wait(300ms)
   for interruption in Interruption.all {
     tab.click("Play")
-    tab.focus("Bearing of the swell")
+    tab.focus(compass)
     tab.key_down("right")
     wait(100ms)
     tab.key_repeat("right")
