@@ -7,6 +7,8 @@ import ./rules/diary { Diary }
 import ./rules/grid { Point }
 import ./rules/weather
 import ./rules/world { ticks_per_season }
+import ./tests/helpers/opening { head_start, open_page, reload }
+import ./tests/helpers/pixels { Color, color, colors, repaint, skip }
 import ./tests/helpers/readings {
   areas, changes, compass, count_in_sight, ends_in, figures, first_ridges, is_catching_up,
   is_paused, kept_diary, news, notices, shows_date, sketched_lines, swell_bearing, view_box,
@@ -20,136 +22,9 @@ import ./tests/helpers/steps {
 
 with test_tabs
 
-// The page's first six years are over in this time, by its own clock.
-const head_start = 30ms
-
-data Color { r: Int, g: Int, b: Int }
-
-fn open_map() -> BrowserTab {
-  tab = open_blank_tab()
-  tab.add_gpu()
-  tab.resize(960, 600)
-  tab.set_frame_rate(4)
-  tab.visit("/")
-  wait(head_start)
-  wait(600ms)
-  tab
-}
-
-fn color(tab: BrowserTab, x: F64, y: F64) -> Color {
-  pixel = tab.color_at(css("canvas"), x * scale, y * scale)
-  Color { r: pixel.r, g: pixel.g, b: pixel.b }
-}
-
-fn Color.is_sea(self) -> Bool { @b > @g + 10 and @g > @r + 25 }
-fn Color.is_still_water(self) -> Bool { (@g - @b).abs() < 12 and @g > @r + 50 }
-fn Color.is_sand(self) -> Bool { @r > 180 and @r > @g > @b + 15 }
-fn Color.is_green(self) -> Bool { @g > @r and @g > @b + 25 }
-fn Color.is_land(self) -> Bool { @r > @b + 10 }
-fn Color.is_gray(self) -> Bool { (@r - @b).abs() < 25 and (@r - @g).abs() < 15 }
-fn Color.is_white(self) -> Bool { min(@r, min(@g, @b)) > 205 }
-fn Color.is_gold(self) -> Bool { @r > 215 and @r > @b + 100 }
-fn Color.is_pine(self) -> Bool { @r < 45 and @r < @g < 90 and @b < @g }
-
-// The colors along a level line, pixel by pixel.
-fn colors(tab: BrowserTab, from_x: Int, to_x: Int, y: F64) -> List<Color> {
-  List.filled_by((to_x - from_x) * 5, k => color(tab, F64(from_x) + F64(k) / scale, y))
-}
-
-// How many times a line passes from bare sand onto grass.
-fn grassy_crests(line: [Color]) -> Int {
-  var crests = 0, is_on_sand = false
-  for pixel in line {
-    if pixel.is_green() and replace(edit is_on_sand, false) { crests += 1 }
-    if pixel.is_sand() { is_on_sand = true }
-  }
-
-  crests
-}
-
-test "the first picture has the sea, deep water, a sheltered bay, a headland and a spit" {
-  set_time_limit(32m)
-  tab = open_map()
-  expect color(tab, 130.0, 50.0).is_sea()
-  expect color(tab, 110.0, 3.0).g < color(tab, 130.0, 50.0).g - 15
-  expect color(tab, 30.0, 70.0).is_still_water()
-  expect color(tab, 28.0, 47.0).is_green()
-  expect color(tab, 79.0, 82.0).is_sand()
-}
-
-test "a river crosses the headland, and its sand drifts along the outer beach" {
-  set_time_limit(32m)
-  tab = open_map()
-  expect colors(tab, 8, 24, 45.0).count(Color.is_sea) is 3..=30
-  expect [44.0, 46.0, 48.0, 50.0, 52.0].any(y => colors(tab, 54, 71, y).any(Color.is_gold))
-}
-
-test "waves break on the open shore, and not on the sheltered one" {
-  set_time_limit(32m)
-  tab = open_map()
-
-  // Each line is longer than a wave, so it has a crest on it.
-  expect colors(tab, 158, 164, 57.0).any(Color.is_white)
-  expect not colors(tab, 36, 42, 83.5).any(Color.is_white)
-}
-
-// How unlike two lines are, once the first has been moved east by some pixels.
-fn mismatch(before: [Color], after: [Color], shift: Int) -> Int {
-  var total = 0
-  for k in 5..before.size - 5 { total += (before[k].g - after[k + shift].g).abs() }
-  total
-}
-
-test "the crests of a swell from the west roll east" {
-  set_time_limit(32m)
-  tab = open_map()
-  before = colors(tab, 90, 110, 25.0)
-  wait(250ms)
-  after = colors(tab, 90, 110, 25.0)
-  expect mismatch(before, after, 3) * 2
-    < min(mismatch(before, after, 0), mismatch(before, after, -3))
-}
-
-test "a gull flies over the sea, and swans keep to sheltered water" {
-  set_time_limit(32m)
-  tab = open_map()
-  expect colors(tab, 103, 106, 62.8).any(Color.is_white)
-  expect colors(tab, 25, 27, 78.2).any(Color.is_white)
-
-  // There would be a swan here too, if the sea were calm.
-  expect not colors(tab, 145, 147, 72.9).any(Color.is_white)
-}
-
-// On a new GPU, the page paints every ridge afresh.
-fn repaint(tab: BrowserTab) {
-  tab.lose_gpu(missing_for: 1s)
-  wait(2600ms)
-}
-
-test "the spit has pines at its root, rows of grass further on and a bare tip, even on a new GPU" {
-  set_time_limit(32m)
-  tab = open_map()
-  for _ in 0..2 {
-    (root, middle) = (colors(tab, 46, 53, 46.0), colors(tab, 66, 75, 62.0))
-    expect root.any(Color.is_pine) and not middle.any(Color.is_pine)
-    expect grassy_crests(middle) >= 2
-    expect colors(tab, 78, 80, 82.0).all(Color.is_sand)
-    repaint(tab)
-  }
-}
-
-// Lets time pass with nothing drawn, which is much quicker. A ridge is only painted once, so those
-// of the seasons that end meanwhile stay blank until `repaint`.
-fn skip(tab: BrowserTab, time: Duration) {
-  tab.set_gpu_drawing(false)
-  wait(time)
-  tab.set_gpu_drawing(true)
-  wait(300ms)
-}
-
 test "the sand's account adds up, and stands still while time is paused" {
   set_time_limit(32m)
-  tab = open_map()
+  tab = open_page(:first_visit, :time_passes_drawn)
   expect tab.texts(css(".ledger dt"))
     == ["Sand supplied", "In ridges", "In transit", "Lost to deep water"]
   expect figures(tab) is [supplied, in_ridges, in_transit, lost]
@@ -165,21 +40,9 @@ test "the sand's account adds up, and stands still while time is paused" {
   expect figures(tab)[0] > before[0] and tab.texts(css(".date")) == ["Summer of year 7"]
 }
 
-test "in time there are gales, and the spit grows across the bay and closes a lagoon" {
-  set_time_limit(32m)
-  tab = open_map()
-  expect news(tab) == [] and not color(tab, 101.0, 76.0).is_sand()
-  tab.click("Fast")
-  skip(tab, 6s)
-  expect news(tab) == ["Gales swing the waves toward the north"]
-  skip(tab, 9s)
-  repaint(tab)
-  expect news(tab) == ["1 lagoon"] and color(tab, 101.0, 76.0).is_sand()
-}
-
 test "a new coast starts bare, in its first spring" {
   set_time_limit(32m)
-  tab = open_map()
+  tab = open_page(:first_visit, :time_passes_drawn)
   tab.click("Pause")
   start_coast(tab, "The Skerries")
   wait(600ms)
@@ -189,7 +52,7 @@ test "a new coast starts bare, in its first spring" {
 
 test "a drag turns the swell, so that a cape's other side is sheltered, and so does the dial" {
   set_time_limit(32m)
-  tab = open_map()
+  tab = open_page(:first_visit, :time_passes_drawn)
   tab.click("Pause")
   expect tab.is_visible("Swell from W") and color(tab, 160.0, 92.0).is_sea()
   drag(tab, [(140.0, 40.0), (110.0, 40.0)])
@@ -204,7 +67,7 @@ test "a drag turns the swell, so that a cape's other side is sheltered, and so d
 
 test "two fingers zoom in on the spit, and leave the swell alone" {
   set_time_limit(32m)
-  tab = open_map()
+  tab = open_page(:first_visit, :time_passes_drawn)
   expect not colors(tab, 22, 43, 18.0).any(Color.is_pine)
 
   // This makes everything three times as large, around (58, 60).
@@ -217,7 +80,7 @@ test "two fingers zoom in on the spit, and leave the swell alone" {
 
 test "a headland, a jetty and a river each appear where they're drawn" {
   set_time_limit(32m)
-  tab = open_map()
+  tab = open_page(:first_visit, :time_passes_drawn)
   tab.click("Headland")
   drag(tab, [(110.0, 40.0), (120.0, 40.0), (120.0, 55.0)])
   wait(300ms)
@@ -243,7 +106,7 @@ test "a headland, a jetty and a river each appear where they're drawn" {
 
 test "the walker sees the coast as it was when her ridge was the beach" {
   set_time_limit(32m)
-  tab = open_map()
+  tab = open_page(:first_visit, :time_passes_drawn)
   tab.click("Walk")
   point_at(tab, 56.0, 56.0)
   wait(300ms)
@@ -256,27 +119,6 @@ test "the walker sees the coast as it was when her ridge was the beach" {
   wait(300ms)
   expect tab.is_visible("Point at a ridge, to see the coast that it once was.")
   expect color(tab, 72.0, 62.0).is_land()
-}
-
-test "ridges that grow after the first picture are painted too, each with its own date" {
-  set_time_limit(32m)
-  tab = open_map()
-  expect not colors(tab, 89, 97, 78.5).any(Color.is_green)
-
-  // Every frame of these nine seasons is drawn.
-  tab.click("Fast")
-  wait(5400ms)
-  tab.click("Pause")
-  expect tab.texts(css(".date")) == ["Summer of year 9"]
-  expect grassy_crests(colors(tab, 89, 97, 78.5)) >= 1
-
-  // The new ridges behind the walker are dry, and those in front of her are still to come.
-  tab.click("Walk")
-  expect color(tab, 96.0, 78.5).is_sand()
-  point_at(tab, 92.0, 78.5)
-  wait(300ms)
-  expect tab.is_visible("This ridge was the beach in the spring of year 8.")
-  expect not colors(tab, 87, 92, 78.5).any(Color.is_sea) and color(tab, 96.0, 78.5).is_sea()
 }
 
 test "the page loads first, and only then works out its head start" {
@@ -529,7 +371,7 @@ test "the page says so if there's no GPU" {
 
 test "the timeline goes back to bare rock, and a replay goes on past the latest moment" {
   set_time_limit(32m)
-  tab = open_map()
+  tab = open_page(:first_visit, :time_passes_drawn)
   expect tab.count(css(".gale")) == 4 and changes(tab) == 0
   expect tab.is_disabled("Take back") and tab.is_disabled("Compare")
   for season in [10, 11, 22, 23] { expect tab.count(css(`.gale[x="` + "{season}" + `"]`)) == 1 }
@@ -747,9 +589,6 @@ test "Compare names the latest change, and goes off when there's none left" {
   expect areas(tab) == [] and tab.is_disabled("Compare") and not tab.is_checked("Compare")
 }
 
-fn Color.is_orange(self) -> Bool { @r > @g + 20 and @g > @b + 30 }
-fn Color.is_violet(self) -> Bool { @b > @g + 40 and @r > @g - 15 }
-
 // How many times a line passes from light to dark.
 fn dark_bands(line: [Color]) -> Int {
   var bands = 0, is_light = false
@@ -804,7 +643,7 @@ test "Compare tints the land that a jetty gained and forwent, and dashes the oth
   tab.press_in("Timeline", "end")
   tab.set_gpu_drawing(false)
   latest = figures(tab)
-  reload_undrawn(tab)
+  reload(tab, :time_passes_undrawn)
   expect figures(tab) == latest and is_paused(tab)
   choose_stop(tab, spring(11))
   tab.click("Compare")
@@ -813,17 +652,6 @@ test "Compare tints the land that a jetty gained and forwent, and dashes the oth
 }
 
 // ## Reloading
-
-fn reload(tab: BrowserTab) {
-  tab.reload()
-  catch_up(tab)
-}
-
-fn reload_undrawn(tab: BrowserTab) {
-  tab.reload()
-  tab.set_gpu_drawing(false)
-  catch_up(tab)
-}
 
 test "a reload brings back the coast, paused, with its changes and the years that they dropped" {
   set_time_limit(8m)
@@ -857,7 +685,7 @@ test "a new coast has a fresh history, and Undo brings back the earlier one for 
   expect ends_in(tab, 0) and tab.is_disabled("Take back") and changes(tab) == 0
 
   undo(tab, 1)
-  reload(tab)
+  reload(tab, :time_stands_still)
   expect swell_bearing(tab) == "320" and tab.is_enabled("Take back") and view_box(tab) == corner
 }
 
@@ -919,7 +747,7 @@ test "while two tabs play, the history that's kept is that of the one last chang
 
 // Hook Bay at the first instant of year 7, with nothing more drawn.
 fn open_year_seven() -> BrowserTab {
-  tab = open_map()
+  tab = open_page(:first_visit, :time_passes_drawn)
   tab.set_gpu_drawing(false)
   choose_stop(tab, spring(7))
   expect figures(tab) == [1_011_600, 909_032, 76_922, 25_646]
@@ -960,7 +788,7 @@ test "a barge tips an island at once, with surf on it, and in time it has pines"
   }
 
   tab.set_gpu_drawing(false)
-  reload_undrawn(tab)
+  reload(tab, :time_passes_undrawn)
   tab.press_in("Timeline", "end")
   expect figures(tab) == latest
   for _ in 0..2 { tab.click("Take back") }
@@ -1242,7 +1070,7 @@ test "after two new coasts, she gets her barges back by the first Undo, or by bo
 
   undo(tab, 0)
   expect has_her_barges(tab) and undoable(tab) == [] and not tab.is_visible("Undo")
-  reload(tab)
+  reload(tab, :time_stands_still)
   expect has_her_barges(tab)
 }
 
@@ -1317,7 +1145,7 @@ test "Play and Fast in an old tab leave her newer barges kept, and the page warn
   expect kept_diary(second).changes.size == 3 and is_warned(second)
   hurry_to(second, spring(9))
   expect is_warned(second)
-  reload_undrawn(second)
+  reload(second, :time_passes_undrawn)
   expect has_her_barges(second) and not is_warned(second)
 }
 
@@ -1330,7 +1158,7 @@ test "a barge in an old tab ends its warning, and a reload gives that tab's hist
   expect is_warned(second)
   tap_barge(second, 130.0, 40.0)
   expect not is_warned(second)
-  reload(second)
+  reload(second, :time_stands_still)
   expect figures(second)[0] == 1_066_088 and changes(second) == 1 and not is_warned(second)
 }
 
@@ -1418,7 +1246,7 @@ test "sixteen drags in a pause leave sixteen turns to grow again, and each is ta
   before = figures(tab)
   for x in [110.0, 130.0] { tap_barge(tab, x, 40.0) }
   for _ in 0..2 { tab.click("Take back") }
-  reload(tab)
+  reload(tab, :time_stands_still)
   expect swell_bearing(tab) == "270" and figures(tab) == before
   for _ in 0..16 { tab.click("Take back") }
   catch_up(tab)
@@ -1427,7 +1255,7 @@ test "sixteen drags in a pause leave sixteen turns to grow again, and each is ta
 
 test "in a pause, the picture's waves follow each move of a drag, and its last bearing is kept" {
   set_time_limit(32m)
-  tab = open_map()
+  tab = open_page(:first_visit, :time_passes_drawn)
   tab.click("Pause")
   point_at(tab, 140.0, 40.0)
   tab.pointer_down()
@@ -1474,7 +1302,7 @@ test "a drag during Play leaves few turns, and a stop within it has the coast th
     expect figures(tab) == latest and swell_bearing(tab) == "0"
     choose_stop(tab, 3)
     expect (figures(tab), swell_bearing(tab)) == seen
-    reload_undrawn(tab)
+    reload(tab, :time_passes_undrawn)
   }
 }
 
