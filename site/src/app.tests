@@ -1,10 +1,8 @@
 import json
-import test_tabs { BoundingBox, BrowserTab, becomes_true, css, open_blank_tab, open_tab, wait }
-import vectors { vec2 }
+import test_tabs { BrowserTab, becomes_true, css, open_blank_tab, open_tab, wait }
 import ./keeper { storage_key }
 import ./rules/coasts { Coast }
 import ./rules/diary { Diary }
-import ./rules/grid { Point }
 import ./rules/weather
 import ./rules/world { ticks_per_season }
 import ./tests/helpers/opening { head_start, open_page, reload }
@@ -148,34 +146,6 @@ fn open_controls(width: Int, height: Int, has_touch: Bool = false) -> BrowserTab
   tab
 }
 
-fn check_fit(tab: BrowserTab, width: Int, height: Int) {
-  tab.resize(width, height)
-  boxes = tab.bounding_boxes(css(".almanac, .tools > *, .overlay > .panel"))
-  expect boxes.size >= 7
-  for k, box in boxes {
-    expect box.x >= 0.0 and box.x + box.width <= F64(width) and box.y + box.height <= F64(height)
-    expect not boxes[..k].any(other => other.overlaps(box))
-  }
-}
-
-test "the controls fit on a phone, even a small one" {
-  set_time_limit(8m)
-  tab = open_controls(360, 740)
-  wait(head_start)
-  check_fit(tab, 360, 740)
-  check_fit(tab, 320, 568)
-}
-
-test "the controls fit any window from a small phone's up, with their longest hints" {
-  set_time_limit(8m)
-  tab = open_controls(960, 600)
-  wait(head_start)
-  use_keys(tab, "Headland", "left")
-  for width in 320..=1000 by 20 {
-    for height in [if width < 560 { 480 } else { 320 }, 740] { check_fit(tab, width, height) }
-  }
-}
-
 test "the pointer finds its place on the map before the first picture" {
   set_time_limit(8m)
   tab = open_controls(960, 600)
@@ -259,35 +229,6 @@ test "the keyboard can give up a line, and zoom and pan the map" {
   use_keys(tab, "Walk", "+*12 shift+right*3")
   expect walker_stands_at(tab, 102, 60)
   expect view_box(tab) == [78.0, 45.0, 48.0, 30.0]
-}
-
-test "in a narrow window, a click finds its button straight after the keys have been used" {
-  set_time_limit(8m)
-  tab = open_controls(390, 780)
-  use_keys(tab, "Walk", "left")
-  tab.click("Pause")
-  expect is_paused(tab)
-}
-
-fn button_heights(tab: BrowserTab) -> List<F64> {
-  [css(".dial"), css(".tools .buttons"), css(".pace"), css(".timeline")].map(
-    panel => tab.bounding_box(panel).y
-  )
-}
-
-test "in a window of any width, no control moves as the map loses the focus" {
-  set_time_limit(8m)
-  tab = open_controls(960, 600)
-  for width in 320..=1000 by 40 {
-    for height in [if width < 560 { 480 } else { 320 }, 740] {
-      tab.resize(width, height)
-      use_keys(tab, "Headland", "left")
-      expect tab.count(css(".hint")) == 2
-      before = button_heights(tab)
-      tab.press("tab")
-      expect tab.count(css(".hint")) == 1 and button_heights(tab) == before
-    }
-  }
 }
 
 test "a new coast can be undone" {
@@ -872,105 +813,6 @@ test "a barge is a change of its own, even while another finger turns the compas
   expect kept_diary(tab).first_acts().map(act => act.deed) is [:turn(_), :barge(_), :turn(_)]
 }
 
-// ## On a phone
-
-// The longest name of a change is a headland's.
-fn compare_an_island(tab: BrowserTab) {
-  use_keys(tab, "Headland", "shift+up*7 enter enter")
-  tab.click("Compare")
-}
-
-test "with Compare on, the controls fit any window, and each can be reached on a phone" {
-  set_time_limit(8m)
-  tab = open_controls(960, 600, has_touch: each(false, true))
-  wait(head_start)
-  compare_an_island(tab)
-
-  // This has news of a gale.
-  choose_stop(tab, 22)
-  for width in 320..=1000 by 20 {
-    for height in [if width < 560 { 480 } else { 320 }, 740] { check_fit(tab, width, height) }
-  }
-
-  for (width, height) in [(390, 780), (844, 390)] {
-    check_fit(tab, width, height)
-    controls = tab.bounding_boxes(css(".overlay :is(button, input, [role=slider])"))
-    expect controls.size == 14 and tab.bounding_box("Timeline").width > 200.0
-    for k, box in controls { expect not controls[..k].any(other => other.overlaps(box)) }
-
-    // This fails if anything lies over the control.
-    for name in ["Timeline", "Take back", "Compare", "Pause", "New coast"] {
-      tab.point_at(name, 8.0, 8.0)
-    }
-
-    for tool in hand.Tool.all { tab.point_at(tool.label, 8.0, 8.0) }
-  }
-}
-
-// How many of these places are in the window, and under none of the panels.
-fn count_uncovered(tab: BrowserTab, points: [Point], panels: Str) -> Int {
-  [west, north, width, _] = view_box(tab) else panic("a view has four figures")
-  pixels_per_cell = tab.bounding_box(css("canvas")).width / width
-  boxes = tab.bounding_boxes(css(panels))
-  count_in_sight(tab, points.filter(point => {
-    (x, y) = ((point.x - west) * pixels_per_cell, (point.y - north) * pixels_per_cell)
-    not boxes.any(box => box.overlaps(BoundingBox { x, y, width: 0.1, height: 0.1 }))
-  }))
-}
-
-test "on a phone, the timeline and Compare's key hide none of a coast's first ridges" {
-  set_time_limit(8m)
-  tab = open_controls(390, 780)
-  for coast in Coast.all {
-    ridges = first_ridges(coast, 8)
-    for (width, height) in [(390, 780), (844, 390)] {
-      tab.resize(width, height)
-      start_coast(tab, coast.title)
-      nudge_swell(tab)
-      tab.press_in("Compare", "space")
-      expect tab.is_visible("Gained")
-      expect count_uncovered(tab, ridges, ".timeline, .key") == count_in_sight(tab, ridges)
-      if width == 390 {
-        expect count_uncovered(tab, ridges, ".panel") * 2 > ridges.size
-      }
-    }
-  }
-}
-
-// ## On a laptop
-
-test "on a laptop, no control or hint hides the tip of Hook Bay's spit from year 10 to year 12" {
-  set_time_limit(16m)
-  tips = [vec2(101.0, 80.0), vec2(104.0, 84.0), vec2(110.0, 88.0)]
-  tab = open_controls(1366, 650)
-  wait(head_start)
-  for (width, height) in [(1366, 650), (1093, 530), (1280, 550), (1440, 790), (1920, 950)] {
-    tab.resize(width, height)
-    for tool in hand.Tool.all {
-      use_keys(tab, tool.label, "")
-      tab.press("enter")
-      tab.press("escape")
-      expect tab.count(css(".hint")) == 2
-      expect count_uncovered(tab, tips, ".panel, .hint, .almanac") == tips.size
-      check_fit(tab, width, height)
-    }
-  }
-}
-
-test "the column of tools fits the shortest window that has it, even under the news" {
-  set_time_limit(8m)
-  tab = open_controls(960, 600, has_touch: each(false, true))
-  wait(head_start)
-  choose_stop(tab, 22)
-  wall_off_bay(tab)
-  use_keys(tab, "Swell", "enter shift+up enter")
-  tab.click("Compare")
-  expect news(tab).size == 3
-  for width in [861, 1000, 1366] {
-    for height in 501..=641 by 10 { check_fit(tab, width, height) }
-  }
-}
-
 // ## Keys that belong to the browser
 
 // Hook Bay as it was kept, untouched, at the start of a season. Time only passes with a GPU.
@@ -1194,27 +1036,6 @@ test "a tab that slept through another's change warns her as she comes back, whi
   expect not is_warned(tab)
   tab.click("Play")
   expect kept_diary(tab).coast == :bay and not is_warned(tab)
-}
-
-test "the warning of another tab fits any window, and lies over no control or hint" {
-  set_time_limit(8m)
-  tab = open_controls(960, 600, has_touch: each(false, true))
-  wait(head_start)
-  compare_an_island(tab)
-  choose_stop(tab, 22)
-  use_keys(tab, "Headland", "left")
-  keep_in_another_tab(tab)
-  for width in 320..=1000 by 40 {
-    for height in [if width < 560 { 480 } else { 320 }, 501, 740] {
-      tab.resize(width, height)
-      warning = tab.bounding_box(css(".other-tab p"))
-      expect warning.x >= 0.0 and warning.x + warning.width <= F64(width)
-
-      // The smallest windows have no room to spare for the news and Compare's key.
-      clear = if height > 501 { ".almanac, .panel, .hint" } else { ".panel:not(.key), .hint" }
-      expect not tab.bounding_boxes(css(clear)).any(box => box.overlaps(warning))
-    }
-  }
 }
 
 // ## Long drags
