@@ -1,21 +1,19 @@
 import json
 import test_tabs { BrowserTab, becomes_true, css, open_blank_tab, open_tab, wait }
 import ./keeper { storage_key }
-import ./rules/coasts { Coast }
 import ./rules/diary { Diary }
 import ./rules/weather
 import ./rules/world { ticks_per_season }
 import ./tests/helpers/opening { head_start, open_page, reload }
 import ./tests/helpers/pixels { Color, color, colors, repaint, skip }
 import ./tests/helpers/readings {
-  areas, changes, compass, count_in_sight, ends_in, figures, first_ridges, is_catching_up,
-  is_paused, kept_diary, news, notices, shows_date, sketched_lines, swell_bearing, view_box,
-  walker_stands_at,
+  areas, changes, compass, ends_in, figures, is_catching_up, is_paused, kept_diary, news, notices,
+  shows_date, sketched_lines, swell_bearing, view_box, walker_stands_at,
 }
 import ./tests/helpers/steps {
   across_bay, catch_up, choose_stop, click_at, drag, has_her_barges, hurry_to, keep_in_another_tab,
-  nudge_swell, point_at, press_in_notice, scale, spring, start_coast, tap_barge, tip_her_barges,
-  undo, use_keys, wall_off_bay,
+  nudge_swell, point_at, scale, spring, start_coast, tap_barge, tip_her_barges, use_keys,
+  wall_off_bay,
 }
 
 with test_tabs
@@ -36,16 +34,6 @@ test "the sand's account adds up, and stands still while time is paused" {
   tab.click("Play")
   skip(tab, 3s)
   expect figures(tab)[0] > before[0] and tab.texts(css(".date")) == ["Summer of year 7"]
-}
-
-test "a new coast starts bare, in its first spring" {
-  set_time_limit(32m)
-  tab = open_page(:first_visit, :time_passes_drawn)
-  tab.click("Pause")
-  start_coast(tab, "The Skerries")
-  wait(600ms)
-  expect tab.texts(css(".date")) == ["Spring of year 1"] and figures(tab) == [0, 0, 0, 0]
-  expect colors(tab, 46, 53, 46.0).all(Color.is_sea) and color(tab, 180.0, 42.0).is_green()
 }
 
 test "a drag turns the swell, so that a cape's other side is sheltered, and so does the dial" {
@@ -125,14 +113,6 @@ test "the page loads first, and only then works out its head start" {
   expect figures(tab) == [0, 0, 0, 0]
   wait(1s)
   expect shows_date(tab, "spring of year 7")
-}
-
-test "a new coast ends the head start" {
-  set_time_limit(8m)
-  tab = open_tab("/")
-  start_coast(tab, "Long Strand")
-  wait(1s)
-  expect figures(tab) == [0, 0, 0, 0]
 }
 
 // The page before its head start, with no GPU. That's quick, and the controls all work.
@@ -229,78 +209,6 @@ test "the keyboard can give up a line, and zoom and pan the map" {
   use_keys(tab, "Walk", "+*12 shift+right*3")
   expect walker_stands_at(tab, 102, 60)
   expect view_box(tab) == [78.0, 45.0, 48.0, 30.0]
-}
-
-test "a new coast can be undone" {
-  set_time_limit(8m)
-  tab = open_controls(960, 600)
-  wait(head_start)
-  before = figures(tab)
-  start_coast(tab, "Long Strand")
-  expect figures(tab) == [0, 0, 0, 0] and before[0] > 0
-  tab.click("Undo")
-  expect figures(tab) == before
-}
-
-test "each coast that's replaced can be had back as it was, even after another" {
-  set_time_limit(8m)
-  for coast in Coast.all {
-    tab = open_controls(960, 600)
-    wall_off_bay(tab)
-    use_keys(tab, "Swell", "enter shift+up enter")
-    expect tab.is_visible("1 lagoon") and tab.is_visible("Swell from S")
-
-    start_coast(tab, coast.title)
-    start_coast(tab, Coast.all[(Int(coast) + 1) % Coast.all.size].title)
-    expect not tab.is_visible("1 lagoon") and not tab.is_visible("Swell from S")
-
-    undo(tab, 0)
-    expect tab.is_visible("1 lagoon") and tab.is_visible("Swell from S")
-    tab.close()
-  }
-}
-
-test "on an upright phone, most of a new coast's ridges are in sight after two years" {
-  set_time_limit(8m)
-  tab = open_controls(390, 780)
-  for coast in Coast.all {
-    start_coast(tab, coast.title)
-    ridges = first_ridges(coast, 8)
-    expect count_in_sight(tab, ridges) * 4 > ridges.size * 3
-  }
-}
-
-test "a new coast is shown whole, and Undo goes back to the headland that was in sight" {
-  set_time_limit(8m)
-  tab = open_controls(960, 600)
-  use_keys(tab, "Walk", "shift+right*10 shift+down*2 +*12")
-  expect view_box(tab) == [144.0, 61.0, 48.0, 30.0]
-  start_coast(tab, "The Skerries")
-  expect view_box(tab) == [0.0, 0.0, 192.0, 120.0]
-  tab.click("Undo")
-  expect view_box(tab) == [144.0, 61.0, 48.0, 30.0]
-}
-
-test "from any view, in a window of any shape, a new coast starts zoomed out on its first ridges" {
-  set_time_limit(16m)
-  tab = open_controls(960, 600)
-  for coast in Coast.all {
-    ridges = first_ridges(coast, 4)
-    for (width, height) in [(320, 2400), (390, 780), (700, 700), (844, 390), (2400, 320)] {
-      tab.resize(width, height)
-      use_keys(tab, "Walk", "+*5 shift+up*9 shift+left*3 tab")
-      start_coast(tab, coast.title)
-      expect view_box(tab) is [_, _, across, down] and (across > 191.99 or down > 119.99)
-      expect count_in_sight(tab, ridges) * 3 > ridges.size
-
-      // The window may have been turned before the earlier view comes back.
-      tab.resize(960, 600)
-      tab.click("Undo")
-      expect view_box(tab) is [_, _, across, down]
-        and across < 150.0
-        and (across / down - 1.6).abs() < 0.001
-    }
-  }
 }
 
 test "the page says so if there's no GPU" {
@@ -616,20 +524,6 @@ test "a reload brings back the coast, paused, with its changes and the years tha
   expect figures(tab) == as_left and swell_bearing(tab) == "281"
 }
 
-test "a new coast has a fresh history, and Undo brings back the earlier one for good" {
-  set_time_limit(8m)
-  tab = open_controls(390, 780)
-  start_coast(tab, "Long Strand")
-  corner = view_box(tab)
-  nudge_swell(tab)
-  start_coast(tab, "The Skerries")
-  expect ends_in(tab, 0) and tab.is_disabled("Take back") and changes(tab) == 0
-
-  undo(tab, 1)
-  reload(tab, :time_stands_still)
-  expect swell_bearing(tab) == "320" and tab.is_enabled("Take back") and view_box(tab) == corner
-}
-
 test "if what was kept is nonsense, the page opens as it does on a first visit" {
   set_time_limit(8m)
   tab = open_controls(960, 600)
@@ -886,78 +780,6 @@ test "an arrow that's still held once Alt is let go is a change of its own" {
   tab.key_up("alt")
   tab.key_repeat("right")
   expect swell_bearing(tab) == "291" and changes(tab) == 2
-}
-
-// ## Undoing new coasts
-
-// The new coasts that still have a notice, from the oldest.
-fn undoable(tab: BrowserTab) -> List<Text> {
-  notices(tab)
-    .filter_map(text => {
-      (title, rest) = text.cut_text(" has replaced your coast.")
-      if rest is none { none } else { Text(title) }
-    })
-    .reversed()
-}
-
-test "after two new coasts, she gets her barges back by the first Undo, or by both in turn" {
-  set_time_limit(8m)
-  tab = open_kept(spring(7))
-  tip_her_barges(tab)
-  for title in ["Long Strand", "The Skerries"] { start_coast(tab, title) }
-  if each(false, true) {
-    undo(tab, 1)
-    expect kept_diary(tab).coast == :strand and undoable(tab) == ["Long Strand"]
-  }
-
-  undo(tab, 0)
-  expect has_her_barges(tab) and undoable(tab) == [] and not tab.is_visible("Undo")
-  reload(tab, :time_stands_still)
-  expect has_her_barges(tab)
-}
-
-test "of three new coasts, the middle one's Undo gives the first, and leaves only its notice" {
-  set_time_limit(8m)
-  tab = open_kept(0)
-  for title in ["Long Strand", "The Skerries", "Hook Bay"] { start_coast(tab, title) }
-  undo(tab, 1)
-  expect swell_bearing(tab) == "315" and undoable(tab) == ["Long Strand"]
-}
-
-type Notice = u8 where it <= 3
-type CoastMove = start(Coast) | turn | undo(Notice) | dismiss(Notice)
-type CoastMoves = List<CoastMove> where it.size <= 10
-
-// What a notice says, and the history that its new coast replaced.
-data Offer { title: Text, earlier: Diary }
-
-test "in any order, each Undo gives what its notice replaced, and only earlier notices stay" (
-  moves: CoastMoves,
-) {
-  set_time_limit(8m)
-  tab = open_kept(0)
-  var offers = List<Offer>()
-  for move in Coast.all.map(coast => CoastMove.start(coast)) + moves {
-    match move {
-      :start(coast) => {
-        offers.push(Offer { title: coast.title, earlier: kept_diary(tab) })
-        start_coast(tab, coast.title)
-      }
-      :turn => nudge_swell(tab)
-      :undo(notice) => if notice < offers.size {
-        undo(tab, notice)
-        expect kept_diary(tab) == offers[notice].earlier
-        expect changes(tab) == offers[notice].earlier.changes.size
-        offers.truncate(notice)
-      }
-      :dismiss(notice) => if notice < offers.size {
-        press_in_notice(tab, notice, "×")
-        offers.remove(notice)
-      }
-    }
-
-    expect undoable(tab) == offers.map(offer => offer.title)
-  }
 }
 
 // ## Two tabs
