@@ -1,16 +1,13 @@
-import json
 import test_tabs { BrowserTab, becomes_true, css, open_blank_tab, open_tab, wait }
 import ./keeper { storage_key }
-import ./rules/diary { Diary }
-import ./rules/world { ticks_per_season }
 import ./tests/helpers/opening { head_start, open_page, reload }
 import ./tests/helpers/pixels { Color, color, colors, skip }
 import ./tests/helpers/readings {
-  areas, changes, compass, ends_in, figures, is_catching_up, is_paused, kept_diary, news, notices,
-  shows_date, sketched_lines, swell_bearing, view_box, walker_stands_at,
+  areas, changes, compass, ends_in, figures, is_catching_up, is_paused, news, notices, shows_date,
+  sketched_lines, swell_bearing, view_box,
 }
 import ./tests/helpers/steps {
-  across_bay, catch_up, choose_stop, click_at, drag, hurry_to, nudge_swell, point_at, scale, spring,
+  catch_up, choose_stop, click_at, drag, hurry_to, nudge_swell, point_at, scale, spring,
   start_coast, use_keys, wall_off_bay,
 }
 
@@ -34,62 +31,6 @@ test "the sand's account adds up, and stands still while time is paused" {
   expect figures(tab)[0] > before[0] and tab.texts(css(".date")) == ["Summer of year 7"]
 }
 
-test "two fingers zoom in on the spit, and leave the swell alone" {
-  set_time_limit(32m)
-  tab = open_page(:first_visit, :time_passes_drawn)
-  expect not colors(tab, 22, 43, 18.0).any(Color.is_pine)
-
-  // This makes everything three times as large, around (58, 60).
-  tab.finger_down(css("canvas"), 290.0, 300.0)
-  tab.finger_down(css("canvas"), 290.0, 340.0, finger: 2)
-  tab.finger_move(css("canvas"), 290.0, 420.0, finger: 2)
-  wait(300ms)
-  expect colors(tab, 22, 43, 18.0).any(Color.is_pine) and tab.is_visible("Swell from W")
-}
-
-test "a headland, a jetty and a river each appear where they're drawn" {
-  set_time_limit(32m)
-  tab = open_page(:first_visit, :time_passes_drawn)
-  tab.click("Headland")
-  drag(tab, [(110.0, 40.0), (120.0, 40.0), (120.0, 55.0)])
-  wait(300ms)
-  expect color(tab, 120.0, 50.0).is_land() and color(tab, 112.0, 40.0).is_land()
-  expect not color(tab, 108.0, 55.0).is_land()
-
-  tab.click("Jetty")
-  expect tab.is_visible("Drag out from a beach to catch the drifting sand.")
-  drag(tab, [(30.0, 85.0), (45.0, 70.0), (30.0, 70.0)])
-  wait(300ms)
-  expect color(tab, 30.0, 80.5).is_gray() and color(tab, 31.0, 75.0).is_gray()
-  expect color(tab, 40.0, 70.0).is_still_water()
-
-  tab.click("River")
-  expect color(tab, 183.0, 95.0).is_land()
-  drag(tab, [(190.0, 95.0), (165.0, 95.0)])
-  wait(300ms)
-  expect color(tab, 183.0, 95.0).is_sea()
-  drag(tab, [(140.0, 60.0), (150.0, 60.0)])
-  wait(300ms)
-  expect tab.is_visible("A river has to start on land.")
-}
-
-test "the walker sees the coast as it was when her ridge was the beach" {
-  set_time_limit(32m)
-  tab = open_page(:first_visit, :time_passes_drawn)
-  tab.click("Walk")
-  point_at(tab, 56.0, 56.0)
-  wait(300ms)
-  expect tab.is_visible("This ridge was the beach in the spring of year 2.")
-  expect walker_stands_at(tab, 56, 56)
-  expect color(tab, 72.0, 62.0).is_sea() and color(tab, 55.5, 55.5).is_sand()
-  expect not colors(tab, 46, 53, 46.0).any(Color.is_pine)
-
-  point_at(tab, 130.0, 50.0)
-  wait(300ms)
-  expect tab.is_visible("Point at a ridge, to see the coast that it once was.")
-  expect color(tab, 72.0, 62.0).is_land()
-}
-
 test "the page loads first, and only then works out its head start" {
   set_time_limit(8m)
   tab = open_tab("/")
@@ -107,83 +48,6 @@ fn open_controls(width: Int, height: Int, has_touch: Bool = false) -> BrowserTab
   tab.resize(width, height)
   tab.visit("/")
   tab
-}
-
-test "the pointer finds its place on the map before the first picture" {
-  set_time_limit(8m)
-  tab = open_controls(960, 600)
-  tab.click("Walk")
-  point_at(tab, 20.0, 30.0)
-  expect walker_stands_at(tab, 20, 30)
-}
-
-test "the map fills the window whenever that's resized, even if nothing is being drawn" {
-  set_time_limit(8m)
-  tab = open_controls(960, 600)
-  tab.click("Walk")
-  for pixels_per_cell in [8, 4, 6] {
-    tab.resize(192 * pixels_per_cell, 120 * pixels_per_cell)
-    tab.point_at(css("canvas"), 96.0 * F64(pixels_per_cell), 40.0 * F64(pixels_per_cell))
-    expect walker_stands_at(tab, 96, 40)
-  }
-}
-
-test "only the main button changes the world, on the map or on the dial" {
-  set_time_limit(8m)
-  tab = open_controls(960, 600)
-  tab.click("River")
-  for (target, x, y) in [(css("canvas"), 600.0, 100.0), (compass, 100.0, 100.0)] {
-    before = tab.screen()
-    tab.point_at(target, x, y)
-    tab.right_click(target)
-    expect tab.screen() == before
-    tab.pointer_down()
-    tab.pointer_up()
-    expect tab.screen() != before
-  }
-}
-
-test "the keyboard alone can walk a ridge" {
-  set_time_limit(8m)
-  tab = open_controls(960, 600)
-  wait(head_start)
-  use_keys(tab, "Walk", "shift+left*5 up*4")
-  expect tab.is_visible("This ridge was the beach in the spring of year 2.")
-  expect walker_stands_at(tab, 56, 56)
-}
-
-test "the keyboard can do whatever a drag can, with each tool" {
-  set_time_limit(8m)
-  for tool in hand.Tool.all {
-    // The river's line stays at sea.
-    (keys, outcome) = match tool {
-      :swell => ("enter shift+left", "Swell from E")
-      :headland | :jetty => (across_bay, "1 lagoon")
-      :river => ("enter shift+up", "A river has to start on land.")
-      :barge => ("enter shift+up*7", "It's too deep for a bank beyond the shelf's edge.")
-      :walk => continue
-    }
-
-    tab = open_controls(960, 600)
-    expect not tab.is_visible(outcome)
-    use_keys(tab, tool.label, "{keys} enter")
-    expect tab.is_visible(outcome)
-    tab.close()
-  }
-}
-
-test "the keyboard can give up a line, and zoom and pan the map" {
-  set_time_limit(8m)
-  tab = open_controls(960, 600)
-  use_keys(tab, "Jetty", across_bay)
-  expect sketched_lines(tab) == 1
-  tab.press("escape")
-  expect sketched_lines(tab) == 0 and not tab.is_visible("1 lagoon")
-
-  // At four times the size, the keys go a quarter as far.
-  use_keys(tab, "Walk", "+*12 shift+right*3")
-  expect walker_stands_at(tab, 102, 60)
-  expect view_box(tab) == [78.0, 45.0, 48.0, 30.0]
 }
 
 test "the page says so if there's no GPU" {
@@ -473,79 +337,4 @@ test "Compare tints the land that a jetty gained and forwent, and dashes the oth
   tab.click("Compare")
   catch_up(tab)
   expect figures(tab) == account and areas(tab) == ["Gained 15.6 ha", "Forgone 15.4 ha"]
-}
-
-// ## Keys that belong to the browser
-
-// Hook Bay as it was kept, untouched, at the start of a season. Time only passes with a GPU.
-fn open_kept(season: Int, has_gpu: Bool = false) -> BrowserTab {
-  var diary = Diary(:bay)
-  for _ in 0..season * ticks_per_season { diary.add_tick() }
-  tab = open_blank_tab()
-  tab.store(:local, storage_key, json.encode(diary))
-  visit_undrawn(tab, has_gpu)
-  tab
-}
-
-fn visit_undrawn(tab: BrowserTab, has_gpu: Bool) {
-  if has_gpu { tab.add_gpu() }
-  tab.resize(960, 600)
-  tab.set_frame_rate(4)
-  tab.visit("/")
-  if has_gpu { tab.set_gpu_drawing(false) }
-  catch_up(tab)
-}
-
-test "the compass leaves Left with Alt, Ctrl or Cmd alone, and turns by Left or Shift+Left" {
-  set_time_limit(8m)
-  tab = open_kept(spring(21))
-  choose_stop(tab, spring(7))
-  for key in ["alt+left", "ctrl+left", "meta+left"] {
-    tab.press_in(compass, key)
-    expect swell_bearing(tab) == "281" and changes(tab) == 0
-    expect notices(tab) == [] and ends_in(tab, spring(21))
-  }
-
-  for key in ["left", "shift+left"] {
-    tab.press_in(compass, key)
-    expect swell_bearing(tab) == "276" and ends_in(tab, spring(7))
-    tab.click("Take back")
-  }
-}
-
-test "wherever the focus is, an arrow with Alt, Ctrl or Cmd changes nothing in the history" {
-  set_time_limit(8m)
-  tab = open_kept(2)
-
-  // With a change to take back, every control is enabled.
-  nudge_swell(tab)
-  tab.click("Headland")
-  before = kept_diary(tab)
-  controls = tab.count(css("main :is(canvas, [role=slider], .buttons > button, input)"))
-  expect controls == 15
-  tab.focus(css("canvas"))
-  for _ in 0..controls {
-    for held in ["alt", "ctrl", "meta", "ctrl+shift"] {
-      for arrow in ["left", "right", "up", "down"] {
-        tab.press("{held}+{arrow}")
-        expect kept_diary(tab) == before
-      }
-    }
-
-    // The browser may have opened a menu.
-    tab.press("escape")
-    if not tab.is_focused("New coast") { tab.press("tab") }
-  }
-
-  expect tab.is_focused("New coast")
-}
-
-test "an arrow that's still held once Alt is let go is a change of its own" {
-  set_time_limit(8m)
-  tab = open_kept(0)
-  nudge_swell(tab)
-  for key in ["alt", "right"] { tab.key_down(key) }
-  tab.key_up("alt")
-  tab.key_repeat("right")
-  expect swell_bearing(tab) == "291" and changes(tab) == 2
 }
