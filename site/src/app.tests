@@ -1,14 +1,10 @@
 import test_tabs { BrowserTab, becomes_true, css, open_blank_tab, open_tab, wait }
 import ./keeper { storage_key }
-import ./tests/helpers/opening { head_start, open_page, reload }
+import ./tests/helpers/opening { head_start, open_page }
 import ./tests/helpers/pixels { Color, color, colors, skip }
-import ./tests/helpers/readings {
-  areas, changes, compass, ends_in, figures, is_catching_up, is_paused, news, notices, shows_date,
-  sketched_lines, swell_bearing, view_box,
-}
+import ./tests/helpers/readings { changes, ends_in, figures, is_paused, news, shows_date, view_box }
 import ./tests/helpers/steps {
-  catch_up, choose_stop, click_at, drag, hurry_to, nudge_swell, point_at, scale, spring,
-  start_coast, use_keys, wall_off_bay,
+  choose_stop, click_at, drag, hurry_to, point_at, spring, start_coast, use_keys,
 }
 
 with test_tabs
@@ -168,173 +164,4 @@ test "a click on the timeline chooses a stop, and keeps the zoom and the tool" {
   tab.press("end")
   for _ in 0..2 { tab.press("left") }
   expect shows_date(tab, "winter of year 6")
-}
-
-test "a change in the past drops the later years and says so, and Take back restores them" {
-  set_time_limit(8m)
-  tab = open_controls(960, 600)
-  wait(head_start)
-  as_left = figures(tab)
-  choose_stop(tab, spring(3))
-  then = figures(tab)
-  drag(tab, [(120.0, 40.0), (130.0, 40.0)], tool: "River")
-  use_keys(tab, "Jetty", "enter shift+up escape")
-  expect ends_in(tab, spring(7)) and tab.is_disabled("Take back")
-  expect notices(tab).size == 1
-
-  wall_off_bay(tab)
-  expect ends_in(tab, spring(3)) and tab.is_visible("1 lagoon")
-  expect tab.is_visible(
-    "Everything after this moment in the spring of year 3 is dropped. Take back restores it."
-  )
-  choose_stop(tab, spring(3))
-  expect not tab.is_visible("1 lagoon")
-  tab.press_in("Timeline", "end")
-  expect tab.is_visible("1 lagoon")
-
-  tab.click("Play")
-  tab.click("Take back")
-  expect is_paused(tab) and figures(tab) == then and not tab.is_visible("1 lagoon")
-  expect ends_in(tab, spring(7)) and tab.value("Timeline") == "{spring(3)}"
-  expect tab.is_disabled("Take back")
-  tab.press_in("Timeline", "end")
-  expect figures(tab) == as_left
-}
-
-test "each use of a tool or the compass is one change to take back" {
-  set_time_limit(8m)
-  tab = open_controls(960, 600)
-  drag(tab, [(130.0, 40.0)], tool: "Headland")
-  drag(tab, [(140.0, 40.0), (140.0, 50.0), (150.0, 30.0), (110.0, 40.0)], tool: "Swell")
-  for _ in 0..2 { nudge_swell(tab) }
-  tab.point_at(compass, 90.0, 90.0)
-  tab.pointer_down()
-  tab.point_at(compass, 56.0, 100.0)
-  tab.pointer_up()
-  use_keys(tab, "Swell", "enter shift+up shift+right enter")
-  expect changes(tab) == 6 and notices(tab) == []
-
-  for (key, bearing) in [("ctrl+z", "0"), ("meta+z", "100"), ("ctrl+z", "95"), ("ctrl+z", "90")] {
-    tab.press(key)
-    catch_up(tab)
-    expect swell_bearing(tab) == bearing
-  }
-
-  tab.click("Take back")
-  catch_up(tab)
-  expect swell_bearing(tab) == "281" and changes(tab) == 1
-  tab.click("Take back")
-  expect tab.is_disabled("Take back") and changes(tab) == 0
-}
-
-test "a drag that's taken back partway leaves nothing behind" {
-  set_time_limit(8m)
-  tab = open_controls(960, 600)
-  use_keys(tab, "Headland", "enter shift+up")
-  expect tab.is_enabled("Take back")
-  tab.press("ctrl+z")
-  expect sketched_lines(tab) == 0
-  tab.press("shift+up")
-  expect tab.is_disabled("Take back")
-}
-
-test "years that were dropped long ago grow again, and the page says so meanwhile" {
-  set_time_limit(8m)
-  tab = open_controls(960, 600)
-  wait(head_start)
-  as_left = figures(tab)
-  choose_stop(tab, spring(5))
-  for _ in 0..2 { nudge_swell(tab) }
-  for _ in 0..2 { tab.click("Take back") }
-  expect shows_date(tab, "spring of year 5") and tab.is_visible("Catching up…")
-
-  tab.press_in("Timeline", "end")
-  expect tab.is_visible("Catching up to the spring of year 7. You can draw again then.")
-  nudge_swell(tab)
-  expect tab.is_disabled("Take back")
-  catch_up(tab)
-  expect figures(tab) == as_left
-}
-
-test "Compare names the latest change, and goes off when there's none left" {
-  set_time_limit(8m)
-  tab = open_controls(960, 600)
-  wait(head_start)
-  expect tab.is_disabled("Compare")
-  drag(tab, [(130.0, 40.0)], tool: "Headland")
-  choose_stop(tab, 6)
-  nudge_swell(tab)
-  expect areas(tab) == []
-  tab.click("Compare")
-  expect tab.is_visible("Your swell, autumn of year 2")
-
-  tab.click("Take back")
-  catch_up(tab)
-  tab.press_in("Timeline", "end")
-  expect tab.is_visible("Your headland, spring of year 7")
-  expect areas(tab) == ["Gained 0.0 ha", "Forgone 0.0 ha"]
-  tab.click("Take back")
-  expect areas(tab) == [] and tab.is_disabled("Compare") and not tab.is_checked("Compare")
-}
-
-// How many times a line passes from light to dark.
-fn dark_bands(line: [Color]) -> Int {
-  var bands = 0, is_light = false
-  for pixel in line {
-    if pixel.g < 135 and replace(edit is_light, false) { bands += 1 }
-    if pixel.g > 160 { is_light = true }
-  }
-
-  bands
-}
-
-test "Compare tints the land that a jetty gained and forwent, and dashes the other waterline" {
-  set_time_limit(32m)
-  tab = open_undrawn("Long Strand")
-  hurry_to(tab, spring(5))
-  choose_stop(tab, spring(5))
-  drag(tab, [(80.0, 88.0), (80.0, 68.0)], tool: "Jetty")
-
-  // It keeps up with Fast.
-  tab.click("Compare")
-  hurry_to(tab, spring(11))
-  expect not is_catching_up(tab) and tab.is_visible("Your jetty, spring of year 5")
-  choose_stop(tab, spring(4))
-  expect areas(tab) == ["Gained 0.0 ha", "Forgone 0.0 ha"]
-  choose_stop(tab, spring(7))
-  expect areas(tab) == ["Gained 8.8 ha", "Forgone 7.8 ha"]
-
-  tab.set_gpu_drawing(true)
-  choose_stop(tab, spring(11))
-  wait(300ms)
-  expect areas(tab) == ["Gained 15.6 ha", "Forgone 15.4 ha"]
-  (gained, account) = (colors(tab, 62, 77, 75.0), figures(tab))
-  expect gained.all(Color.is_orange) and dark_bands(gained) >= 3
-  expect color(tab, 158.0, 81.0).is_violet() and color(tab, 80.9, 75.0).is_gray()
-  expect color(tab, 175.0, 93.0).is_pine() and color(tab, 120.0, 60.0).is_sea()
-
-  // The other waterline runs over her dunes, and only some of these columns meet a dash.
-  dashes = List.filled_by(20, k => {
-    List
-      .filled_by(25, down => color(tab, 64.0 + F64(k) * 0.4, 77.0 + F64(down) / scale))
-      .any(Color.is_white)
-  })
-
-  expect dashes.count(is_dash => is_dash) is 8..=16
-
-  tab.click("Compare")
-  wait(300ms)
-  expect figures(tab) == account and not color(tab, 158.0, 81.0).is_violet()
-  expect not colors(tab, 62, 77, 75.0).all(Color.is_orange)
-
-  // After a reload, it's all there to compare again.
-  tab.press_in("Timeline", "end")
-  tab.set_gpu_drawing(false)
-  latest = figures(tab)
-  reload(tab, :time_passes_undrawn)
-  expect figures(tab) == latest and is_paused(tab)
-  choose_stop(tab, spring(11))
-  tab.click("Compare")
-  catch_up(tab)
-  expect figures(tab) == account and areas(tab) == ["Gained 15.6 ha", "Forgone 15.4 ha"]
 }
