@@ -1,8 +1,8 @@
 // What the GPU draws of a coast that's left alone.
-import test_tabs { css, wait }
+import test_tabs { wait }
 import ./helpers/opening { open_page }
 import ./helpers/pixels { Color, color, colors, crossings, repaint, skip, wait_for_frame }
-import ./helpers/readings { news }
+import ./helpers/readings { news, shows_date }
 import ./helpers/steps { point_at }
 
 with test_tabs
@@ -83,7 +83,7 @@ test "ridges that grow after the first picture are painted too, each with its ow
   tab.click("Fast")
   wait(5400ms)
   tab.click("Pause")
-  expect tab.texts(css(".date")) == ["Summer of year 9"]
+  expect shows_date(tab, "summer of year 9")
   expect grassy_crests(colors(tab, 89, 97, 78.5)) >= 1
 
   // The new ridges behind the walker are dry, and those in front of her are still to come.
