@@ -5,10 +5,10 @@ import ../rules/diary { Diary }
 import ../rules/weather
 import ./helpers/opening { open_page, reload }
 import ./helpers/pixels { color, skip, wait_for_frame }
-import ./helpers/readings { changes, compass, figures, kept_diary, shows_date, swell_bearing }
+import ./helpers/readings { changes, compass, figures, kept_diary, news, shows_date, swell_bearing }
 import ./helpers/steps {
-  catch_up, choose_stop, click_at, drag, nudge_swell, point_at, spring, start_coast, tap_barge,
-  use_keys,
+  catch_up, choose_stop, click_at, drag, hurry_to, nudge_swell, point_at, spring, start_coast,
+  tap_barge, use_keys,
 }
 
 with test_tabs
@@ -26,6 +26,22 @@ test "a drag turns the swell, so that a cape's other side is sheltered, and so d
   click_at(tab, compass, 90.0, 90.0)
   nudge_swell(tab)
   expect tab.is_visible("Swell from NW") and swell_bearing(tab) == "320"
+}
+
+test "a swell from the land brings no sand, and the news says why" {
+  set_time_limit(32m)
+  tab = open_page(:new_coast("Long Strand"), :time_passes_undrawn)
+  choose_stop(tab, 0)
+  drag(tab, [(100.0, 50.0), (100.0, 20.0)], tool: "Swell")
+  expect swell_bearing(tab) == "180"
+  expect news(tab) == ["No waves reach a river, so its sand stays upstream"]
+
+  hurry_to(tab, spring(2))
+  choose_stop(tab, spring(2))
+  expect shows_date(tab, "spring of year 2") and figures(tab) == [0, 0, 0, 0]
+
+  tab.click("Take back")
+  expect swell_bearing(tab) == "315" and news(tab) == []
 }
 
 test "a right click on the dial leaves the swell alone" {

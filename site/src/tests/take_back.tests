@@ -34,6 +34,19 @@ test "each use of a tool or the compass is one change to take back" {
   expect tab.is_disabled("Take back") and changes(tab) == 0
 }
 
+test "Ctrl+Z that's held down takes back only one change" {
+  set_time_limit(8m)
+  tab = open_page(:kept_bay(0), :time_stands_still)
+  for _ in 0..3 { nudge_swell(tab) }
+  expect swell_bearing(tab) == "296"
+
+  for key in ["ctrl", "z"] { tab.key_down(key) }
+  for _ in 0..4 { tab.key_repeat("z") }
+  for key in ["z", "ctrl"] { tab.key_up(key) }
+  catch_up(tab)
+  expect swell_bearing(tab) == "291" and changes(tab) == 2
+}
+
 test "a drag that's taken back partway leaves nothing behind" {
   set_time_limit(8m)
   tab = open_page(:loading, :time_stands_still)

@@ -62,6 +62,17 @@ test "a click on the timeline chooses a stop, and keeps the zoom and the tool" {
   expect shows_date(tab, "winter of year 6")
 }
 
+test "a screen reader is told which stop the timeline is at" {
+  set_time_limit(32m)
+  tab = open_page(:new_coast("The Skerries"), :time_passes_undrawn)
+  hurry_to(tab, spring(4) + 1)
+  expect tab.attribute("Timeline", "aria-valuetext") == "latest moment"
+
+  choose_stop(tab, spring(4))
+  expect tab.attribute("Timeline", "aria-valuetext") == "spring of year 4"
+  expect figures(tab) == [511_200, 431_303, 70_028, 9_869]
+}
+
 fn figures_at_stops(tab: BrowserTab, seasons: Int) -> List<List<Int>> {
   tab.press_in("Timeline", "home")
   List.filled_by(seasons, _ => {

@@ -2,8 +2,8 @@
 import test_tabs { css }
 import ./helpers/opening { open_page }
 import ./helpers/pixels { Color, color, colors, wait_for_frame }
-import ./helpers/readings { compass, walker_stands_at }
-import ./helpers/steps { drag, point_at }
+import ./helpers/readings { areas, changes, compass, figures, sketched_lines, walker_stands_at }
+import ./helpers/steps { catch_up, choose_stop, drag, hurry_to, point_at, scale, spring }
 
 with test_tabs
 
@@ -31,6 +31,42 @@ test "a headland, a jetty and a river each appear where they're drawn" {
   drag(tab, [(140.0, 60.0), (150.0, 60.0)])
   wait_for_frame()
   expect tab.is_visible("A river has to start on land.")
+}
+
+test "three more rivers each bring sand, and then the coast has no room for another" {
+  set_time_limit(32m)
+  tab = open_page(:new_coast("Long Strand"), :time_passes_undrawn)
+  choose_stop(tab, 0)
+  for x in [60.0, 100.0, 140.0, 160.0] {
+    drag(tab, [(x, 118.0), (x, 70.0)], tool: "River")
+    expect tab.is_visible("This coast has room for only 4 rivers.") == (x == 160.0)
+  }
+
+  expect changes(tab) == 3
+  hurry_to(tab, spring(2))
+  choose_stop(tab, spring(2))
+  expect figures(tab) == [665_100, 316_642, 332_802, 15_656]
+
+  tab.click("Compare")
+  catch_up(tab)
+  expect tab.is_visible("Your river, spring of year 1")
+  expect areas(tab) == ["Gained 4.6 ha", "Forgone 0.0 ha"]
+}
+
+test "a jetty takes a drag of two cells, and one that's shorter or interrupted is no change" {
+  set_time_limit(8m)
+  tab = open_page(:kept_bay(0), :time_stands_still)
+  drag(tab, [(130.0, 40.0), (131.5, 40.0)], tool: "Jetty")
+  expect changes(tab) == 0
+
+  tab.finger_down(css("canvas"), 130.0 * scale, 40.0 * scale)
+  tab.finger_move(css("canvas"), 150.0 * scale, 40.0 * scale)
+  expect sketched_lines(tab) == 1
+  tab.cancel_touch()
+  expect changes(tab) == 0 and sketched_lines(tab) == 0
+
+  drag(tab, [(130.0, 40.0), (132.0, 40.0)])
+  expect changes(tab) == 1
 }
 
 test "only the main button changes the world, on the map or on the dial" {

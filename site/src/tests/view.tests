@@ -2,7 +2,7 @@
 import test_tabs { css }
 import ./helpers/opening { open_page }
 import ./helpers/pixels { Color, colors, wait_for_frame }
-import ./helpers/readings { walker_stands_at }
+import ./helpers/readings { changes, view_box, walker_stands_at }
 import ./helpers/steps { point_at }
 
 with test_tabs
@@ -37,4 +37,13 @@ test "two fingers zoom in on the spit, and leave the swell alone" {
   tab.finger_move(css("canvas"), 290.0, 420.0, finger: 2)
   wait_for_frame()
   expect colors(tab, 22, 43, 18.0).any(Color.is_pine) and tab.is_visible("Swell from W")
+}
+
+test "the wheel zooms in to four times the size and out to the whole map, and neither is a change" {
+  set_time_limit(8m)
+  tab = open_page(:kept_bay(0), :time_stands_still)
+  for _ in 0..20 { tab.scroll_by(css("canvas"), 0.0, -100.0) }
+  expect view_box(tab) == [72.0, 45.0, 48.0, 30.0] and changes(tab) == 0
+  for _ in 0..20 { tab.scroll_by(css("canvas"), 0.0, 100.0) }
+  expect view_box(tab) == [0.0, 0.0, 192.0, 120.0] and changes(tab) == 0
 }
