@@ -1,5 +1,6 @@
 import random
-import ./ground { Stroke, jetty_radius, straight_coast }
+import ./ground { Stroke, jetty_radius }
+import ./sample_coasts { straight_coast }
 
 // How far one tick moves sand that lies at this point.
 fn travel(point: Point, ground: Ground, bearing: F64) -> Point {

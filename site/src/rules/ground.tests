@@ -1,9 +1,4 @@
-// Land to the south of a straight coast, which runs along y = 80.
-pub fn straight_coast() -> Ground {
-  var ground = Ground()
-  ground.raise_rock(Stroke { from: vec2(-50.0, 130.0), to: vec2(250.0, 130.0), radius: 50.0 })
-  ground
-}
+import ./sample_coasts { straight_coast }
 
 test "a stroke of rock makes land out to its radius" {
   ground = straight_coast()

@@ -1,5 +1,5 @@
 import vectors { vec2 }
-import ./waves { coast_with_lagoon, coast_with_wall }
+import ./sample_coasts { coast_with_lagoon, coast_with_wall, thin_bar }
 
 // The claims take the shelf, the map and shelter from the code. These tests have their own figures.
 fn loss_at(x: F64, y: F64, waves: Waves) -> Int { Parcel(vec2(x, y), 0).loss(waves) }
@@ -27,7 +27,7 @@ test "sand is on the map right up to each edge" {
 }
 
 test "on the shelf, sand is ground to silt just where there's surf" {
-  waves = Waves(coast_with_wall(), F64(each(0..8) * 45))
+  waves = Waves(coast_with_wall(thin_bar), F64(each(0..8) * 45))
   for cell in 25 * grid.width..cell_count {
     point = grid.center(cell)
     expect loss_at(point.x, point.y, waves) == if waves.strength(cell) < 0.12 { 0 } else { 100 }
@@ -35,6 +35,6 @@ test "on the shelf, sand is ground to silt just where there's surf" {
 }
 
 test "sand in a lagoon isn't ground by the waves that run up the far side of its bar" {
-  waves = Waves(coast_with_lagoon(), 270.0)
+  waves = Waves(coast_with_lagoon(thin_bar), 270.0)
   expect waves.strength(grid.cell_at(96, 70)) > 0.9 and loss_at(96.9, 70.5, waves) == 0
 }

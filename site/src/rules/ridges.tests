@@ -1,6 +1,7 @@
 import vectors { vec2 }
 import ./grid { width }
-import ./ground { Stroke, straight_coast }
+import ./ground { Stroke }
+import ./sample_coasts { straight_coast }
 
 // Moves the straight coast north by about a cell.
 fn widen(edit ground: Ground) {

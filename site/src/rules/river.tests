@@ -1,5 +1,6 @@
 import random
-import ./ground { Stroke, straight_coast }
+import ./ground { Stroke }
+import ./sample_coasts { straight_coast }
 
 fn draw(line: [Point]) -> River? {
   River.along(line, straight_coast(), Waters(straight_coast()))

@@ -1,20 +1,11 @@
 import vectors { vec2 }
 import ./ground { jetty_radius }
+import ./sample_coasts { coast_with_lagoon, coast_with_wall, straight_coast }
 
-// Land to the south of a straight coast, which runs along this y.
-fn straight_shore(y: F64) -> Shore {
-  Shore([Stroke { from: vec2(-50.0, y + 99.0), to: vec2(250.0, y + 99.0), radius: 99.0 }])
-}
-
-// A wall runs north from the coast at (96, 80).
-pub fn walled_shore() -> Shore {
-  var shore = straight_shore(80.0)
-  shore.raise_rock(Stroke { from: vec2(96.0, 82.0), to: vec2(96.0, 50.0), radius: jetty_radius })
-  shore
-}
+fn shore_on(ground: Ground) -> Shore { Shore { ground, ridges: Ridges(ground) } }
 
 // Supplies a parcel at each tick, under a swell from the northwest.
-pub fn feed(edit shore: Shore, source: Point, ticks: Int) {
+fn feed(edit shore: Shore, source: Point, ticks: Int) {
   for _ in 0..ticks by 25 {
     waves = Waves(shore.ground, 315.0)
     for _ in 0..25 {
@@ -25,7 +16,7 @@ pub fn feed(edit shore: Shore, source: Point, ticks: Int) {
 }
 
 test "sand piles up against a wall, and none gets to its lee or goes against the swell" {
-  var shore = walled_shore()
+  var shore = shore_on(coast_with_wall(jetty_radius))
   feed(edit shore, vec2(70.0, 80.0), 150)
   expect shore.ground.is_land(grid.cell_at(93, 77))
   for cell, liters in shore.ground.sand { expect liters == 0 or 66 < cell % grid.width < 97 }
@@ -35,15 +26,8 @@ test "sand piles up against a wall, and none gets to its lee or goes against the
   expect budget.in_ridges > 40_000_000 and budget.in_transit > 0 and budget.lost < 5_000_000
 }
 
-// A second wall closes off the water around (105, 74).
-fn shore_with_lagoon() -> Shore {
-  var shore = walled_shore()
-  shore.raise_rock(Stroke { from: vec2(96.0, 50.0), to: vec2(130.0, 82.0), radius: jetty_radius })
-  shore
-}
-
 test "sand that's shut in a lagoon never settles, and is never lost" {
-  var shore = shore_with_lagoon()
+  var shore = shore_on(coast_with_lagoon(jetty_radius))
   shore.supply(vec2(110.0, 80.0))
   waves = Waves(shore.ground, 315.0)
   for _ in 0..450 { shore.wash(waves, 1.0) }
@@ -51,13 +35,13 @@ test "sand that's shut in a lagoon never settles, and is never lost" {
 }
 
 test "sand that's shut in a lagoon or buried under rock is in transit, but leaves no parcels" {
-  var shore = shore_with_lagoon()
+  var shore = shore_on(coast_with_lagoon(jetty_radius))
   feed(edit shore, each(vec2(110.0, 80.0), vec2(97.6, 70.0), vec2(60.0, 90.0)), 100)
   expect shore.parcels.is_empty() and shore.budget().in_transit == 90_000_000
 }
 
 test "sand that stalls in open shelter settles there, whether or not a faint wave gets in" {
-  var shore = walled_shore()
+  var shore = shore_on(coast_with_wall(jetty_radius))
   shore.raise_rock(Stroke { from: vec2(96.0, 50.0), to: vec2(96.0, each(50.0, -2.0)), radius: 2.0 })
   waves = Waves(shore.ground, 260.0)
   lee = vec2(101.0, 80.0)
@@ -68,7 +52,7 @@ test "sand that stalls in open shelter settles there, whether or not a faint wav
 }
 
 test "stalled sand that hasn't settled yet goes on when the waves come back" {
-  var shore = straight_shore(80.0)
+  var shore = shore_on(straight_coast())
   shore.supply(vec2(70.0, 80.0))
   (calm, surf) = (Waves(shore.ground, 180.0), Waves(shore.ground, 315.0))
   for _ in 0..3 { shore.wash(calm, 1.0) }
@@ -78,19 +62,19 @@ test "stalled sand that hasn't settled yet goes on when the waves come back" {
 }
 
 test "a beach just inside the shelf's edge loses only a little silt" {
-  var shore = straight_shore(27.0)
+  var shore = shore_on(straight_coast(y: 27.0))
   feed(edit shore, vec2(70.0, 27.0), 150)
   expect shore.supplied == 135_000_000 and 0 < shore.lost < 2_000_000
 }
 
 test "no beach can be built in deep water" {
-  var shore = straight_shore(5.0)
+  var shore = shore_on(straight_coast(y: 5.0))
   feed(edit shore, vec2(70.0, 5.0), 25)
   expect shore.lost == shore.supplied
 }
 
 test "sand slides away in deep water even from a lagoon" {
-  var shore = straight_shore(14.0)
+  var shore = shore_on(straight_coast(y: 14.0))
   shore.raise_rock(Stroke { from: vec2(60.0, 16.0), to: vec2(70.0, 3.0), radius: jetty_radius })
   shore.raise_rock(Stroke { from: vec2(70.0, 3.0), to: vec2(80.0, 16.0), radius: jetty_radius })
   shore.supply(vec2(70.0, 14.0))
@@ -102,7 +86,7 @@ test "sand slides away in deep water even from a lagoon" {
 }
 
 test "sand that drifts off the map is lost" {
-  var shore = straight_shore(80.0)
+  var shore = shore_on(straight_coast())
   feed(edit shore, vec2(190.0, 80.0), 25)
   expect shore.parcels.size < 5 and shore.lost > 18_000_000
 }
@@ -118,7 +102,7 @@ type Taps = List<(u8, u8)> where it.size <= 4
 
 test "banks top up a coast, a wall and each other as the plain rule says" (taps: Taps) {
   set_time_limit(120s)
-  var shore = walled_shore()
+  var shore = shore_on(coast_with_wall(jetty_radius))
   waves = Waves(shore.ground, 315.0)
   for (x, y) in taps {
     tap = vec2(88.0 + F64(x *% 83) / 16.0, 66.0 + F64(y *% 83) / 16.0)

@@ -1,19 +1,6 @@
 import random
-import ./ground { Stroke, straight_coast }
-
-// A wall that runs north from the straight coast, to (96, 50).
-pub fn coast_with_wall() -> Ground {
-  var ground = straight_coast()
-  ground.raise_rock(Stroke { from: vec2(96.0, 82.0), to: vec2(96.0, 50.0), radius: 1.2 })
-  ground
-}
-
-// A second wall closes off the water around (105, 74).
-pub fn coast_with_lagoon() -> Ground {
-  var ground = coast_with_wall()
-  ground.raise_rock(Stroke { from: vec2(96.0, 50.0), to: vec2(130.0, 82.0), radius: 1.2 })
-  ground
-}
+import ./ground { Stroke }
+import ./sample_coasts { coast_with_lagoon, coast_with_wall, straight_coast, thin_bar }
 
 test "on an empty sea, every wave runs with the swell at its full strength" {
   waves = Waves(Ground(), each(0.0, 37.0, 90.0, 180.0, 225.0, 290.0))
@@ -25,7 +12,7 @@ test "a swell from the west travels east" {
 }
 
 test "waves bend around the end of a wall, and fade behind it" {
-  waves = Waves(coast_with_wall(), 290.0)
+  waves = Waves(coast_with_wall(thin_bar), 290.0)
   behind = waves.push_at(vec2(98.5, 56.0))
   expect behind.y > behind.x.abs() * 2.0 and 0.2 < behind.length() < 0.7
   expect waves.strength(grid.cell_at(93, 78)) > 0.99
@@ -38,7 +25,7 @@ test "waves run two cells up a beach" {
 }
 
 test "no swell gets into a lagoon, however thin its bar" {
-  ground = coast_with_lagoon()
+  ground = coast_with_lagoon(thin_bar)
   waves = Waves(ground, F64(each(0..12) * 30))
   for y in 52..80 {
     for x in 97..46 + y {
