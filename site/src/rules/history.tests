@@ -433,6 +433,19 @@ test "a turn that's replaced leaves no bend in a river" {
   }
 }
 
+// ## What earlier versions kept
+
+fn figures_of_kept(acts: Str, end: Int) -> [Int; 4] {
+  text = `{"coast":"strand","script":[`
+    + acts
+    + `],"end":`
+    + "{end}"
+    + `,"changes":[{"from":{"ticks":0,"acts":0},"dropped":[],"earlier_end":0}]}`
+  var history = History(Diary.read(text) else panic("the diary can't be read"))
+  settle(edit history)
+  figures(history)
+}
+
 // Before drags were thinned, each move was a turn of its own. The figures are that version's.
 test "a history that an earlier version kept has the same figures, unless it has a jetty" {
   set_time_limit(240s)
@@ -444,15 +457,4 @@ test "a history that an earlier version kept has the same figures, unless it has
   wall = `{"ticks":0,"deed":{"jetty":[{"x":120,"y":60},{"x":150,"y":40}]}}`
   expect figures_of_kept("{acts.join(",")},{island}", 450) == [221_400, 124_109, 89_102, 8_189]
   expect figures_of_kept(wall, 1800)[0] == 859_500
-}
-
-fn figures_of_kept(acts: Str, end: Int) -> [Int; 4] {
-  text = `{"coast":"strand","script":[`
-    + acts
-    + `],"end":`
-    + "{end}"
-    + `,"changes":[{"from":{"ticks":0,"acts":0},"dropped":[],"earlier_end":0}]}`
-  var history = History(Diary.read(text) else panic("the diary can't be read"))
-  settle(edit history)
-  figures(history)
 }

@@ -1,9 +1,15 @@
 import vectors { vec2 }
 import ./budget
 import ./barge
+import ./diary { Deed }
 
 pub fn pass_seasons(edit world: World, seasons: Int) {
   for _ in 0..seasons * ticks_per_season { world.tick() }
+}
+
+// A jetty runs from each corner to the next.
+fn build_pen(edit world: World, corners: [Point]) {
+  for k in 1..corners.size { world.add_jetty(corners[k - 1], corners[k]) }
 }
 
 test "a spit grows from the headland with the swell, and gains a ridge each season" {
@@ -109,9 +115,14 @@ test "waiting sand leaves no parcels behind, however many times a game strands s
     pass_seasons(edit world, 3)
 
     // Each year, a pen closes off another stretch of the beach with its drifting sand.
-    x = 170.0 - F64(year) * 11.0
-    pen = [vec2(x - 10.0, 115.0), vec2(x - 10.0, 65.0), vec2(x, 65.0), vec2(x, 115.0)]
-    for k in 0..3 { world.add_jetty(pen[k], pen[k + 1]) }
+    east = 170.0 - F64(year) * 11.0
+    west = east - 10.0
+    build_pen(edit world, [
+      vec2(west, 115.0),
+      vec2(west, 65.0),
+      vec2(east, 65.0),
+      vec2(east, 115.0),
+    ])
     world.turn_swell(180.0)
     pass_seasons(edit world, 1)
     expect world.shore.parcels.count(parcel => parcel.loss(world.waves) == 0) < 5
@@ -339,8 +350,7 @@ test "a barge is refused on land, beyond the shelf's edge and off the map" {
 
 test "a barge can't get into a lagoon, or spill into one from outside" {
   var world = World(:strand)
-  pen = [vec2(60.5, 100.0), vec2(60.5, 50.0), vec2(90.5, 50.0), vec2(90.5, 100.0)]
-  for k in 0..3 { world.add_jetty(pen[k], pen[k + 1]) }
+  build_pen(edit world, [vec2(60.5, 100.0), vec2(60.5, 50.0), vec2(90.5, 50.0), vec2(90.5, 100.0)])
   (lagoon, before) = (closed_water(world), copy world)
   expect world.tip_bank(vec2(75.0, 65.0)) fails BargeRefusal.in_lagoon
 
@@ -372,7 +382,8 @@ test "a river cuts through a bank that's tipped on its mouth" {
 
 // ## Whatever is drawn
 
-// A drag can leave the map, so these places can too.
+// These are only for generating deeds. Generated bytes lean toward small numbers, so `point`
+// scatters them over the map, and a little beyond it, as a drag can go.
 data Touch { x: u8, y: u8 }
 
 type Move =
@@ -386,41 +397,43 @@ type Moves = List<Move> where it.size <= 6
 
 fn Touch.point(self) -> Point { vec2(F64(@x *% 83) - 30.0, F64(@y *% 83) * 0.6 - 15.0) }
 
-fn make_move(edit world: World, move: Move) {
-  match move {
-    :turn(steps) => world.turn_swell(F64(steps) * 15.0)
-    :headland(from, to) => world.add_headland(from.point(), to.point())
-    :jetty(from, to) => world.add_jetty(from.point(), to.point())
-    :river(from, to) => world.add_river([from.point(), to.point()]) catch RiverRefusal(_) {}
-    :barge(at) => {
-      (closed, before) = (closed_water(world), copy world)
-      world.tip_bank(at.point()) catch BargeRefusal(_) {}
-      expect grown_around(closed, before, world) == []
-    }
+fn Move.deed(self) -> Deed {
+  match self {
+    :turn(steps) => :turn(F64(steps) * 15.0)
+    :headland(from, to) => :headland(from.point(), to.point())
+    :jetty(from, to) => :jetty(from.point(), to.point())
+    :river(from, to) => :river([from.point(), to.point()])
+    :barge(at) => :barge(at.point())
   }
 }
 
-fn check_lagoons_after_each(moves: [Move], coast: Coast) {
+// It may be refused. A barge also has to leave closed water and its banks as they were.
+fn do_deed(edit world: World, deed: Deed) {
+  (closed, before) = (closed_water(world), copy world)
+  deed.apply(edit world) catch _ {}
+  if deed is :barge(_) { expect grown_around(closed, before, world) == [] }
+}
+
+fn check_lagoons_after_each(coast: Coast, deeds: [Deed]) {
   var world = World(coast)
 
   // This pen makes sure that there's some closed water from the start.
-  pen = [vec2(28.0, 88.0), vec2(60.0, 60.0), vec2(90.0, 98.0), vec2(28.0, 88.0)]
-  for k in 0..3 { world.add_jetty(pen[k], pen[k + 1]) }
-  for move in moves {
-    make_move(edit world, move)
+  build_pen(edit world, [vec2(28.0, 88.0), vec2(60.0, 60.0), vec2(90.0, 98.0), vec2(28.0, 88.0)])
+  for deed in deeds {
+    do_deed(edit world, deed)
     pass_survey_with_still_lagoons(edit world)
   }
 }
 
 test "whatever is drawn, closed water and its banks lie still" (coast: Coast, moves: Moves) {
   set_time_limit(120s)
-  check_lagoons_after_each(moves, coast)
+  check_lagoons_after_each(coast, moves.map(Move.deed))
 }
 
 test "sand from a cliff doesn't settle on a jetty that has closed water behind it" {
-  jetty = Move.jetty(Touch { x: 255, y: 177 }, Touch { x: 41, y: 56 })
-  headland = Move.headland(Touch { x: 60, y: 173 }, Touch { x: 234, y: 224 })
-  check_lagoons_after_each([jetty, :turn(114), headland], :bay)
+  jetty = Deed.jetty(vec2(143.0, 44.4), vec2(45.0, 9.0))
+  headland = Deed.headland(vec2(86.0, -1.2), vec2(192.0, 81.0))
+  check_lagoons_after_each(:bay, [jetty, :turn(270.0), headland])
 }
 
 // A world holds values that only proofs can read, so `==` can't compare two.
@@ -505,11 +518,11 @@ fn cells_where(test: fn(grid.Cell) -> Bool) -> List<grid.Cell> {
   cells
 }
 
-fn check_shedding(coast: Coast, moves: [Move]) {
+fn check_shedding(coast: Coast, deeds: [Deed]) {
   var world = World(coast), unwalled = World(coast)
-  for move in moves {
-    make_move(edit world, move)
-    if move is :headland(_, _) { make_move(edit unwalled, move) }
+  for deed in deeds {
+    do_deed(edit world, deed)
+    if deed is :headland(_, _) { do_deed(edit unwalled, deed) }
   }
 
   expected = cells_where(cell => {
@@ -527,15 +540,12 @@ test "whatever is drawn, sand is shed in just the rough water by rock that no je
   moves: Moves,
 ) {
   set_time_limit(120s)
-  check_shedding(coast, moves)
+  check_shedding(coast, moves.map(Move.deed))
 }
 
 test "a headland sheds where a jetty crosses it, whichever came first" {
   set_time_limit(120s)
-
-  // The headland runs from (100, 51) to (140, 51), and the jetty from (95, 51) to (140, 42).
-  headland = Move.headland(Touch { x: 54, y: 26 }, Touch { x: 110, y: 26 })
-  jetty = Move.jetty(Touch { x: 239, y: 26 }, Touch { x: 110, y: 69 })
-  moves: List<Move> = [headland, jetty]
-  check_shedding(:strand, if each(false, true) { moves.reversed() } else { moves })
+  headland = Deed.headland(vec2(100.0, 51.0), vec2(140.0, 51.0))
+  jetty = Deed.jetty(vec2(95.0, 51.0), vec2(140.0, 42.0))
+  check_shedding(:strand, each([headland, jetty], [jetty, headland]))
 }
