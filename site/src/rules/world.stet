@@ -14,8 +14,14 @@ import ./weather
 
 pub const ticks_per_season = 90
 
-// A coast moves slowly, so its waves are only worked out this often.
+// A survey works out the waves. A coast moves slowly, so three in a season are enough.
 const ticks_per_survey = 30
+claim ticks_per_survey * 3 == ticks_per_season
+
+// In each tick, this many cells are chosen at random. One that's beside a cliff sheds a parcel of
+// sand if its waves have this share of the open sea's strength.
+const cliff_tries_per_tick = 6
+const strength_to_break_cliffs = 0.8
 
 pub const headland_radius = 5.5
 
@@ -43,10 +49,7 @@ pub type World {
   claim identical(@waves.bearing, weather.bearing(@swell, @ticks / ticks_per_season))
   claim @waves.ground.rock == @shore.ground.rock
   // They catch up with the sand three times a season, and never go back to an older coast.
-  claim if @ticks % (ticks_per_season / 3) == 0 { @waves.ground == @shore.ground }
-  claim if @ticks % (ticks_per_season / 3) == 0 {
-    identical(@waves, waves_on(@shore, @swell, @ticks))
-  }
+  claim if @ticks % ticks_per_survey == 0 { identical(@waves, waves_on(@shore, @swell, @ticks)) }
   claim every method {
     identical(@waves, old @waves) or (@waves.ground == @shore.ground and @surveys > old @surveys)
   }
@@ -118,31 +121,27 @@ pub fn World.turn_swell(edit self, bearing: F64) {
   claim identical(@swell, bearing)
 
   @swell = bearing
-  @waves = waves_on(@shore, @swell, @ticks)
-  @finish_survey()
+  @waves = survey(@shore, @swell, @ticks, edit @rivers, edit @surveys)
 }
 
 pub fn World.add_headland(edit self, from: Point, to: Point) {
   headland = Stroke { from, to, radius: headland_radius, roughness: 3.0 }
   @shore.raise_rock(headland)
   @cliffs.raise_rock(headland)
-  @waves = waves_on(@shore, @swell, @ticks)
-  @finish_survey()
+  @waves = survey(@shore, @swell, @ticks, edit @rivers, edit @surveys)
 }
 
 pub fn World.add_jetty(edit self, from: Point, to: Point) {
   jetty = Stroke { from, to, radius: jetty_radius }
   @shore.raise_rock(jetty)
   @jetties.push(jetty)
-  @waves = waves_on(@shore, @swell, @ticks)
-  @finish_survey()
+  @waves = survey(@shore, @swell, @ticks, edit @rivers, edit @surveys)
 }
 
 pub fn World.add_river(edit self, line: [Point]) {
   if @rivers.size >= most_rivers { fail RiverRefusal.too_many }
   @rivers.push(River.along(line, @shore.ground, @waves.waters) else fail RiverRefusal.all_at_sea)
-  @waves = waves_on(@shore, @swell, @ticks)
-  @finish_survey()
+  @waves = survey(@shore, @swell, @ticks, edit @rivers, edit @surveys)
 }
 
 pub fn World.tip_bank(edit self, point: Point) {
@@ -169,8 +168,7 @@ pub fn World.tip_bank(edit self, point: Point) {
   if @waves.is_still[cell] { fail BargeRefusal.in_lagoon }
 
   @shore.tip_bank(point, @waves)
-  @waves = waves_on(@shore, @swell, @ticks)
-  @finish_survey()
+  @waves = survey(@shore, @swell, @ticks, edit @rivers, edit @surveys)
 }
 
 // ## What happens by itself
@@ -187,19 +185,23 @@ pub fn World.tick(edit self) {
   @ticks += 1
   if @ticks % ticks_per_season == 0 { @shore.end_season(@ticks / ticks_per_season - 1) }
   if @ticks % ticks_per_survey == 0 {
-    @waves = waves_on(@shore, @swell, @ticks)
-    @finish_survey()
+    @waves = survey(@shore, @swell, @ticks, edit @rivers, edit @surveys)
   }
 }
 
 fn waves_on(shore: Shore, swell: F64, ticks: Size) -> Waves {
+  claim result.ground == shore.ground
+
   Waves(shore.ground, weather.bearing(swell, ticks / ticks_per_season))
 }
 
-// Brings the rivers up to date with new waves.
-fn World.finish_survey(edit self) {
-  for edit river in @rivers { river.find_sea(@waves.waters, @waves.swell) }
-  @surveys += 1
+// Works out new waves, has the rivers find their sea, and counts the survey. It can't be a method,
+// since a World's claims have to hold when one is called, and stale waves break them.
+fn survey(shore: Shore, swell: F64, ticks: Size, edit rivers: [River], edit surveys: Int) -> Waves {
+  waves = waves_on(shore, swell, ticks)
+  for edit river in rivers { river.find_sea(waves.waters, waves.swell) }
+  surveys += 1
+  waves
 }
 
 fn World.supply_from_rivers(edit self) {
@@ -215,9 +217,9 @@ fn World.supply_from_rivers(edit self) {
 fn World.supply_from_cliffs(edit self) {
   claim @shore.is_resupplied(old @shore)
 
-  for _ in 0..6 {
+  for _ in 0..cliff_tries_per_tick {
     cell = @rng.below(cell_count)
-    if @shore.ground.is_land(cell) or @waves.strength(cell) < 0.8 { continue }
+    if @shore.ground.is_land(cell) or @waves.strength(cell) < strength_to_break_cliffs { continue }
     if grid.neighbors(cell).any(neighbor => @cliffs.is_rock(neighbor)) {
       @shore.supply(grid.center(cell))
     }
