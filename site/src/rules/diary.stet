@@ -41,6 +41,7 @@ pub type Diary {
 
 pub Diary is Json { is_saved = true }
 
+// Fails if the world refuses it, and then changes nothing.
 pub fn Deed.apply(self, edit world: World) {
   match self {
     :turn(bearing) => world.turn_swell(bearing)
@@ -48,6 +49,17 @@ pub fn Deed.apply(self, edit world: World) {
     :jetty(from, to) => world.add_jetty(from, to)
     :river(line) => world.add_river(line)
     :barge(point) => world.tip_bank(point)
+  }
+}
+
+// Fails just as `apply` would. Only a deed that can be refused is worth the time of a trial.
+pub fn Deed.check_allowed(self, world: World) {
+  match self {
+    :turn(_) | :headland(_, _) | :jetty(_, _) => {}
+    :river(_) | :barge(_) => {
+      var trial = copy world
+      @apply(edit trial)
+    }
   }
 }
 

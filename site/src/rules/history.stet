@@ -128,7 +128,7 @@ fn History.choose(edit self, instant: Instant) {
 // The next act will begin a new change.
 pub fn History.end_change(edit self) { @is_changing = false }
 
-// Fails if it's a river or a barge that's refused.
+// Fails if the coast refuses the deed.
 pub fn History.act(edit self, deed: Deed) {
   require @is_at_goal()
   spec made = Act { ticks: old @goal().ticks, deed }
@@ -156,11 +156,7 @@ pub fn History.act(edit self, deed: Deed) {
 
   claim if succeeds and not old @is_changing { @diary.changes.last()?.from == old @goal() }
 
-  if deed is :river(_) | :barge(_) {
-    var trial = copy @world()
-    deed.apply(edit trial)
-  }
-
+  deed.check_allowed(@world())
   fork = if @is_changing { @diary.continuing_from(deed) } else { @goal() }
   if @is_changing {
     @diary.continue_change(deed)
