@@ -27,7 +27,7 @@ pub type Scene {
   chart: Chart,
   channels: Channels,
   swell: Swell,
-  survey_seen: (Int, F64),
+  waves_seen: (Int, F64),
   time: F32 = 0,
   now: F32 = 0,
   gloom: F32 = 0,
@@ -42,18 +42,15 @@ pub fn Scene.new(world: World) -> Scene {
     chart: Chart(),
     channels: Channels(world.rivers),
     swell: Swell(world.waves),
-    survey_seen: survey_of(world),
+    waves_seen: world.waves_version(),
   }
 }
-
-// This changes whenever the waves do. A turn that replaces another adds no survey to the count.
-fn survey_of(world: World) -> (Int, F64) { (world.surveys, world.swell) }
 
 // Forgets the last world, for one that hasn't simply grown from it. The birds and the clouds fly
 // on.
 pub fn Scene.jump_to(edit self, world: World) {
   (@chart, @channels, @swell) = (Chart(), Channels(world.rivers), Swell(world.waves))
-  @survey_seen = survey_of(world)
+  @waves_seen = world.waves_version()
   @gloom = if weather.has_gales(world.season()) { 1 } else { 0 }
 }
 
@@ -67,7 +64,7 @@ pub fn Scene.update(edit self, world: World, seconds: F32, past_season: Int?) {
   @is_looking_back = past_season is not none
   @terrain.update(world.shore.ground)
   @chart.update(world.shore.ridges, world.season())
-  if replace(edit @survey_seen, survey_of(world)) != survey_of(world) {
+  if replace(edit @waves_seen, world.waves_version()) != world.waves_version() {
     @swell.change_to(world.waves)
     @channels = Channels(world.rivers)
   }

@@ -128,35 +128,44 @@ pub fn Diary.begin_change(edit self, from: Instant, take deed: Deed) {
   @end = from.ticks
 }
 
-// How long ago the last act was made, if it's a turn of the swell.
-pub fn Diary.ticks_since_turn(self) -> Int? {
-  last = try @script.last()
-  if last.deed is :turn(_) { @end - last.ticks } else { none }
-}
-
-// The instant from which a deed would continue the latest change. A turn takes the place of one
-// that has had no time to move any sand, so a drag in a pause is only its last turn.
-pub fn Diary.continuing_from(self, deed: Deed) -> Instant {
-  is_replacing = deed is :turn(_) and @ticks_since_turn() == 0
-  Instant { ticks: @end, acts: if is_replacing { @script.size - 1 } else { @script.size } }
-}
-
-// Adds an act to the latest change, in the latest tick.
-pub fn Diary.continue_change(edit self, take deed: Deed) {
-  require not @changes.is_empty()
-  spec kept = old @continuing_from(deed).acts
-  claim identical(@script, (old @script)[..kept] + [Act { ticks: @end, deed }]) and @end == old @end
-  claim identical(@taken_back(), old @taken_back())
-
-  @script.truncate(@continuing_from(deed).acts)
-  @script.push(Act { ticks: @end, deed })
-}
-
 pub fn Diary.add_tick(edit self) {
   claim identical(self, Diary { ..old self, end: old @end + 1 })
   claim if not @changes.is_empty() { identical(@taken_back(), old @taken_back()) }
 
   @end += 1
+}
+
+// ## Continuing a change
+//
+// Within a change, a turn of the swell replaces a turn that was made just before it in the same
+// tick, since that one has had no time to move any sand. So a drag in a pause is only its last
+// turn. The replaced turn may have bent a river, so a replay has to go back to the world from
+// before it, at the instant that `continue_change` returns.
+
+// Adds an act to the latest change, in the latest tick. Returns the instant just before that act.
+pub fn Diary.continue_change(edit self, take deed: Deed) -> ignorable Instant {
+  require not @changes.is_empty()
+  spec replaces_turn = (old deed) is :turn(_) and old @ticks_since_turn() == 0
+  claim result.ticks == old @end
+    and result.acts == old @script.size - (if replaces_turn { 1 } else { 0 })
+  claim identical(@script, (old @script)[..result.acts] + [Act { ticks: @end, deed }])
+    and @end == old @end
+  claim identical(@taken_back(), old @taken_back())
+
+  var from = @latest()
+  if deed is :turn(_) and @can_replace_turn() { from.acts -= 1 }
+  @script.truncate(from.acts)
+  @script.push(Act { ticks: @end, deed })
+  from
+}
+
+// Whether a turn that continued the change now would replace the last act.
+pub fn Diary.can_replace_turn(self) -> Bool { @ticks_since_turn() == 0 }
+
+// How long ago the last act was made, if it's a turn of the swell.
+pub fn Diary.ticks_since_turn(self) -> Int? {
+  last = try @script.last()
+  if last.deed is :turn(_) { @end - last.ticks } else { none }
 }
 
 // ## Reading one that was kept

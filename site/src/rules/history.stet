@@ -133,8 +133,8 @@ pub fn History.act(edit self, deed: Deed) {
   require @is_at_goal()
   spec made = Act { ticks: old @goal().ticks, deed }
 
-  // All that came before it stays, but for a turn that this one replaces in the same change and
-  // tick.
+  // All that came before it stays, but for a turn that this one replaces. diary.stet has that rule,
+  // and this spells it out again so as to check it.
   spec replaces_turn = old @is_changing
     and deed is :turn(_)
     and (old @diary.script).last() is some(last)
@@ -157,18 +157,15 @@ pub fn History.act(edit self, deed: Deed) {
   claim if succeeds and not old @is_changing { @diary.changes.last()?.from == old @goal() }
 
   deed.check_allowed(@world())
-  fork = if @is_changing { @diary.continuing_from(deed) } else { @goal() }
+  var fork = @goal()
   if @is_changing {
-    @diary.continue_change(deed)
+    fork = @diary.continue_change(deed)
   } else {
     (@other, @is_changing) = (@mine, true)
     @diary.begin_change(fork, deed)
   }
 
-  @mine.branch(fork, @diary.script)
-
-  // A turn may bend a river, so one that replaces it has to start from the world as it is now.
-  if deed is :turn(_) { @mine.set_bookmark() }
+  @mine.branch(fork, @diary.script, may_fork_again: @diary.can_replace_turn())
   @chosen = none
   @follow_goal()
 }

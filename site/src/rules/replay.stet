@@ -15,7 +15,7 @@ data Stop { snapshot: Snapshot, acts: Size }
 
 // `front` is as far as the coast has been grown. That's the one that's shown, unless there's a
 // `past`. Each season has a stop until there are `most_stops`, and then every second or fourth, and
-// so on. `bookmark` is where the next branch is likely to fork.
+// so on. Only `branch` uses the `bookmark`.
 pub type Replay {
   pub readonly coast: Coast,
   pub readonly script: List<Act>,
@@ -163,11 +163,15 @@ fn Replay.add_stop(edit self) {
   @stops.retain(stop => stop.snapshot.ticks % spacing == 0)
 }
 
-// If the next branch forks at the instant that's now shown, it will have nothing to grow again.
-pub fn Replay.set_bookmark(edit self) { @bookmark = @shown() }
-
-// Forgets all that came after `fork`, and goes on by a script that's the same up to there.
-pub fn Replay.branch(edit self, fork: Instant, take script: List<Act>) {
+// Forgets all that came after `fork`, and goes on by a script that's the same up to there. With
+// `may_fork_again`, it bookmarks the world there, so that the next branch has nothing to grow again
+// if it has the same fork.
+pub fn Replay.branch(
+  edit self,
+  fork: Instant,
+  take script: List<Act>,
+  may_fork_again: Bool = false,
+) {
   proved require fork.acts <= min(script.size, @script.size)
   proved require identical(script[..fork.acts], @script[..fork.acts])
   claim identical(@script, script)
@@ -184,4 +188,5 @@ pub fn Replay.branch(edit self, fork: Instant, take script: List<Act>) {
   }
 
   @script = script
+  if may_fork_again { @bookmark = @shown() }
 }

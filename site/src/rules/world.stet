@@ -41,7 +41,7 @@ pub type World {
   pub readonly rivers: List<River>,
   pub readonly jetties: List<Stroke> = [],
   pub readonly ticks: Size = 0,
-  pub readonly surveys: Int = 0,
+  surveys: Int = 0,
   cliffs: Ground,
   rng: random.Rng,
 }
@@ -87,6 +87,10 @@ pub fn World.new(coast: Coast) -> World {
 }
 
 pub fn World.season(self) -> Int { @ticks / ticks_per_season }
+
+// This changes whenever the waves do. The count alone would miss a turn that replaces a turn, which
+// diary.stet explains.
+pub fn World.waves_version(self) -> (Int, F64) { (@surveys, @swell) }
 
 // The season of the ridge at a point, unless rock has been drawn over it since.
 pub fn World.season_at(self, point: Point) -> Int? {
