@@ -17,15 +17,16 @@ import ./panels/toolbar { Sketch, Toolbar }
 import ./play
 
 // Watching never costs her a kept history. Only a change, Take back, New coast or Undo may replace
-// one that another tab has kept. The last two functions here claim that they look first.
-claim never uses Storage.set except [keeper.keep]
+// one that another tab has kept. `keep_unless_anothers` and `keep_if_still_ours` each claim that
+// they look first.
+claim never uses Storage.set except [keeper.keep_even_over_anothers]
 
-claim never uses keeper.keep except [
+claim never uses keeper.keep_even_over_anothers except [
   play.act,
   play.take_back,
   hand.start_coast,
-  play.set_speed,
-  keeper.keep_up,
+  keeper.keep_unless_anothers,
+  keeper.keep_if_still_ours,
 ]
 
 var screen: HTMLCanvasElement? = none

@@ -1,6 +1,8 @@
-// Keeps the diary in the browser. It's one text, so what's kept is always one tab's whole history.
+// Keeps the page's diary in the browser, and decides when. It's one text, so what's kept is always
+// one tab's whole history.
 import json
 import widgets/toasts
+import ./play
 import ./rules/diary { Diary }
 
 pub const storage_key = "history"
@@ -12,9 +14,9 @@ var has_warned = false
 pub fn kept_diary() -> Diary? { Diary.read(try @last_seen) }
 
 // What's in the browser now. There's `nothing` once she has cleared its data.
-pub type Kept = as_last_seen | anothers | nothing
+type Kept = as_last_seen | anothers | nothing
 
-pub fn look() -> Kept {
+fn look() -> Kept {
   text = Storage.get(:local, storage_key)
   if text == @last_seen { :as_last_seen } else if text is none { :nothing } else { :anothers }
 }
@@ -29,9 +31,14 @@ task watch_other_tabs {
   }
 }
 
-// Takes the place of whatever was kept.
-pub fn keep(diary: Diary) {
-  text = json.encode(diary)
+// ## Three ways to keep it
+
+// This is for a change, Take back, New coast and Undo, which make this the tab whose history is
+// kept. app.stet claims that nothing else calls it without looking first.
+pub fn keep_even_over_anothers() {
+  if not play.is_ready { return }
+
+  text = json.encode(play.history.diary)
   if Storage.set(:local, storage_key, text) {
     (@last_seen, @is_anothers_kept) = (text, false)
   } else if not replace(edit @has_warned, true) {
@@ -42,9 +49,46 @@ pub fn keep(diary: Diary) {
   }
 }
 
-// The same, unless another tab has kept its own since.
-pub fn keep_up(diary: Diary) {
-  claim before keep(_) { last look returned :as_last_seen }
+// This is for Play and Fast. They only watch, so they leave another tab's history alone. But she
+// has chosen to go on with this coast, so they keep it again if the browser's data was cleared.
+pub fn keep_unless_anothers() {
+  claim before keep_even_over_anothers() { last look returned found and found != :anothers }
 
-  if look() == :as_last_seen { keep(diary) }
+  if look() != :anothers { keep_even_over_anothers() }
+}
+
+// This is for the tasks below. She hasn't asked for anything, so they neither replace another tab's
+// history nor put back one that she has cleared.
+fn keep_if_still_ours() {
+  claim before keep_even_over_anothers() { last look returned :as_last_seen }
+
+  if look() == :as_last_seen { keep_even_over_anothers() }
+}
+
+// ## When it's kept without her asking
+
+task keep_each_season {
+  run while play.is_ready
+  restart on play.history.last_stop(), play.speed
+
+  keep_if_still_ours()
+}
+
+// A drag has too many acts to keep each one as it comes.
+task keep_after_drag {
+  run while play.is_ready
+  restart on play.history.diary.script.size, play.history.diary.script.last()
+
+  await sleep(300ms)
+  keep_if_still_ours()
+}
+
+task keep_on_leaving {
+  run while play.is_ready
+
+  loop {
+    await Window.wait_for(["pagehide", "visibilitychange"])
+    play.follow_aim()
+    keep_if_still_ours()
+  }
 }

@@ -70,51 +70,19 @@ task catch_up {
   }
 }
 
-// Whatever changes the walker's history makes this the tab whose history is kept.
-fn keep() {
-  if @is_ready { keeper.keep(@history.diary) }
-}
-
-task keep_each_season {
-  run while @is_ready
-  restart on @history.last_stop(), @speed
-
-  keeper.keep_up(@history.diary)
-}
-
-// A drag has too many acts to keep each one as it comes.
-task keep_after_drag {
-  run while @is_ready
-  restart on @history.diary.script.size, @history.diary.script.last()
-
-  await sleep(300ms)
-  keeper.keep_up(@history.diary)
-}
-
-task keep_on_leaving {
-  run while @is_ready
-
-  loop {
-    await Window.wait_for(["pagehide", "visibilitychange"])
-    follow_aim()
-    keeper.keep_up(@history.diary)
-  }
-}
-
 pub fn set_speed(chosen: Speed) {
-  claim before keeper.keep(_) { last keeper.look returned found and found != :anothers }
-
   follow_aim()
   @speed = chosen
-  if chosen != :paused and keeper.look() != :anothers { keep() }
+  if chosen != :paused { keeper.keep_unless_anothers() }
 }
 
 // Returns the history that was on the page.
 pub fn switch_to(take next: History) -> History {
   follow_aim()
   @jumps += 1
-  keeper.keep(next.diary)
-  replace(edit @history, next)
+  earlier = replace(edit @history, next)
+  keeper.keep_even_over_anothers()
+  earlier
 }
 
 pub fn go_to(stop: Int) {
@@ -129,7 +97,7 @@ pub fn take_back() {
   @turn_due = none
   @history.take_back()
   (@speed, @jumps) = (:paused, @jumps + 1)
-  keep()
+  keeper.keep_even_over_anothers()
 }
 
 pub fn set_comparing(is_on: Bool) { @history.set_comparing(is_on) }
@@ -197,7 +165,7 @@ fn act(deed: Deed) {
     return
   }
 
-  if is_first { keep() }
+  if is_first { keeper.keep_even_over_anothers() }
   if is_in_past {
     date = weather.date(@world.season())
     toasts.show("Everything after this moment in the {date} is dropped. Take back restores it.")
