@@ -4,6 +4,7 @@ import gpu
 import graphics
 import widgets/toasts { ToastList }
 import widgets/tooltips { Tooltips }
+import ./changes
 import ./hand
 import ./keeper
 import ./paint/scene { Scene }
@@ -22,7 +23,7 @@ import ./play
 claim never uses Storage.set except [keeper.keep_even_over_anothers]
 
 claim never uses keeper.keep_even_over_anothers except [
-  play.act,
+  changes.make,
   play.take_back,
   hand.start_coast,
   keeper.keep_unless_anothers,

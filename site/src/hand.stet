@@ -3,11 +3,13 @@ import vectors { vec2 }
 import extra/gestures
 import widgets/shortcuts
 import widgets/toasts
+import ./changes
 import ./play
 import ./rules/coasts { Coast }
 import ./rules/diary { Diary }
 import ./rules/grid { Point }
 import ./rules/history { History }
+import ./steering
 import ./viewport { Viewport }
 
 // A drag shorter than this many cells has no clear direction.
@@ -180,7 +182,7 @@ fn start_or_finish_line(point: Point) {
 }
 
 fn start_line(point: Point) {
-  play.begin_change()
+  play.end_change()
   @line = [point]
 }
 
@@ -188,8 +190,8 @@ fn extend_line(last: Point, point: Point) {
   first = @line[0]
   if @tool is :swell | :jetty | :barge { @line = [first, point] } else { @line.push(point) }
   match @tool {
-    :swell => if (point - first).length() >= least_drag { play.send_swell(point - first) }
-    :headland => play.add_headland(last, point)
+    :swell => if (point - first).length() >= least_drag { steering.send_swell(point - first) }
+    :headland => changes.make(:headland(last, point))
     else => {}
   }
 }
@@ -199,11 +201,11 @@ fn finish_line(end: Point) {
   last = @line.last() else return
   first = @line[0]
   match @tool {
-    :swell => play.follow_aim()
-    :headland => play.add_headland(last, last)  // So a tap makes an island.
-    :jetty => if (last - first).length() >= least_drag { play.add_jetty(first, last) }
-    :river => play.add_river(@line)
-    :barge => play.tip_bank(end)
+    :swell => steering.follow_aim()
+    :headland => changes.make(:headland(last, last))  // So a tap makes an island.
+    :jetty => if (last - first).length() >= least_drag { changes.make(:jetty(first, last)) }
+    :river => changes.make(:river(@line))
+    :barge => changes.tip_bank(end)
     else => {}
   }
 

@@ -4,6 +4,7 @@ import json
 import widgets/toasts
 import ./play
 import ./rules/diary { Diary }
+import ./steering
 
 pub const storage_key = "history"
 
@@ -11,7 +12,9 @@ pub const storage_key = "history"
 var last_seen = Storage.get(:local, storage_key)
 var has_warned = false
 
-pub fn kept_diary() -> Diary? { Diary.read(try @last_seen) }
+// play.stet calls this as the page starts. The two files import each other, so `last_seen` may not
+// have its value yet. It gets the same text, since nothing waits in between.
+pub fn kept_diary() -> Diary? { Diary.read(try Storage.get(:local, storage_key)) }
 
 // What's in the browser now. There's `nothing` once she has cleared its data.
 type Kept = as_last_seen | anothers | nothing
@@ -88,7 +91,7 @@ task keep_on_leaving {
 
   loop {
     await Window.wait_for(["pagehide", "visibilitychange"])
-    play.follow_aim()
+    steering.follow_aim()
     keep_if_still_ours()
   }
 }

@@ -3,6 +3,7 @@
 import vectors { vec2 }
 import ../play
 import ../rules/weather
+import ../steering
 
 pub view Dial() {
   var is_held = false
@@ -10,23 +11,23 @@ pub view Dial() {
 
   fn aim(event: PointerEvent) {
     if @is_held {
-      play.send_swell(vec2(event.x - event.width / 2.0, event.y - event.height / 2.0))
+      steering.send_swell(vec2(event.x - event.width / 2.0, event.y - event.height / 2.0))
     }
   }
 
   fn let_go() {
     @is_held = false
-    play.follow_aim()
+    steering.follow_aim()
   }
 
   // A key that's held down is one change, as a drag is. With Alt, Ctrl or Cmd it's the browser's,
   // but she may let go of that and hold on to the arrow.
   fn press_key(event: KeyEvent) {
     turn = turn_for(event.key) else return
-    if not event.repeat { play.begin_change() }
+    if not event.repeat { play.end_change() }
     if event.ctrl or event.alt or event.meta { return }
 
-    play.turn_swell(F64(whole_degrees(play.aim) + turn))
+    steering.turn_swell(F64(whole_degrees(steering.aim) + turn))
   }
 
   <div class="panel dial">
@@ -39,16 +40,16 @@ pub view Dial() {
       aria-valuenow={@bearing}
       on.pointerdown={
         @is_held = event.button == 0
-        if @is_held { play.begin_change() }
+        if @is_held { play.end_change() }
         aim(event)
       }
       on.pointermove={aim(event)}
       on.pointerup={let_go()}
       on.pointercancel={let_go()}
       on.keydown={press_key(event)}
-      on.keyup={play.follow_aim()}
+      on.keyup={steering.follow_aim()}
     >
-      <Compass swell={play.aim} waves={weather.bearing(play.world.swell, play.world.season())}/>
+      <Compass swell={steering.aim} waves={weather.bearing(play.world.swell, play.world.season())}/>
     </div>
     <p>"Swell from {compass_point(@bearing)}"</p>
   </div>
