@@ -8,6 +8,11 @@
   --radius: 10px;
   --font-size: 14px;
   --font-heading: "Iowan Old Style", Palatino, Georgia, serif;
+
+  /* The gap around the panels, and how far up the notices stand to clear the controls at the bottom.
+     The layouts below give their own. */
+  --window-margin: 14px;
+  --above-controls: 160px;
 }
 
 main.dark, .toasts { --popover: var(--ink); --card: var(--ink); --accent: #24506a; --muted: #24506a; }
@@ -16,10 +21,18 @@ html, body { margin: 0; height: 100%; overflow: hidden; background: #1c7395; }
 
 canvas { position: fixed; inset: 0; width: 100%; height: 100%; cursor: crosshair; touch-action: none; }
 
+/* The line that she's drawing, the keys' cross and the walker lie over the map. These sizes are in cells. */
+.sketch { position: fixed; inset: 0; width: 100%; height: 100%; opacity: 0.75; stroke-linecap: round; pointer-events: none; }
+.sketch.walk { opacity: 1; }
+.sketch.swell, .sketch.barge { stroke: white; stroke-width: 0.4; stroke-dasharray: 0.1 1; }
+.sketch.jetty { stroke: #d5d5d5; stroke-width: 3.2; }
+.sketch .cursor { stroke: white; stroke-width: 0.4; stroke-dasharray: none; filter: drop-shadow(0 0 0.3px black); }
+.sketch.river { stroke: #8fe0ee; stroke-width: 1.4; }
+
 /* The panels float over the map, and the gaps between them let the pointer through. */
 .overlay {
   position: fixed;
-  inset: 14px;
+  inset: var(--window-margin);
   display: grid;
   grid-template:
     "almanac almanac  ledger   ledger" auto
@@ -91,7 +104,6 @@ canvas { position: fixed; inset: 0; width: 100%; height: 100%; cursor: crosshair
 .hint { margin: 0; padding: 3px 12px; border-radius: 14px; background: #0d2b3ea6; text-align: center; }
 /* A press on any control takes this hint away, so it has a row in which that moves nothing. */
 .hint.keys { grid-area: map; place-self: end center; }
-.toasts { --toasts-inset: auto 14px 160px auto; }
 
 .timeline { grid-area: timeline; align-self: end; align-items: center; }
 /* The marks run between the two places where the thumb's middle stops. */
@@ -113,6 +125,12 @@ canvas { position: fixed; inset: 0; width: 100%; height: 100%; cursor: crosshair
 .other-tab { grid-area: map; place-self: start center; max-width: 350px; margin-right: 240px; font-size: 14px; }
 .other-tab p { margin: 0; padding: 4px 12px; border-radius: 14px; color: var(--ink); background: #ffc83d; }
 
+.toasts { --toasts-inset: auto var(--window-margin) var(--above-controls) auto; }
+
+/* ## Layouts
+   A window is narrow up to 860px across, and short up to 500px high. It's small if it's either, and
+   large if it's neither. Where two blocks apply, the later one wins. */
+
 /* In a large window the tools stand over the compass, and their hints beside it. The middle is kept
    clear, since that's where Hook Bay's spit closes the bay. */
 @media (width > 860px) and (height > 500px) {
@@ -123,12 +141,11 @@ canvas { position: fixed; inset: 0; width: 100%; height: 100%; cursor: crosshair
   .hint.keys { margin-bottom: 34px; }
 }
 
-@media (width > 860px) and (500px < height < 630px) {
-  .tools .buttons > button { height: min((100vh - 354px) / 6, 32px); min-height: 0; padding-block: 0; }
-}
+/* In a short window the timeline goes along the top, where it hides no coast's first ridges. That
+   leaves one row of controls at the bottom. */
+@media (height <= 500px) {
+  :root { --above-controls: 80px; }
 
-/* In a small window the timeline goes along the top, where it hides no coast's first ridges. */
-@media (max-height: 500px) {
   .overlay {
     grid-template:
       "timeline timeline ledger" auto
@@ -140,19 +157,13 @@ canvas { position: fixed; inset: 0; width: 100%; height: 100%; cursor: crosshair
   .timeline { align-self: start; }
   .almanac { display: flex; flex-wrap: wrap; align-items: baseline; column-gap: 10px; }
   .almanac .news { flex-basis: 100%; margin: 0; }
-  .toasts { --toasts-inset: auto 14px 80px auto; }
 }
 
-.sketch { position: fixed; inset: 0; width: 100%; height: 100%; opacity: 0.75; stroke-linecap: round; pointer-events: none; }
-.sketch.walk { opacity: 1; }
-.sketch.swell, .sketch.barge { stroke: white; stroke-width: 0.4; stroke-dasharray: 0.1 1; }
-.sketch.jetty { stroke: #d5d5d5; stroke-width: 3.2; }
-.sketch .cursor { stroke: white; stroke-width: 0.4; stroke-dasharray: none; filter: drop-shadow(0 0 0.3px black); }
-.sketch.river { stroke: #8fe0ee; stroke-width: 1.4; }
+/* In a narrow window the timeline is at the top too, and the tools need a row of their own. */
+@media (width <= 860px) {
+  :root { --window-margin: 8px; --above-controls: 150px; }
 
-@media (max-width: 860px) {
   .overlay {
-    inset: 8px;
     grid-template:
       "timeline timeline" auto
       "almanac  ledger  " auto
@@ -161,11 +172,10 @@ canvas { position: fixed; inset: 0; width: 100%; height: 100%; cursor: crosshair
       "dial     pace    " auto
       "tools    tools   " auto / 1fr auto;
   }
-
-  .toasts { --toasts-inset: auto 8px 150px auto; }
 }
 
-@media (min-width: 560px) and (max-width: 860px) and (max-height: 500px) {
+/* A phone on its side is both. It has a short window's top, and a narrow one's bottom. */
+@media (560px <= width <= 860px) and (height <= 500px) {
   .overlay {
     grid-template:
       "timeline timeline ledger" auto
@@ -176,7 +186,8 @@ canvas { position: fixed; inset: 0; width: 100%; height: 100%; cursor: crosshair
   }
 }
 
-@media (max-width: 860px), (max-height: 500px) {
+/* In any small window the words and the panels are smaller, and Compare's key has a place at the top. */
+@media (width <= 860px) or (height <= 500px) {
   .almanac h1 { font-size: 18px; line-height: 1.1; }
   .almanac p, .hint, .other-tab { font-size: 12px; }
   .other-tab { max-width: none; margin: 0; }
@@ -191,40 +202,60 @@ canvas { position: fixed; inset: 0; width: 100%; height: 100%; cursor: crosshair
   .dial p { font-size: 11px; }
 }
 
-@media (max-width: 480px), (max-width: 720px) and (max-height: 500px) {
-  .timeline > button, .compare { flex-direction: column; gap: 2px; height: auto; padding: 0 6px; font-size: 12px; line-height: 1.2; }
+/* ## Where a layout runs out of room
+   Each block mends one thing, from the largest windows down. site/src/tests/layout.tests tries them. */
+
+/* On a laptop with little height, the column of tools shrinks to fit between the news and the compass.
+   All else in that column takes 354px. */
+@media (width > 860px) and (500px < height < 630px) {
+  .tools .buttons > button { height: min((100vh - 354px) / 6, 32px); min-height: 0; padding-block: 0; }
 }
 
-/* Six tools with their labels beside them need a wide row, and a touch screen's are wider still. */
-@media (max-width: 600px), (min-width: 861px) and (max-width: 1020px) and (max-height: 500px) {
+/* Six tools with their labels beside them need a wide row, and a touch screen's are wider still. On a
+   phone, or where a short window has them beside other controls, the labels go under the icons. */
+@media (width <= 600px) or ((861px <= width <= 1020px) and (height <= 500px)) {
   .tools .buttons > button { flex-direction: column; gap: 2px; height: auto; padding: 6px 10px; font-size: 12px; }
 }
 
-@media (max-width: 480px) {
-  .toasts { --toasts-inset: auto 8px 224px auto; }
+/* On an upright phone, or a small one on its side, Take back and Compare do the same, to leave the
+   timeline some length. */
+@media (width <= 480px) or ((width <= 720px) and (height <= 500px)) {
+  .timeline > button, .compare { flex-direction: column; gap: 2px; height: auto; padding: 0 6px; font-size: 12px; line-height: 1.2; }
 }
 
-@media (max-width: 370px) {
-  .tools .buttons > button { padding-inline: 5px; }
+/* On an upright phone a notice is nearly as wide as the window, so it has to clear the compass too. */
+@media (width <= 480px) {
+  :root { --above-controls: 224px; }
 }
 
-@media (max-width: 350px) {
-  .ledger, .key { width: 192px; padding: 6px; font-size: 10px; }
-  .pace > button.icon { width: 32px; min-width: 0; }
-}
-
-@media (max-width: 350px), (max-width: 410px) and (pointer: coarse) {
+/* On the narrowest phones, and wider ones if they have a touch screen's larger buttons, New coast
+   loses its icon so as to fit beside the compass. */
+@media (width <= 350px) or ((width <= 410px) and (pointer: coarse)) {
   .pace > button:not(.icon) { padding: 0 4px; font-size: 12px; }
   .pace > button:not(.icon) svg { display: none; }
 }
 
-@media (max-height: 350px) {
+/* On a small phone the six tools only fit across with less padding. */
+@media (width <= 370px) {
+  .tools .buttons > button { padding-inline: 5px; }
+}
+
+/* On the narrowest phones the account leaves room for the title, and the speeds for the compass. */
+@media (width <= 350px) {
+  .ledger, .key { width: 192px; padding: 6px; font-size: 10px; }
+  .pace > button.icon { width: 32px; min-width: 0; }
+}
+
+/* In the shortest windows the compass is smaller, and Compare's key has no room at the top, so it
+   stands over the speeds. */
+@media (height <= 350px) {
   .dial { padding: 4px 20px; }
   .dial p { margin-inline: -16px; }
   .key { grid-area: pace; }
 }
 
-@media (pointer: coarse) and ((max-width: 350px) or (max-height: 350px)) {
+/* The smallest touch screens, either way up, win back the height that their larger buttons take. */
+@media (pointer: coarse) and ((width <= 350px) or (height <= 350px)) {
   .pace, .timeline { padding-block: 1px; }
   .almanac .date { margin-block: 0; }
 }
