@@ -1,9 +1,10 @@
-// The page as it first opens. Its other tests are in tests/, with a file for each subject, and what
-// they share is in tests/helpers/.
+// The page as it first opens, and the walk that README.md gives. Its other tests are in tests/,
+// with a file for each subject, and what they share is in tests/helpers/.
 import test_tabs { css, wait }
 import ./tests/helpers/opening { open_page }
 import ./tests/helpers/pixels { skip }
-import ./tests/helpers/readings { figures, shows_date }
+import ./tests/helpers/readings { areas, figures, shows_date }
+import ./tests/helpers/steps { catch_up, choose_stop, hurry_to, spring, use_keys }
 
 with test_tabs
 
@@ -38,4 +39,26 @@ test "the sand's account adds up, and stands still while time is paused" {
   tab.click("Play")
   skip(tab, 3s)
   expect figures(tab)[0] > before[0] and tab.texts(css(".date")) == ["Summer of year 7"]
+}
+
+test "the first walk in README.md goes as it says, in any wide window" {
+  set_time_limit(32m)
+  (width, height) = each((960, 600), (1366, 650))
+  tab = open_page(:first_visit, :time_passes_undrawn, width: width, height: height)
+  tab.click("Pause")
+  use_keys(tab, "Walk", "shift+left*4")
+  expect tab.is_visible("This ridge was the beach in the spring of year 3.")
+
+  choose_stop(tab, spring(5))
+  use_keys(tab, "Jetty", "shift+left*4 enter shift+up*2 enter")
+  hurry_to(tab, spring(8))
+  choose_stop(tab, spring(7))
+  tab.click("Compare")
+  catch_up(tab)
+  expect tab.is_visible("Your jetty, spring of year 5")
+  expect areas(tab) == ["Gained 4.3 ha", "Forgone 4.1 ha"]
+
+  tab.click("Take back")
+  tab.press_in("Timeline", "end")
+  expect shows_date(tab, "spring of year 7") and tab.is_disabled("Compare")
 }
